@@ -35,12 +35,6 @@ pub fn Stock.has_room_for(self, weight: Weight) -> Bool {
   @totals.received + @totals.harvested <= Int.max_value() - weight
 }
 
-pub fn Stock.add_empty_lot(edit self) {
-  claim @held == old @held + [0] and @totals == old @totals
-
-  @held.push(0)
-}
-
 pub fn Stock.put_in(edit self, lot: LotId, weight: Weight, source: Source) {
   require lot < @held.size, @has_room_for(weight)
   claim @held.size == old @held.size
@@ -70,10 +64,9 @@ pub fn Stock.take_out(edit self, draw: Draw, destination: Destination) {
   }
 }
 
-// Moves seed into a new lot. One draw makes a piece of a split, and several make a blend. Each lot
-// has to hold all that's drawn from it.
+// Moves seed into a new lot. One draw makes a piece of a split, several make a blend, and none make
+// an empty lot. Each lot has to hold all that's drawn from it.
 pub fn Stock.gather(edit self, draws: [Draw]) {
-  require draws.all(draw => draw.lot < @held.size)
   claim @held.size == old @held.size + 1
   claim @held.sum() == old @held.sum() and @totals == old @totals
 

@@ -1,7 +1,7 @@
 fn stock_of(weights: [Weight]) -> Stock {
   var stock = Stock.new()
   for lot, weight in weights {
-    stock.add_empty_lot()
+    stock.gather([])
     stock.put_in(lot, weight, :received)
   }
 

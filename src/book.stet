@@ -1,0 +1,124 @@
+// The record of one variety. It checks each event against what came before, and keeps every lot's
+// class and weight up to date.
+import time { Date }
+import ./events { Action, Event, Portion, Refusal }
+import ./ladder { Ladder }
+import ./pedigree { Cause, Limit, LotId, Pedigree }
+import ./stock { Draw, Stock }
+
+pub data Lot { name: Text }
+
+// A LotId is a position in `lots`, and in the lists that `pedigree` and `stock` keep.
+pub type Book {
+  pub readonly ladder: Ladder,
+  pub readonly events: List<Event> = [],
+  pub readonly lots: List<Lot> = [],
+  pub readonly pedigree: Pedigree,
+  pub readonly stock: Stock,
+  ids: Map<Text, LotId> = Map(),
+}
+  claim @pedigree.ranks.size == @lots.size and @stock.held.size == @lots.size
+  claim every _, id in @ids { id < @lots.size }
+
+pub fn Book.new(take ladder: Ladder) -> Book {
+  Book { ladder, pedigree: Pedigree.new(), stock: Stock.new() }
+}
+
+// Logs an event, which can't be dated before the last one. This is the only way to change a book.
+pub fn Book.record(edit self, event: Event) fails Refusal {
+  claim if fails { identical(self, old self) }
+  claim if succeeds { @events == old @events + [event] }
+
+  // No lot gets a class back.
+  claim every id, rank in old @pedigree.ranks { @pedigree.ranks[id] <= rank }
+
+  // Splitting and blending conserve weight.
+  claim if event.action is :split(_, _) | :blend(_, _) {
+    @stock.held.sum() == old @stock.held.sum() and @stock.totals == old @stock.totals
+  }
+
+  @check_date(event.date)
+
+  // Each of these makes all of its checks before it changes anything.
+  match event.action {
+    :receive(portion, class) => @receive(portion, class)
+    :split(lot, pieces) => @split(lot, pieces)
+    :blend(lot, ingredients) => @blend(lot, ingredients)
+    :discard(portion) => @stock.take_out(@draw(portion), :discarded)
+  }
+
+  @events.push(event)
+}
+
+pub fn Book.id_of(self, lot: Str) -> LotId { @ids.get(lot) else fail Refusal.unknown_lot(lot) }
+
+fn Book.check_date(self, date: Date) {
+  if @events.last() is some(last) and date < last.date { fail Refusal.out_of_order(last.date) }
+}
+
+fn Book.check_is_new(self, lot: Str) {
+  if @ids.has(lot) { fail Refusal.lot_exists(lot) }
+}
+
+fn check_distinct(portions: [Portion]) {
+  var names = Set<Text>()
+  for portion in portions {
+    if not names.add(portion.lot) { fail Refusal.listed_twice(portion.lot) }
+  }
+}
+
+// Finds the seed for a portion, without taking it yet.
+fn Book.draw(self, portion: Portion) -> Draw {
+  lot = @id_of(portion.lot)
+  if portion.weight > @stock.held[lot] { fail Refusal.not_enough(portion.lot, @stock.held[lot]) }
+  Draw { lot, weight: portion.weight }
+}
+
+// A limit that the event being recorded sets.
+fn Book.limit(self, cause: Cause) -> Limit { Limit { cause, event: @events.size } }
+
+// Adds a lot that's made of the seed in `draws`, which may be none yet.
+fn Book.add_lot(edit self, take lot: Lot, take limits: List<Limit>, draws: [Draw]) -> LotId {
+  id = @lots.size
+  @pedigree.add_lot(limits)
+  @stock.gather(draws)
+  @ids[lot.name] = id
+  @lots.push(lot)
+  id
+}
+
+fn Book.receive(edit self, portion: Portion, class: Str) {
+  @check_is_new(portion.lot)
+  rank = @ladder.rank_of(class) else fail Refusal.unknown_class(class)
+  if not @stock.has_room_for(portion.weight) { fail Refusal.too_heavy }
+
+  id = @add_lot(Lot { name: portion.lot }, [@limit(:received_as(rank))], [])
+  @stock.put_in(id, portion.weight, :received)
+}
+
+fn Book.split(edit self, lot: Str, pieces: [Portion]) {
+  parent = @id_of(lot)
+  if pieces.is_empty() { fail Refusal.no_pieces }
+  check_distinct(pieces)
+
+  var left = @stock.held[parent]
+  for piece in pieces {
+    @check_is_new(piece.lot)
+    if piece.weight > left { fail Refusal.not_enough(lot, @stock.held[parent]) }
+    left -= piece.weight
+  }
+
+  for piece in pieces {
+    draw = Draw { lot: parent, weight: piece.weight }
+    _ = @add_lot(Lot { name: piece.lot }, [@limit(:split_from(parent))], [draw])
+  }
+}
+
+fn Book.blend(edit self, lot: Str, ingredients: [Portion]) {
+  @check_is_new(lot)
+  if ingredients.size < 2 { fail Refusal.too_few_ingredients }
+  check_distinct(ingredients)
+  draws = ingredients.map(portion => @draw(portion))
+
+  _ = @add_lot(Lot { name: lot }, draws.map(draw => @limit(:ingredient(draw.lot))), draws)
+}
