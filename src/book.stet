@@ -1,12 +1,22 @@
 // The record of one variety. It checks each event against what came before, and keeps every lot's
 // class and weight up to date.
+part fieldwork
+
 import time { Date }
-import ./events { Action, Event, Portion, Refusal }
-import ./ladder { Ladder }
-import ./pedigree { Cause, Limit, LotId, Pedigree }
+import ./events { Action, Event, Finding, Portion, Refusal }
+import ./ladder { Ladder, Rank, uncertified }
+import ./pedigree { Cause, EventId, Limit, LotId, Pedigree }
 import ./stock { Draw, Stock }
 
-pub data Lot { name: Text }
+pub data Lot { name: Text, stage: Stage = :stored }
+
+pub type Stage =
+  | stored  // It was received, split or blended.
+  | growing(field: Text, inspections: Size)
+  | harvested
+  | abandoned
+
+pub fn Lot.is_seed(self) -> Bool { @stage is :stored | :harvested }
 
 // A LotId is a position in `lots`, and in the lists that `pedigree` and `stock` keep.
 pub type Book {
@@ -16,6 +26,7 @@ pub type Book {
   pub readonly pedigree: Pedigree,
   pub readonly stock: Stock,
   ids: Map<Text, LotId> = Map(),
+  fields: Map<Text, Field> = Map(),
 }
   claim @pedigree.ranks.size == @lots.size and @stock.held.size == @lots.size
   claim every _, id in @ids { id < @lots.size }
@@ -45,12 +56,28 @@ pub fn Book.record(edit self, event: Event) fails Refusal {
     :split(lot, pieces) => @split(lot, pieces)
     :blend(lot, ingredients) => @blend(lot, ingredients)
     :discard(portion) => @stock.take_out(@draw(portion), :discarded)
+    :open_field(field) => @open_field(field, event.date)
+    :other_crop(field) => @log_other_crop(field, event.date)
+    :plant(lot, field, seed) => @plant(lot, field, seed, event.date)
+    :inspect(lot, finding) => @inspect(lot, finding)
+    :harvest(portion) => @harvest(portion, event.date)
+    :abandon(lot) => _ = @end_crop(@id_of(lot), event.date, :abandoned)
   }
 
   @events.push(event)
 }
 
 pub fn Book.id_of(self, lot: Str) -> LotId { @ids.get(lot) else fail Refusal.unknown_lot(lot) }
+
+fn Book.id_of_seed(self, lot: Str) -> LotId {
+  id = @id_of(lot)
+  if not @lots[id].is_seed() { fail Refusal.not_harvested(lot) }
+  id
+}
+
+fn Book.rank_named(self, class: Str) -> Rank {
+  @ladder.rank_of(class) else fail Refusal.unknown_class(class)
+}
 
 fn Book.check_date(self, date: Date) {
   if @events.last() is some(last) and date < last.date { fail Refusal.out_of_order(last.date) }
@@ -69,7 +96,7 @@ fn check_distinct(portions: [Portion]) {
 
 // Finds the seed for a portion, without taking it yet.
 fn Book.draw(self, portion: Portion) -> Draw {
-  lot = @id_of(portion.lot)
+  lot = @id_of_seed(portion.lot)
   if portion.weight > @stock.held[lot] { fail Refusal.not_enough(portion.lot, @stock.held[lot]) }
   Draw { lot, weight: portion.weight }
 }
@@ -80,7 +107,7 @@ fn Book.limit(self, cause: Cause) -> Limit { Limit { cause, event: @events.size 
 // Adds a lot that's made of the seed in `draws`, which may be none yet.
 fn Book.add_lot(edit self, take lot: Lot, take limits: List<Limit>, draws: [Draw]) -> LotId {
   id = @lots.size
-  @pedigree.add_lot(limits)
+  @pedigree.add_lot(limits)  // allow(slow-guard): It only reads the new lot's limits.
   @stock.gather(draws)
   @ids[lot.name] = id
   @lots.push(lot)
@@ -89,7 +116,7 @@ fn Book.add_lot(edit self, take lot: Lot, take limits: List<Limit>, draws: [Draw
 
 fn Book.receive(edit self, portion: Portion, class: Str) {
   @check_is_new(portion.lot)
-  rank = @ladder.rank_of(class) else fail Refusal.unknown_class(class)
+  rank = @rank_named(class)
   if not @stock.has_room_for(portion.weight) { fail Refusal.too_heavy }
 
   id = @add_lot(Lot { name: portion.lot }, [@limit(:received_as(rank))], [])
@@ -97,7 +124,7 @@ fn Book.receive(edit self, portion: Portion, class: Str) {
 }
 
 fn Book.split(edit self, lot: Str, pieces: [Portion]) {
-  parent = @id_of(lot)
+  parent = @id_of_seed(lot)
   if pieces.is_empty() { fail Refusal.no_pieces }
   check_distinct(pieces)
 

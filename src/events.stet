@@ -11,17 +11,31 @@ pub type Action =
   | split(lot: Text, pieces: List<Portion>)       // The pieces are new lots. The rest stays behind.
   | blend(lot: Text, ingredients: List<Portion>)  // The blend is a new lot.
   | discard(Portion)
+  | open_field(field: Text)                       // Before this date, it may have grown anything.
+  | other_crop(field: Text)                       // Other seed of the same crop came off the field.
+  | plant(lot: Text, field: Text, seed: Portion)  // The new lot is empty until it's harvested.
+  | inspect(lot: Text, Finding)
+  | harvest(Portion)
+  | abandon(lot: Text)  // The crop ends with no harvest.
+
+pub type Finding = passed | failed | no_better_than(class: Text)
 
 pub type Refusal =
   | out_of_order(last: Date)
   | unknown_lot(Text)
   | unknown_class(Text)
+  | unknown_field(Text)
   | lot_exists(Text)
+  | field_exists(Text)
   | listed_twice(Text)
   | no_pieces
   | too_few_ingredients
   | not_enough(lot: Text, held: Grams)
   | too_heavy
+  | field_in_use(field: Text, lot: Text)
+  | not_planted(lot: Text)
+  | not_growing(lot: Text)
+  | not_harvested(lot: Text)
 
 Refusal is Shown {
   fn text(self) -> Text {
@@ -29,12 +43,18 @@ Refusal is Shown {
       :out_of_order(last) => "the record has already reached {last}"
       :unknown_lot(lot) => "there's no lot {lot}"
       :unknown_class(class) => "there's no class {class}"
+      :unknown_field(field) => "there's no field {field}"
+      :field_exists(field) => "there's already a field {field}"
       :lot_exists(lot) => "there's already a lot {lot}"
       :listed_twice(lot) => "{lot} is listed twice"
       :no_pieces => "a split needs at least one piece"
       :too_few_ingredients => "a blend needs at least two ingredients"
       :not_enough(lot, held) => "{lot} holds only {held} g"
       :too_heavy => "that's more seed than can be counted in grams"
+      :field_in_use(field, lot) => "{lot} is still growing in {field}"
+      :not_planted(lot) => "{lot} didn't come from a planting, so it has no field to inspect"
+      :not_growing(lot) => "{lot} isn't growing"
+      :not_harvested(lot) => "{lot} hasn't been harvested"
     }
   }
 }

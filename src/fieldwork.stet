@@ -1,0 +1,95 @@
+// Fields and their history, and a crop's way from planting to harvest.
+part of book
+
+data Field { clearings: List<Clearing>, growing: LotId? = none }
+
+// A day when the crop left a field. There's no lot if it wasn't grown from this book's seed.
+data Clearing { date: Date, event: EventId, lot: LotId? = none }
+
+fn Book.free_field(self, name: Str) -> read Field {
+  field = @fields.get(name) else fail Refusal.unknown_field(name)
+  if field.growing is some(lot) { fail Refusal.field_in_use(name, @lots[lot].name) }
+  field
+}
+
+fn Book.field(self, name: Str) -> edit Field {
+  @fields.get(name) else panic("the field was checked, and none is ever removed")
+}
+
+// Nothing is known of the field before this date, so its rest starts here.
+fn Book.open_field(edit self, name: Str, date: Date) {
+  if @fields.has(name) { fail Refusal.field_exists(name) }
+
+  @fields[name] = Field { clearings: [Clearing { date, event: @events.size }] }
+}
+
+fn Book.log_other_crop(edit self, field: Str, date: Date) {
+  _ = @free_field(field)
+
+  @field(field).clearings.push(Clearing { date, event: @events.size })
+}
+
+// The limits that a field's past sets on a crop that's planted there on this date.
+fn Field.limits(self, rules: Ladder, planted: Date) -> List<Limit> {
+  var limits = List<Limit>()
+  for clearing in @clearings {
+    allowed = rules.best_after_rest(clearing.date, planted)
+    if allowed == rules.lowest_first.size { continue }  // It's too long ago to matter to any class.
+
+    cause: Cause = if clearing.lot is some(lot) {
+      :earlier_crop(lot, allowed)
+    } else {
+      :other_crop(allowed)
+    }
+
+    limits.push(Limit { cause, event: clearing.event })
+  }
+
+  limits
+}
+
+fn Book.plant(edit self, lot: Str, field: Str, seed: Portion, date: Date) {
+  @check_is_new(lot)
+  history = @free_field(field).limits(@ladder, date)
+  draw = @draw(seed)
+
+  crop = Lot { name: lot, stage: :growing(field, 0) }
+  id = @add_lot(crop, [@limit(:grown_from(draw.lot))] + history, [])
+  @stock.take_out(draw, :planted)
+  @field(field).growing = id
+}
+
+// A finding can come in after the harvest. It still lowers the class, but doesn't count as one of
+// the inspections that the class asks for.
+fn Book.inspect(edit self, lot: Str, finding: Finding) {
+  id = @id_of(lot)
+  if @lots[id].stage is :stored { fail Refusal.not_planted(lot) }
+  allowed: Rank? = match finding {
+    :passed => none
+    :failed => uncertified
+    :no_better_than(class) => @rank_named(class)
+  }
+
+  if edit @lots[id].stage is :growing(_, inspections) { inspections += 1 }
+  if allowed is some(rank) { @pedigree.add_limit(id, @limit(:inspection(rank))) }
+}
+
+fn Book.harvest(edit self, portion: Portion, date: Date) {
+  id = @id_of(portion.lot)
+  if not @stock.has_room_for(portion.weight) { fail Refusal.too_heavy }
+
+  inspections = @end_crop(id, date, :harvested)
+  @pedigree.add_limit(id, @limit(:few_inspections(@ladder.best_after_inspections(inspections))))
+  @stock.put_in(id, portion.weight, :harvested)
+}
+
+// Returns how often the crop was inspected. Even an abandoned one stays in its field's history,
+// since it may leave volunteers.
+fn Book.end_crop(edit self, id: LotId, date: Date, stage: Stage) -> Size {
+  :growing(name, inspections) = @lots[id].stage else fail Refusal.not_growing(@lots[id].name)
+
+  @field(name).clearings.push(Clearing { date, event: @events.size, lot: id })
+  @field(name).growing = none
+  @lots[id].stage = stage
+  inspections
+}
