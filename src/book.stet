@@ -3,12 +3,14 @@
 part fieldwork
 
 import time { Date }
+import ./calendar
 import ./events { Action, Event, Finding, Portion, Refusal }
+import ./germination { Test, Verdict }
 import ./ladder { Ladder, Rank, uncertified }
 import ./pedigree { Cause, EventId, Limit, LotId, Pedigree }
 import ./stock { Draw, Stock }
 
-pub data Lot { name: Text, stage: Stage = :stored }
+pub data Lot { name: Text, stage: Stage = :stored, latest_test: Test? = none }
 
 pub type Stage =
   | stored  // It was received, split or blended.
@@ -43,6 +45,17 @@ pub fn Book.record(edit self, event: Event) fails Refusal {
   // No lot gets a class back.
   claim every id, rank in old @pedigree.ranks { @pedigree.ranks[id] <= rank }
 
+  // Only an inspection or a harvest can change the class of a lot that's already there.
+  claim if event.action is not :inspect(_, _) | :harvest(_) {
+    every id, rank in old @pedigree.ranks { @pedigree.ranks[id] == rank }
+  }
+
+  // Seed is sold only by a sale, which goes through just when its lot is fit and holds enough.
+  claim if event.action is not :sell(_) { @stock.totals.sold == old @stock.totals.sold }
+  claim if event.action is :sell(portion) {
+    succeeds == ((old self).is_in_order(event.date) and (old self).can_supply(portion, event.date))
+  }
+
   // Splitting and blending conserve weight.
   claim if event.action is :split(_, _) | :blend(_, _) {
     @stock.held.sum() == old @stock.held.sum() and @stock.totals == old @stock.totals
@@ -62,9 +75,40 @@ pub fn Book.record(edit self, event: Event) fails Refusal {
     :inspect(lot, finding) => @inspect(lot, finding)
     :harvest(portion) => @harvest(portion, event.date)
     :abandon(lot) => _ = @end_crop(@id_of(lot), event.date, :abandoned)
+    :germination(lot, percent) => @log_test(lot, Test { date: event.date, percent })
+    :sell(portion) => @sell(portion, event.date)
   }
 
   @events.push(event)
+}
+
+spec fn Book.is_in_order(self, date: Date) -> Bool {
+  if @events.last() is some(last) { last.date <= date } else { true }
+}
+
+spec fn Book.can_supply(self, portion: Portion, on: Date) -> Bool {
+  @ids.get(portion.lot) is some(id)
+    and portion.weight <= @stock.held[id]
+    and @is_fit_for_sale(id, on)
+}
+
+// Whether a lot is seed with a class, whose latest test meets that class's minimum and hasn't
+// expired.
+pub spec fn Book.is_fit_for_sale(self, id: LotId, on: Date) -> Bool {
+  require id < @lots.size
+
+  rank = @pedigree.ranks[id]
+  @lots[id].is_seed()
+    and rank != uncertified
+    and @lots[id].latest_test is some(test)
+    and @ladder.lowest_first.get(rank - 1) is some(class)
+    and test.percent >= class.min_germination
+    and not calendar.has_passed(class.test_months, test.date, on)
+}
+
+// Returns none if the lot is uncertified, since then no test would let it be sold.
+pub fn Book.test_verdict(self, id: LotId, on: Date) -> Verdict? {
+  germination.judge(@lots[id].latest_test, try @ladder.class(@pedigree.ranks[id]), on)
 }
 
 pub fn Book.id_of(self, lot: Str) -> LotId { @ids.get(lot) else fail Refusal.unknown_lot(lot) }
@@ -123,6 +167,7 @@ fn Book.receive(edit self, portion: Portion, class: Str) {
   @stock.put_in(id, portion.weight, :received)
 }
 
+// A piece is the same seed, so the test that was made before the split still covers it.
 fn Book.split(edit self, lot: Str, pieces: [Portion]) {
   parent = @id_of_seed(lot)
   if pieces.is_empty() { fail Refusal.no_pieces }
@@ -137,10 +182,12 @@ fn Book.split(edit self, lot: Str, pieces: [Portion]) {
 
   for piece in pieces {
     draw = Draw { lot: parent, weight: piece.weight }
-    _ = @add_lot(Lot { name: piece.lot }, [@limit(:split_from(parent))], [draw])
+    new = Lot { name: piece.lot, latest_test: @lots[parent].latest_test }
+    _ = @add_lot(new, [@limit(:split_from(parent))], [draw])
   }
 }
 
+// No ingredient's test says how the mixture germinates, so a blend starts with none.
 fn Book.blend(edit self, lot: Str, ingredients: [Portion]) {
   @check_is_new(lot)
   if ingredients.size < 2 { fail Refusal.too_few_ingredients }
@@ -148,4 +195,17 @@ fn Book.blend(edit self, lot: Str, ingredients: [Portion]) {
   draws = ingredients.map(portion => @draw(portion))
 
   _ = @add_lot(Lot { name: lot }, draws.map(draw => @limit(:ingredient(draw.lot))), draws)
+}
+
+fn Book.log_test(edit self, lot: Str, test: Test) {
+  id = @id_of_seed(lot)
+  @lots[id].latest_test = test
+}
+
+fn Book.sell(edit self, portion: Portion, date: Date) {
+  draw = @draw(portion)
+  verdict = @test_verdict(draw.lot, date) else fail Refusal.uncertified(portion.lot)
+  if verdict != :current { fail Refusal.needs_test(portion.lot, verdict) }
+
+  @stock.take_out(draw, :sold)
 }

@@ -173,3 +173,53 @@ test "fieldwork that makes no sense is refused" {
   expect book.log(on, :inspect("G", :no_better_than("Elite"))) fails :unknown_class("Elite")
   expect book.log(on, :harvest(part("G", Int.max_value()))) fails :too_heavy
 }
+
+test "an expired test blocks sale without changing the class, until there's a new one" {
+  var book = stocked()
+  expect book.log("2020-01-01", :sell(part("R", 1))) fails :needs_test("R", :untested)
+  book.log("2020-01-15", :germination("R", 85))
+  book.log("2020-10-14", :sell(part("R", 1)))
+  expect book.log("2020-10-15", :sell(part("R", 1))) fails :needs_test("R", :expired)
+  expect book.class_of("R") == "Registered"
+  book.log("2020-10-15", :germination("R", 90))
+  book.log("2020-10-15", :sell(part("R", 999)))
+  expect book.stock.totals.sold == 1000
+}
+
+test "the latest test counts, even if an earlier one that day was better" {
+  var book = stocked()
+  book.log("2020-01-15", :germination("R", 99))
+  book.log("2020-01-15", :germination("R", 84))
+  expect book.log("2020-01-15", :sell(part("R", 1))) fails :needs_test("R", :too_low)
+}
+
+test "a piece keeps the test from before its split, and a blend needs its own" {
+  var book = stocked()
+  on = "2020-01-15"
+  book.log(on, :split("B", [part("Early", 10)]))
+  book.log(on, :germination("B", 99))
+  book.log(on, :germination("R", 99))
+  book.log(on, :split("B", [part("Late", 10)]))
+  book.log(on, :blend("M", [part("B", 10), part("R", 10)]))
+  book.log(on, :sell(part("Late", 1)))
+  expect book.log(on, :sell(part("Early", 1))) fails :needs_test("Early", :untested)
+  expect book.log(on, :sell(part("M", 1))) fails :needs_test("M", :untested)
+}
+
+test "a test is judged by the class that the lot holds now" {
+  var book = farm()
+  on = "2023-10-01"
+  book.grow(2023, "G", "B")
+  book.log(on, :germination("G", 82))
+  book.log(on, :sell(part("G", 1)))
+  book.log(on, :inspect("G", :no_better_than("Registered")))
+  expect book.log(on, :sell(part("G", 1))) fails :needs_test("G", :too_low)
+  book.log(on, :inspect("G", :failed))
+  expect book.log(on, :sell(part("G", 1))) fails :uncertified("G")
+}
+
+test "seed with no test may be planted, but its crop can't be tested before the harvest" {
+  var book = farm()
+  book.log("2023-04-01", :plant("G", "North", part("B", 10)))
+  expect book.log("2023-04-01", :germination("G", 99)) fails :not_harvested("G")
+}

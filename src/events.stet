@@ -1,5 +1,7 @@
 // What the seed manager logs, and the reasons that it can be refused.
 import time { Date }
+import ./germination { Verdict }
+import ./ladder { Percent }
 import ./stock { Grams, Weight }
 
 pub data Event { date: Date, action: Action }
@@ -17,6 +19,8 @@ pub type Action =
   | inspect(lot: Text, Finding)
   | harvest(Portion)
   | abandon(lot: Text)  // The crop ends with no harvest.
+  | germination(lot: Text, Percent)
+  | sell(Portion)
 
 pub type Finding = passed | failed | no_better_than(class: Text)
 
@@ -36,6 +40,8 @@ pub type Refusal =
   | not_planted(lot: Text)
   | not_growing(lot: Text)
   | not_harvested(lot: Text)
+  | uncertified(lot: Text)
+  | needs_test(lot: Text, Verdict)
 
 Refusal is Shown {
   fn text(self) -> Text {
@@ -55,6 +61,8 @@ Refusal is Shown {
       :not_planted(lot) => "{lot} didn't come from a planting, so it has no field to inspect"
       :not_growing(lot) => "{lot} isn't growing"
       :not_harvested(lot) => "{lot} hasn't been harvested"
+      :uncertified(lot) => "{lot} can't be sold: it's uncertified"
+      :needs_test(lot, verdict) => "{lot} can't be sold: {verdict.meaning}"
     }
   }
 }

@@ -5,7 +5,12 @@ import ./ladder { Class, Percent }
 
 pub data Test { date: Date, percent: Percent }
 
-pub type Verdict = current | untested | expired | too_low
+pub table Verdict | meaning: Str {
+  current         | "its test is current"
+  untested        | "it hasn't been tested"
+  expired         | "its test has expired"
+  too_low         | "its germination is too low"
+}
 
 // Judges a test by the class that its lot holds now.
 pub fn judge(latest: Test?, class: Class, on: Date) -> Verdict {
