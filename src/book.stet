@@ -1,6 +1,6 @@
 // The record of one variety. It checks each event against what came before, and keeps every lot's
 // class and weight up to date.
-part fieldwork
+part fieldwork, lineage
 
 import time { Date }
 import ./calendar
@@ -20,6 +20,8 @@ pub type Stage =
 
 pub fn Lot.is_seed(self) -> Bool { @stage is :stored | :harvested }
 
+type Ids = Map<Text, LotId>
+
 // A LotId is a position in `lots`, and in the lists that `pedigree` and `stock` keep.
 pub type Book {
   pub readonly ladder: Ladder,
@@ -27,11 +29,12 @@ pub type Book {
   pub readonly lots: List<Lot> = [],
   pub readonly pedigree: Pedigree,
   pub readonly stock: Stock,
-  ids: Map<Text, LotId> = Map(),
+  ids: Ids = Map(),
   fields: Map<Text, Field> = Map(),
 }
   claim @pedigree.ranks.size == @lots.size and @stock.held.size == @lots.size
   claim every _, id in @ids { id < @lots.size }
+  claim every event in @events { is_linked(event.action, @ids, @pedigree.limits) }
 
 pub fn Book.new(take ladder: Ladder) -> Book {
   Book { ladder, pedigree: Pedigree.new(), stock: Stock.new() }
@@ -59,6 +62,14 @@ pub fn Book.record(edit self, event: Event) fails Refusal {
   // Splitting and blending conserve weight.
   claim if event.action is :split(_, _) | :blend(_, _) {
     @stock.held.sum() == old @stock.held.sum() and @stock.totals == old @stock.totals
+  }
+
+  claim if succeeds and event.action is :blend(_, ingredients) {
+    @stock.held.last() is some(grams) and grams == ingredients.sum(portion => portion.weight)
+  }
+
+  claim if succeeds and event.action is :split(_, pieces) {
+    every at, piece in pieces { @stock.held.get(old @lots.size + at) == piece.weight }
   }
 
   @check_date(event.date)
@@ -150,6 +161,11 @@ fn Book.limit(self, cause: Cause) -> Limit { Limit { cause, event: @events.size 
 
 // Adds a lot that's made of the seed in `draws`, which may be none yet.
 fn Book.add_lot(edit self, take lot: Lot, take limits: List<Limit>, draws: [Draw]) -> LotId {
+  require not @ids.has(lot.name)
+  claim result == old @lots.size and @ids.get(old lot.name) == result
+  claim @pedigree.limits == old @pedigree.limits + [old limits]
+  claim every name, id in old @ids { @ids.get(name) == id }
+
   id = @lots.size
   @pedigree.add_lot(limits)  // allow(slow-guard): It only reads the new lot's limits.
   @stock.gather(draws)
@@ -169,6 +185,8 @@ fn Book.receive(edit self, portion: Portion, class: Str) {
 
 // A piece is the same seed, so the test that was made before the split still covers it.
 fn Book.split(edit self, lot: Str, pieces: [Portion]) {
+  claim if succeeds { is_split(lot, pieces, @ids, @pedigree.limits) }
+
   parent = @id_of_seed(lot)
   if pieces.is_empty() { fail Refusal.no_pieces }
   check_distinct(pieces)
@@ -180,7 +198,11 @@ fn Book.split(edit self, lot: Str, pieces: [Portion]) {
     left -= piece.weight
   }
 
-  for piece in pieces {
+  for at, piece in pieces {
+    invariant @ids.get(lot) == parent and @lots.size == old @lots.size + at
+    invariant every done in 0..at { @stock.held[old @lots.size + done] == pieces[done].weight }
+    invariant is_split(lot, pieces[..at], @ids, @pedigree.limits)
+
     draw = Draw { lot: parent, weight: piece.weight }
     new = Lot { name: piece.lot, latest_test: @lots[parent].latest_test }
     _ = @add_lot(new, [@limit(:split_from(parent))], [draw])
@@ -189,6 +211,8 @@ fn Book.split(edit self, lot: Str, pieces: [Portion]) {
 
 // No ingredient's test says how the mixture germinates, so a blend starts with none.
 fn Book.blend(edit self, lot: Str, ingredients: [Portion]) {
+  claim if succeeds { is_blend(lot, ingredients, @ids, @pedigree.limits) }
+
   @check_is_new(lot)
   if ingredients.size < 2 { fail Refusal.too_few_ingredients }
   check_distinct(ingredients)

@@ -49,6 +49,8 @@ fn Field.limits(self, rules: Ladder, planted: Date) -> List<Limit> {
 }
 
 fn Book.plant(edit self, lot: Str, field: Str, seed: Portion, date: Date) {
+  claim if succeeds { is_crop(lot, seed.lot, @ids, @pedigree.limits) }
+
   @check_is_new(lot)
   history = @free_field(field).limits(@ladder, date)
   draw = @draw(seed)

@@ -1,6 +1,6 @@
 // Derives each lot's class. Everything in a lot's ancestry and its own record sets a limit on its
 // class, and the lot holds the lowest of those.
-import ./ladder { Rank, next_generation, uncertified }
+import ./ladder { Rank, next_generation }
 
 // Lots and events are both numbered from 0, in the order that they were logged.
 pub type LotId = Size
@@ -120,16 +120,4 @@ pub fn Pedigree.add_limit(edit self, lot: LotId, limit: Limit) {
 
     @ranks[id] = lowest_ceiling(@limits[id], @ranks)
   }
-}
-
-// What the pedigree means to a buyer. These hold at all times, whatever is found out later.
-pub proof fn no_lot_outranks_its_sources(pedigree: Pedigree, lot: LotId, limit: Limit) {
-  require lot < pedigree.ranks.size, pedigree.limits[lot].has(limit)
-
-  spec rank = pedigree.ranks[lot]
-
-  claim if limit.cause is :ingredient(source) { rank <= pedigree.ranks[source] }
-  claim if limit.cause is :split_from(source) { rank <= pedigree.ranks[source] }
-  claim if limit.cause is :grown_from(seed) { rank < pedigree.ranks[seed] or rank == uncertified }
-  claim if limit.cause is :inspection(allows) { rank <= allows }
 }

@@ -1,3 +1,4 @@
+import ./ladder { uncertified }
 import ./samples { breeder, certified, foundation, registered }
 
 fn pedigree_of(lots: [List<Cause>]) -> Pedigree {
