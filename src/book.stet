@@ -93,7 +93,7 @@ pub fn Book.record(edit self, event: Event) fails Refusal {
   @events.push(event)
 }
 
-spec fn Book.is_in_order(self, date: Date) -> Bool {
+pub spec fn Book.is_in_order(self, date: Date) -> Bool {
   if @events.last() is some(last) { last.date <= date } else { true }
 }
 
@@ -124,6 +124,8 @@ pub fn Book.test_verdict(self, id: LotId, on: Date) -> Verdict? {
 
 pub fn Book.id_of(self, lot: Str) -> LotId { @ids.get(lot) else fail Refusal.unknown_lot(lot) }
 
+pub fn Book.class_name(self, id: LotId) -> Text { @ladder.name_of(@pedigree.ranks[id]) }
+
 fn Book.id_of_seed(self, lot: Str) -> LotId {
   id = @id_of(lot)
   if not @lots[id].is_seed() { fail Refusal.not_harvested(lot) }
@@ -134,7 +136,7 @@ fn Book.rank_named(self, class: Str) -> Rank {
   @ladder.rank_of(class) else fail Refusal.unknown_class(class)
 }
 
-fn Book.check_date(self, date: Date) {
+pub fn Book.check_date(self, date: Date) {
   if @events.last() is some(last) and date < last.date { fail Refusal.out_of_order(last.date) }
 }
 

@@ -34,7 +34,7 @@ fn Field.limits(self, rules: Ladder, planted: Date) -> List<Limit> {
   var limits = List<Limit>()
   for clearing in @clearings {
     allowed = rules.best_after_rest(clearing.date, planted)
-    if allowed == rules.lowest_first.size { continue }  // It's too long ago to matter to any class.
+    if allowed == rules.top() { continue }  // It's too long ago to matter to any class.
 
     cause: Cause = if clearing.lot is some(lot) {
       :earlier_crop(lot, allowed)
@@ -46,6 +46,12 @@ fn Field.limits(self, rules: Ladder, planted: Date) -> List<Limit> {
   }
 
   limits
+}
+
+// The best class that a field's past allows a crop that's planted there on this date.
+pub fn Book.best_in_field(self, field: Str, planted: Date) -> Rank {
+  limits = @free_field(field).limits(@ladder, planted)
+  limits.map(limit => limit.cause.ceiling(@pedigree.ranks)).min() else @ladder.top()
 }
 
 fn Book.plant(edit self, lot: Str, field: Str, seed: Portion, date: Date) {

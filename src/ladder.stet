@@ -48,6 +48,8 @@ pub fn Ladder.new(highest_first: [Class]) -> Ladder {
   Ladder { lowest_first: highest_first.reversed() }
 }
 
+pub fn Ladder.top(self) -> Rank { @lowest_first.size }
+
 // Returns none for uncertified seed.
 pub fn Ladder.class(self, rank: Rank) -> read Class? {
   require rank <= @lowest_first.size

@@ -1,5 +1,7 @@
 // Values that several modules' tests share.
 import time { Date }
+import ./book { Book }
+import ./events { Action, Event, Portion }
 import ./ladder { Class, Ladder, Rank }
 
 pub const breeder: Rank = 4
@@ -32,4 +34,33 @@ pub fn usual_classes() -> List<Class> {
 
 pub fn usual_ladder() -> Ladder {
   Ladder.new(usual_classes()) catch _ { panic("the usual classes make a ladder") }
+}
+
+pub fn log(edit book: Book, date: Str, action: Action) {
+  book.record(Event { date: day(date), action })
+}
+
+pub fn part(lot: Str, weight: Int) -> Portion { Portion { lot, weight } }
+
+// It has 1,000 g each of Breeder seed, B, and Registered seed, R.
+pub fn stocked() -> Book {
+  var book = Book.new(usual_ladder())
+  log(edit book, "2020-01-01", :receive(part("B", 1000), "Breeder"))
+  log(edit book, "2020-01-01", :receive(part("R", 1000), "Registered"))
+  book
+}
+
+// It also has a field, North, whose rest began on 2020-01-01.
+pub fn farm() -> Book {
+  var book = stocked()
+  log(edit book, "2020-01-01", :open_field("North"))
+  book
+}
+
+// Grows 500 g in North from 10 g of seed, with two inspections that pass.
+pub fn grow(edit book: Book, year: Int, lot: Str, seed: Str) {
+  log(edit book, "{year}-04-01", :plant(lot, "North", part(seed, 10)))
+  log(edit book, "{year}-06-01", :inspect(lot, :passed))
+  log(edit book, "{year}-07-01", :inspect(lot, :passed))
+  log(edit book, "{year}-09-01", :harvest(part(lot, 500)))
 }

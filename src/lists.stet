@@ -1,0 +1,65 @@
+// What may be sold or replanted, and what needs testing. Lots come in the order they were logged.
+// A book can't look back, so each list refuses a date that's before its last event.
+import time { Date }
+import ./book { Book }
+import ./ladder { Rank, next_generation, uncertified }
+import ./pedigree { LotId }
+
+pub fn for_sale(book: Book, on: Date) -> List<LotId> {
+  claim succeeds == book.is_in_order(on)
+  claim if succeeds {
+    every id in 0..book.lots.size {
+      result.has(id) == (book.stock.held[id] > 0 and book.is_fit_for_sale(id, on))
+    }
+  }
+
+  book.check_date(on)
+  in_stock(book).filter(id => book.test_verdict(id, on) == :current)
+}
+
+// The lots that only a new germination test is keeping from sale.
+pub fn needing_tests(book: Book, on: Date) -> List<LotId> {
+  claim succeeds == book.is_in_order(on)
+  claim if succeeds {
+    every id in 0..book.lots.size {
+      result.has(id)
+        == (book.stock.held[id] > 0
+          and book.lots[id].is_seed()
+          and book.pedigree.ranks[id] != uncertified
+          and not book.is_fit_for_sale(id, on))
+    }
+  }
+
+  book.check_date(on)
+  in_stock(book).filter(id => book.test_verdict(id, on) is some(verdict) and verdict != :current)
+}
+
+pub data Prospect { seed: LotId, produces: Rank }
+
+// The lots whose crop would have a class, if it passed its inspections. With no field, this takes
+// it that the field has had all the rest that it needs.
+pub fn plantable(book: Book, on: Date, field: Str? = none) -> List<Prospect> {
+  book.check_date(on)
+  field_allows = if field is some(name) { book.best_in_field(name, on) } else { book.ladder.top() }
+
+  in_stock(book)
+    .map(seed => Prospect {
+      seed,
+      produces: min(next_generation(book.pedigree.ranks[seed]), field_allows),
+    })
+    .filter(prospect => prospect.produces != uncertified)
+}
+
+pub fn in_stock(book: Book) -> List<LotId> {
+  claim every id in result { id < book.lots.size }
+  claim every id in 0..book.lots.size {
+    result.has(id) == (book.lots[id].is_seed() and book.stock.held[id] > 0)
+  }
+
+  var ids = List<LotId>()
+  for id, lot in book.lots {
+    if lot.is_seed() and book.stock.held[id] > 0 { ids.push(id) }
+  }
+
+  ids
+}
