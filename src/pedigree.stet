@@ -54,7 +54,7 @@ spec fn is_lowest(rank: Int, limits: [Limit], ranks: [Rank]) -> Bool {
     })
 }
 
-fn lowest_ceiling(limits: [Limit], ranks: [Rank]) -> Rank {
+pub fn lowest_ceiling(limits: [Limit], ranks: [Rank]) -> Rank {
   require not limits.is_empty(), limits.all(limit => limit.cause.precedes(ranks.size))
   claim is_lowest(result, limits, ranks)
 

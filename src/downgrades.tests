@@ -1,0 +1,59 @@
+import ./book { Book }
+import ./samples { farm, grow, log, part }
+
+// Each downgrade, with the date of the event behind it.
+fn summary(book: Book) -> List<Text> {
+  all(book.pedigree).map(each => {
+    change = "{book.ladder.name_of(each.from)} to {book.ladder.name_of(each.to)}"
+    "{book.lots[each.lot].name}: {change}, {book.events[each.limit.event].date} in {book.lots[each.found_in].name}"
+  })
+}
+
+test "the usual step down isn't a downgrade, and nor is an expired test" {
+  var book = farm()
+  log(edit book, "2020-01-01", :germination("B", 99))
+  grow(edit book, 2023, "G1", "B")
+  grow(edit book, 2024, "G2", "G1")
+  log(edit book, "2024-10-01", :blend("M", [part("G2", 1), part("R", 1)]))
+  expect summary(book).is_empty()
+}
+
+test "every setback is listed, even one that a worse one hides" {
+  var book = farm()
+  log(edit book, "2022-04-01", :plant("G", "North", part("B", 10)))
+  log(edit book, "2022-06-01", :inspect("G", :no_better_than("Certified")))
+  log(edit book, "2022-09-01", :harvest(part("G", 500)))
+  expect summary(book) == [
+    "G: Foundation to Registered, 2020-01-01 in G",
+    "G: Foundation to Certified, 2022-06-01 in G",
+    "G: Foundation to Registered, 2022-09-01 in G",
+  ]
+}
+
+test "a blend is the event behind its own downgrade" {
+  var book = farm()
+  log(edit book, "2020-02-01", :blend("M", [part("B", 10), part("R", 10)]))
+  log(edit book, "2020-03-01", :split("M", [part("S", 1)]))
+  expect summary(book) == ["M: Breeder to Registered, 2020-02-01 in M"]
+  expect all(book.pedigree)[0].limit.cause == :ingredient(book.id_of("R"))
+}
+
+test "an inherited downgrade names the event in the ancestor's record" {
+  var book = farm()
+  grow(edit book, 2023, "G1", "B")
+  log(edit book, "2023-10-01", :split("G1", [part("S", 100)]))
+  grow(edit book, 2024, "G2", "S")
+  log(edit book, "2024-11-01", :inspect("G1", :no_better_than("Registered")))
+  expect summary(book) == [
+    "G1: Foundation to Registered, 2024-11-01 in G1",
+    "S: Foundation to Registered, 2024-11-01 in G1",
+    "G2: Registered to Certified, 2024-11-01 in G1",
+  ]
+}
+
+test "a blend doesn't inherit a downgrade that makes no difference to it" {
+  var book = farm()
+  grow(edit book, 2022, "G", "B")
+  log(edit book, "2022-10-01", :blend("M", [part("G", 10), part("R", 10)]))
+  expect summary(book) == ["G: Foundation to Registered, 2020-01-01 in G"]
+}
