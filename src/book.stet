@@ -80,7 +80,7 @@ pub fn Book.record(edit self, event: Event) fails Refusal {
     :split(lot, pieces) => @split(lot, pieces)
     :blend(lot, ingredients) => @blend(lot, ingredients)
     :discard(portion) => @stock.take_out(@draw(portion), :discarded)
-    :open_field(field) => @open_field(field, event.date)
+    :open_field(field, clear_since) => @open_field(field, clear_since, event.date)
     :other_crop(field) => @log_other_crop(field, event.date)
     :plant(lot, field, seed) => @plant(lot, field, seed, event.date)
     :inspect(lot, finding) => @inspect(lot, finding)

@@ -88,6 +88,13 @@ test "a field's unknown past, or another variety, limits the class until it has 
   }
 }
 
+test "a field that's taken on later brings the rest that it has already had" {
+  var book = stocked()
+  log(edit book, "2023-04-01", :open_field("North", day("2021-04-01")))
+  grow(edit book, 2023, "G", "B")
+  expect book.class_of("G") == "Registered"
+}
+
 test "a lower class of the same variety limits the crops after it, and not only the next" {
   var book = farm()
   grow(edit book, 2023, "C", "R")
@@ -142,7 +149,8 @@ test "an abandoned crop frees its field, and stays in its history" {
 test "fieldwork that makes no sense is refused" {
   var book = farm()
   on = "2023-04-01"
-  expect log(edit book, on, :open_field("North")) fails :field_exists("North")
+  expect log(edit book, on, :open_field("North", day(on))) fails :field_exists("North")
+  expect log(edit book, on, :open_field("East", day("2023-04-02"))) fails :not_yet_clear("East")
   expect log(edit book, on, :other_crop("Nroth")) fails :unknown_field("Nroth")
   expect log(edit book, on, :plant("G", "Nroth", part("B", 1))) fails :unknown_field("Nroth")
   expect log(edit book, on, :plant("R", "North", part("B", 1))) fails :lot_exists("R")

@@ -13,7 +13,7 @@ pub type Action =
   | split(lot: Text, pieces: List<Portion>)       // The pieces are new lots. The rest stays behind.
   | blend(lot: Text, ingredients: List<Portion>)  // The blend is a new lot.
   | discard(Portion)
-  | open_field(field: Text)                       // Before this date, it may have grown anything.
+  | open_field(field: Text, clear_since: Date)    // Before that, it may have grown anything.
   | other_crop(field: Text)                       // Other seed of the same crop came off the field.
   | plant(lot: Text, field: Text, seed: Portion)  // The new lot is empty until it's harvested.
   | inspect(lot: Text, Finding)
@@ -31,6 +31,7 @@ pub type Refusal =
   | unknown_field(Text)
   | lot_exists(Text)
   | field_exists(Text)
+  | not_yet_clear(field: Text)
   | listed_twice(Text)
   | no_pieces
   | too_few_ingredients
@@ -51,6 +52,7 @@ Refusal is Shown {
       :unknown_class(class) => "there's no class {class}"
       :unknown_field(field) => "there's no field {field}"
       :field_exists(field) => "there's already a field {field}"
+      :not_yet_clear(field) => "{field} can't be clear since a date that's still to come"
       :lot_exists(lot) => "there's already a lot {lot}"
       :listed_twice(lot) => "{lot} is listed twice"
       :no_pieces => "a split needs at least one piece"

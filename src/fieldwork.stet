@@ -16,11 +16,12 @@ fn Book.field(self, name: Str) -> edit Field {
   @fields.get(name) else panic("the field was checked, and none is ever removed")
 }
 
-// Nothing is known of the field before this date, so its rest starts here.
-fn Book.open_field(edit self, name: Str, date: Date) {
+// Nothing is known of the field before `clear_since`, so its rest starts then.
+fn Book.open_field(edit self, name: Str, clear_since: Date, date: Date) {
   if @fields.has(name) { fail Refusal.field_exists(name) }
+  if clear_since > date { fail Refusal.not_yet_clear(name) }
 
-  @fields[name] = Field { clearings: [Clearing { date, event: @events.size }] }
+  @fields[name] = Field { clearings: [Clearing { date: clear_since, event: @events.size }] }
 }
 
 fn Book.log_other_crop(edit self, field: Str, date: Date) {

@@ -71,7 +71,8 @@ fn field_allows(log: [Event], count: Int, field: Str, planted: Date) -> Int {
   var past = List<(Date, Int)>()
   for event in log[..count] {
     match event.action {
-      :open_field(name) | :other_crop(name) if name == field => past.push((event.date, 0))
+      :open_field(name, since) if name == field => past.push((since, 0))
+      :other_crop(name) if name == field => past.push((event.date, 0))
       :harvest(Portion { lot, .. }) | :abandon(lot) if field_of(log, lot) == field =>
         past.push((event.date, rank(log, lot)))
       else => {}
@@ -153,7 +154,7 @@ fn is_free(log: [Event], field: Str) -> Bool {
 // The steps only name lots, fields and classes that exist, and give new lots new names.
 fn is_allowed(log: [Event], event: Event) -> Bool {
   match event.action {
-    :receive(_, _) | :open_field(_) => true
+    :receive(_, _) | :open_field(_, _) => true
     :split(lot, pieces) => pieces.sum(piece => Int(piece.weight)) <= grams(log, lot)
     :blend(_, parts) =>
       parts[0].lot != parts[1].lot and parts.all(each => each.weight <= grams(log, each.lot))
@@ -248,7 +249,7 @@ fn check_lots(book: Book, log: [Event], on: Date) {
     expect match (downgrade.limit.cause, log[downgrade.limit.event].action) {
       (:ingredient(_), :blend(name, _)) | (:inspection(_), :inspect(name, _)) => name == lot
       (:few_inspections(_), :harvest(portion)) => portion.lot == lot
-      (:other_crop(_), :other_crop(field) | :open_field(field)) => field_of(log, lot) == field
+      (:other_crop(_), :other_crop(field) | :open_field(field, _)) => field_of(log, lot) == field
       (:earlier_crop(_, _), :harvest(Portion { lot: name, .. }) | :abandon(name)) =>
         field_of(log, name) == field_of(log, lot)
       else => false
@@ -260,9 +261,9 @@ test "a book agrees with a model that rereads its events" (seed: Int) {
   var rng = random.new(seed), book = Book.new(usual_ladder()), log = List<Event>()
   var date = day("2020-01-31")
   for action in [
-    Action.open_field("F0"),
-    :open_field("F1"),
-    :open_field("F2"),
+    Action.open_field("F0", date),
+    :open_field("F1", day("2019-08-31")),
+    :open_field("F2", day("2010-01-01")),
     :receive(part("L0", 500), "Breeder"),
   ] {
     book.record(Event { date, action })

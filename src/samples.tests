@@ -53,7 +53,7 @@ pub fn stocked() -> Book {
 // It also has a field, North, whose rest began on 2020-01-01.
 pub fn farm() -> Book {
   var book = stocked()
-  log(edit book, "2020-01-01", :open_field("North"))
+  log(edit book, "2020-01-01", :open_field("North", day("2020-01-01")))
   book
 }
 
