@@ -1,0 +1,173 @@
+// Reads a book from text: the classes, highest first, and then one event on each line.
+import time { Date }
+import ./book { Book }
+import ./events { Action, Event, Finding, Portion }
+import ./ladder { Class, Ladder, Months, Percent, Years }
+import ./stock { Weight }
+
+pub type Kilograms = Decimal(3)
+
+// `text` is the line as it was written, with its comment.
+pub data Entry { line_number: Int, text: Text, event: Event }
+
+// An EventId in this journal's book is a position in `entries`.
+pub data Journal { ladder: Ladder, entries: List<Entry> }
+
+// There's no line number if the ladder as a whole is at fault.
+pub data Error { line_number: Int?, message: Text }
+
+Error is Shown {
+  fn text(self) -> Text {
+    if @line_number is some(number) { "line {number}: {@message}" } else { @message }
+  }
+}
+
+data Expected { what: Text }
+
+pub fn parse(text: Str) -> Journal fails Error {
+  var classes = List<Class>(), entries = List<Entry>()
+  for index, line in text.trim_prefix("\u{feff}").lines() {
+    line_number = index + 1
+    words = words_of(line)
+    first = words.first() else continue
+    {
+      if first != "class" {
+        entries.push(Entry { line_number, text: line.trim(), event: parse_event(words) })
+      } else if entries.is_empty() {
+        classes.push(parse_class(words))
+      } else {
+        fail Expected { what: "every class to come before the first event" }
+      }
+    } catch e {
+      fail Error { line_number, message: "expected {e.what}" }
+    }
+  }
+
+  ladder = Ladder.new(classes) catch e { fail Error { line_number: none, message: e.text() } }
+  Journal { ladder, entries }
+}
+
+// The book as it stood at the end of a day. Later events are left out, but they're still checked.
+pub fn Journal.book_on(self, on: Date) -> Book fails Error {
+  var book = Book.new(@ladder), as_it_stood: Book? = none
+  for entry in @entries {
+    if entry.event.date > on and as_it_stood is none { as_it_stood = book }
+    book.record(entry.event) catch e {
+      fail Error { line_number: entry.line_number, message: e.text() }
+    }
+  }
+
+  as_it_stood else book
+}
+
+// A comment starts with a word that begins with #, so a name such as Bin#4 can have one inside it.
+fn words_of(line: Str) -> List<Str> {
+  var words = line.words().list()
+  if words.find_where(word => word.starts_with("#")) is some(comment) { words.truncate(comment) }
+  words
+}
+
+fn parse_class(words: [Str]) -> Class {
+  [
+    _,
+    name,
+    "rest-years",
+    rest,
+    "inspections",
+    count,
+    "germination",
+    least,
+    "test-months",
+    months,
+  ] = words else fail Expected {
+    what: "class NAME rest-years N inspections N germination N% test-months N",
+  }
+
+  Class {
+    name,
+    rest_years: Years.of(parse_count(rest)) else fail Expected { what: "at most 10000 years" },
+    inspections: parse_count(count),
+    min_germination: parse_percent(least),
+    test_months: Months.of(parse_count(months)) else fail Expected { what: "1 to 120000 months" },
+  }
+}
+
+fn parse_event(words: [Str]) -> Event {
+  Event { date: parse_date(words[0]), action: parse_action(words[1..]) }
+}
+
+fn parse_action(words: [Str]) -> Action {
+  match words {
+    ["field", field, "clear-since", date] => :open_field(field, parse_date(date))
+    ["other-crop", field] => :other_crop(field)
+    ["receive", lot, weight, "as", class] => :receive(parse_portion(lot, weight), class)
+    ["plant", lot, "in", field, "from", seed, weight] =>
+      :plant(lot, field, parse_portion(seed, weight))
+    ["inspect", lot, "pass"] => :inspect(lot, Finding.passed)
+    ["inspect", lot, "fail"] => :inspect(lot, Finding.failed)
+    ["inspect", lot, "as", class] => :inspect(lot, Finding.no_better_than(class))
+    ["harvest", lot, weight] => :harvest(parse_portion(lot, weight))
+    ["abandon", lot] => :abandon(lot)
+    ["test", lot, percent] => :germination(lot, parse_percent(percent))
+    ["split", lot, "into", ..] if words.size % 2 == 1 => :split(lot, parse_portions(words[3..]))
+    ["blend", lot, "from", ..] if words.size % 2 == 1 => :blend(lot, parse_portions(words[3..]))
+    ["sell", lot, weight] => :sell(parse_portion(lot, weight))
+    ["discard", lot, weight] => :discard(parse_portion(lot, weight))
+    else => fail Expected { what: form_of(words.first() else "") }
+  }
+}
+
+table form_of(verb: Str) -> Str {
+  "field"      => "field FIELD clear-since DATE"
+  "other-crop" => "other-crop FIELD"
+  "receive"    => "receive LOT WEIGHT as CLASS"
+  "plant"      => "plant LOT in FIELD from LOT WEIGHT"
+  "inspect"    => "inspect LOT pass, inspect LOT fail or inspect LOT as CLASS"
+  "harvest"    => "harvest LOT WEIGHT"
+  "abandon"    => "abandon LOT"
+  "test"       => "test LOT N%"
+  "split"      => "split LOT into LOT WEIGHT ..."
+  "blend"      => "blend LOT from LOT WEIGHT LOT WEIGHT ..."
+  "sell"       => "sell LOT WEIGHT"
+  "discard"    => "discard LOT WEIGHT"
+  else         => "field, other-crop, receive, plant, inspect, harvest, abandon, test, split, blend, sell or discard"
+}
+
+fn parse_portions(words: [Str]) -> List<Portion> {
+  words.chunks(2).map(pair => parse_portion(pair[0], pair[1]))
+}
+
+fn parse_portion(lot: Str, weight: Str) -> Portion {
+  Portion {
+    lot,
+    weight: parse_weight(weight) else fail Expected {
+      what: "a weight of 1 or more whole grams, such as 250g or 12.5kg, but found {weight}",
+    },
+  }
+}
+
+// Nothing is rounded, so a part of a gram is refused.
+fn parse_weight(word: Str) -> Weight? {
+  if word.strip_suffix("kg") is some(number) {
+    return Weight.of((try Kilograms.read(number)).units)
+  }
+
+  Weight.of(try (try word.strip_suffix("g")).to_int())
+}
+
+fn parse_date(word: Str) -> Date {
+  Date.read(word) else fail Expected { what: "a date such as 2026-04-30, but found {word}" }
+}
+
+fn parse_count(word: Str) -> Size {
+  if word.to_int() is some(number) and Size.of(number) is some(count) { return count }
+  fail Expected { what: "a count, but found {word}" }
+}
+
+fn parse_percent(word: Str) -> Percent {
+  if word.strip_suffix("%")?.to_int() is some(number) and Percent.of(number) is some(percent) {
+    return percent
+  }
+
+  fail Expected { what: "a whole percentage from 0% to 100%, but found {word}" }
+}

@@ -1,0 +1,103 @@
+import ./downgrades
+import ./samples { day, part }
+
+const classes = """
+  class Top rest-years 3 inspections 2 germination 80% test-months 12
+  class Low rest-years 1 inspections 0 germination 85% test-months 6
+
+  """
+
+const every_form = """
+  2020-01-01 field North clear-since 2015-06-30
+  2020-01-01 other-crop North
+  2020-01-01 receive A 1.5kg as Top
+  2022-01-01 plant G in North from A 10g
+  2022-01-01 inspect G pass
+  2022-01-01 inspect G fail
+  2022-01-01 inspect G as Low
+  2022-01-01 harvest G 2kg
+  2022-01-01 plant H in North from A 10g
+  2022-01-01 abandon H
+  2022-01-01 test A 91%
+  2022-01-01 split A into B 5g C 0.006kg
+  2022-01-01 blend M from B 1g C 2g
+  2022-01-01 sell A 3g
+  2022-01-01 discard A 4g
+  """
+
+fn complaint(text: Str) -> Text {
+  _ = parse(text).book_on(day("2000-01-01")) catch e { return e.text() }
+  "none"
+}
+
+test "every form of line is read" {
+  journal = parse(classes + every_form)
+  expect journal.ladder.lowest_first[1]
+    == Class { name: "Top", rest_years: 3, inspections: 2, min_germination: 80, test_months: 12 }
+
+  expected: List<Action> = [
+    :open_field("North", day("2015-06-30")),
+    :other_crop("North"),
+    :receive(part("A", 1500), "Top"),
+    :plant("G", "North", part("A", 10)),
+    :inspect("G", :passed),
+    :inspect("G", :failed),
+    :inspect("G", :no_better_than("Low")),
+    :harvest(part("G", 2000)),
+    :plant("H", "North", part("A", 10)),
+    :abandon("H"),
+    :germination("A", 91),
+    :split("A", [part("B", 5), part("C", 6)]),
+    :blend("M", [part("B", 1), part("C", 2)]),
+    :sell(part("A", 3)),
+    :discard(part("A", 4)),
+  ]
+  expect journal.entries.map(entry => entry.event.action) == expected
+}
+
+test "comments, blank lines and a Windows editor's marks are passed over" {
+  journal = parse("\u{feff}{classes}\r\n# A note\r\n 2020-01-01\treceive Bin#4 1g as Top # why\r\n")
+  expect journal.entries.map(entry => (entry.line_number, entry.event.action))
+    == [(5, Action.receive(part("Bin#4", 1), "Top"))]
+}
+
+test "a weight is exact, or it's refused" (grams: Weight) {
+  expect parse_weight("{grams}g") == grams
+  expect parse_weight("{grams / 1000}.{(grams % 1000).zero_pad(3)}kg") == grams
+}
+
+expect parse_weight(each("5", "g", "kg", "0g", "-1kg", "1.5g", "1.0005kg", "1,000kg", "1e16kg"))
+  is none
+
+test "a book can be seen as it stood on an earlier day" {
+  journal = parse(classes + every_form)
+  expect journal.book_on(day("2019-12-31")).events.size == 0
+  expect journal.book_on(day("2021-12-31")).stock.held == [1500]
+  expect journal.book_on(day("2022-01-01")).events.size == 15
+}
+
+test "a mistake is reported with its line, even if it's after the day that was asked for" {
+  expect complaint("") == "the ladder needs at least one class"
+  expect complaint(classes + classes) == "the class name Top is taken"
+  expect complaint("class Top").starts_with("line 1: expected class NAME rest-years")
+  expect complaint(classes.replace("months 6", "months 0")) == "line 2: expected 1 to 120000 months"
+  expect complaint(classes.replace("years 3", "years -3"))
+    == "line 1: expected a count, but found -3"
+  expect complaint("{classes}2020-01-01 abandon A\n{classes}")
+    == "line 4: expected every class to come before the first event"
+  expect complaint("{classes}2021-02-29 abandon A")
+    == "line 3: expected a date such as 2026-04-30, but found 2021-02-29"
+  expect complaint("{classes}2020-01-01").starts_with("line 3: expected field, other-crop,")
+  expect complaint("{classes}2020-01-01 split A into B")
+    == "line 3: expected split LOT into LOT WEIGHT ..."
+  expect complaint("{classes}2020-01-01 test A 101%").ends_with("but found 101%")
+  expect complaint("{classes}2020-01-01 sell A 1g") == "line 3: there's no lot A"
+}
+
+test "a damaged journal is read or refused, and never panics" (position: u16, new_byte: u8?) {
+  var bytes = copy (classes + every_form).bytes
+  index = Int(position) % bytes.size
+  if new_byte is some(byte) { bytes[index] = byte } else { bytes.truncate(index) }
+  book = parse(bytes.utf8_lossy()).book_on(day("2030-01-01")) catch _ { return }
+  _ = downgrades.all(book.pedigree)
+}
