@@ -1,0 +1,104 @@
+// The tables that the command prints.
+import time { Date }
+import unicode
+import ./book { Book }
+import ./downgrades { Downgrade }
+import ./journal { Entry, Kilograms }
+import ./lists
+import ./pedigree { LotId }
+
+// Every lot, and then where the seed came from and went.
+pub fn lots(book: Book) -> Text {
+  var rows = List<List<Text>>()
+  for id, lot in book.lots {
+    state = match lot.stage {
+      :stored | :harvested => if book.stock.held[id] == 0 { "used up" } else { "in stock" }
+      :growing(field, _) => "growing in {field}"
+      :abandoned => "abandoned"
+    }
+
+    rows.push(lot_cells(book, id) + [state])
+  }
+
+  totals = book.stock.totals
+  balance: List<List<Text>> = [
+    ["received", kilograms(totals.received)],
+    ["harvested", kilograms(totals.harvested)],
+    ["planted", kilograms(-totals.planted)],
+    ["sold", kilograms(-totals.sold)],
+    ["discarded", kilograms(-totals.discarded)],
+    ["in stock", kilograms(book.stock.held.sum())],
+  ]
+
+  lot_table(["STATE"], rows, "There are no lots.")
+    + "\n"
+    + unicode.format_table(balance, [:left, :right])
+}
+
+pub fn saleable(book: Book, on: Date) -> Text {
+  rows = lists.for_sale(book, on).map(id => lot_cells(book, id) + test_cells(book, id))
+  lot_table(["LAST TEST", "EXPIRY"], rows, "Nothing may be sold.")
+}
+
+pub fn retest(book: Book, on: Date) -> Text {
+  rows = lists.needing_tests(book, on).map(id => {
+    verdict = book.test_verdict(id, on) else panic("only a lot with a class needs a test")
+    lot_cells(book, id) + test_cells(book, id) + ["{verdict.meaning}"]
+  })
+
+  lot_table(["LAST TEST", "EXPIRY", "WHY"], rows, "Nothing needs testing.")
+}
+
+pub fn plantable(book: Book, on: Date, field: Str?) -> Text {
+  rows = lists.plantable(book, on, field)
+    .map(each => lot_cells(book, each.seed) + [book.ladder.name_of(each.produces)])
+  lot_table(["PRODUCES"], rows, "Nothing would produce certified seed.")
+}
+
+// Each downgrade takes two lines: what happened, and the journal's line that's behind it.
+pub fn downgrade_list(book: Book, entries: [Entry]) -> Text {
+  var rows = List<List<Text>>()
+  for each in downgrades.all(book.pedigree) {
+    change = "{book.ladder.name_of(each.from)} to {book.ladder.name_of(each.to)}"
+    entry = entries[each.limit.event]
+    rows.push([book.lots[each.lot].name, "{change}: {reason(book, each)}"])
+    rows.push(["", "  line {entry.line_number}: {entry.text.words().list().join(" ")}"])
+  }
+
+  if rows.is_empty() { "No lot has been downgraded.\n" } else { unicode.format_table(rows, []) }
+}
+
+fn reason(book: Book, downgrade: Downgrade) -> Text {
+  what = match downgrade.limit.cause {
+    :ingredient(lot) => "blended with {book.lots[lot].name}"
+    :earlier_crop(lot, _) =>
+      "planted too soon after {book.lots[lot].name}, which is {book.class_name(lot)}"
+    :other_crop(_) => "planted before the field had rested"
+    :inspection(_) => "lowered by an inspection"
+    :few_inspections(_) => "harvested with too few inspections"
+    :received_as(_) | :split_from(_) | :grown_from(_) => panic("a lot's only origin can't lower it")
+  }
+
+  if downgrade.found_in == downgrade.lot { return what }
+  "it comes from {book.lots[downgrade.found_in].name}, which was {what}"
+}
+
+fn kilograms(grams: Int) -> Text { "{Kilograms.units(grams).text()} kg" }
+
+fn lot_cells(book: Book, id: LotId) -> List<Text> {
+  [book.lots[id].name, book.class_name(id), kilograms(book.stock.held[id])]
+}
+
+fn test_cells(book: Book, id: LotId) -> List<Text> {
+  test = book.lots[id].latest_test else return ["-", "-"]
+  class = book.ladder.class(book.pedigree.ranks[id]) else panic("only a lot with a class is listed")
+  expiry = if test.expiry(class) is some(date) { "{date}" } else { "after 9999" }
+  ["{test.percent}% on {test.date}", expiry]
+}
+
+// Each row starts with `lot_cells`, and `headings` are for the cells after those.
+fn lot_table(headings: List<Text>, rows: List<List<Text>>, if_empty: Str) -> Text {
+  if rows.is_empty() { return "{if_empty}\n" }
+  first: List<Text> = ["LOT", "CLASS", "WEIGHT"]
+  unicode.format_table([first + headings] + rows, [:left, :left, :right])
+}
