@@ -1,0 +1,46 @@
+#!/bin/sh
+# Runs each command on a journal far larger than a real one: 50 seasons of 500 fields, which make
+# over 100,000 lots. A finding at the very end lowers the first crop, and so all that came from it.
+set -eu
+
+awk 'BEGIN {
+  print "class Breeder rest-years 3 inspections 1 germination 70% test-months 24"
+  print "class Foundation rest-years 3 inspections 1 germination 80% test-months 12"
+  print "class Registered rest-years 2 inspections 1 germination 85% test-months 9"
+  print "class Certified rest-years 1 inspections 1 germination 85% test-months 9"
+  for (f = 0; f <= 500; f++) print "1999-01-01 field P" f " clear-since 1990-01-01"
+  print "1999-01-01 receive B 1kg as Breeder"
+  print "1999-04-01 plant F in P500 from B 1kg"
+  print "1999-07-01 inspect F pass"
+  print "1999-09-01 harvest F 25000kg"
+  for (y = 2000; y < 2050; y++) {
+    for (f = 0; f < 500; f++) print y "-04-01 plant G" y "." f " in P" f " from F 1kg"
+    for (f = 0; f < 500; f++) {
+      lot = "G" y "." f
+      print y "-09-01 inspect " lot " pass"
+      print y "-09-01 harvest " lot " 30kg"
+      print y "-09-01 split " lot " into " lot "a 10kg " lot "b 10kg"
+      print y "-09-01 blend " lot "m from " lot "a 10kg " lot "b 1g"
+      print y "-09-01 test " lot "m 90%"
+    }
+  }
+  print "2049-10-01 inspect F as Registered"
+}' > journal
+
+report() { "$PROGRAM" journal "$1" --on 2049-12-31 > "$1"; }
+
+report lots
+[ "$(grep -c '^G.* Certified ' lots)" = 100000 ]
+grep -q '^in stock  *750000.000 kg$' lots
+
+report saleable
+[ "$(grep -c '^G' saleable)" = 500 ]
+
+report retest
+[ "$(grep -c '^G' retest)" = 74500 ]
+
+report plantable
+grep -qx 'Nothing would produce certified seed.' plantable
+
+report downgrades
+[ "$(grep -c '^G.*it comes from F, which was lowered by an inspection$' downgrades)" = 100000 ]
