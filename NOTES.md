@@ -14,3 +14,21 @@
 4. No seed is sold without a class and a current, passing germination test. A test never changes a class.
 5. Splitting and blending conserve weight to the gram, and nobody takes more from a lot than it holds.
 6. An event that is refused changes nothing.
+
+## Other rules
+- A book is about one variety. Names are case-sensitive, and a lot's name can't be used again.
+- Events on the same day count in the order they were logged. A report for an earlier day leaves out later events and says so, but a mistake in them is still an error.
+- Weights are whole grams, and an event moves at least one. A part of a gram is refused, never rounded.
+- A planting takes seed from one lot, and a field holds one crop at a time.
+- To hold a class, a crop also has to meet the rest and inspection rules of every class below it.
+- Rest runs from the day that the earlier crop left the field to the day of planting. An abandoned crop counts too, with the class that it held while it stood.
+- A crop that breaks a field rule, or has too few inspections, isn't refused. It takes the best class whose rules it meets.
+- The worst inspection stands. Every inspection of the standing crop counts toward the number required, whatever it found.
+- An inspection that's logged after the harvest doesn't count toward that number, but can still lower the class. Then every lot that came from that one follows, and so may later crops in its field. Sales already made stand.
+- The latest germination test counts, and it's judged by the class that the lot holds now.
+- A test expires on the same day of the month, or on the last day of a shorter month. The lot can't be sold on that day.
+- A piece of a split keeps the test that its lot had at the time, and later tests of either don't cover the other. A blend or a harvest needs a test of its own.
+- Seed may be planted with no current test. Uncertified seed and the lowest class may be planted too, but aren't listed for it, since their crop is uncertified.
+- Uncertified seed can't be sold and needs no test. Log it as discarded if it leaves as grain.
+- The usual step between generations isn't listed as a downgrade. A blend lists each ingredient that's below its best one. An inherited downgrade names only the worst setback of the nearest ancestor that had one.
+- A book refuses seed once the grams that it has received and harvested would pass 2^63 - 1.
