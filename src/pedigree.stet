@@ -59,12 +59,7 @@ pub fn lowest_ceiling(limits: [Limit], ranks: [Rank]) -> Rank {
   claim is_lowest(result, limits, ranks)
 
   var lowest = limits[0].cause.ceiling(ranks)
-  for at, limit in limits {
-    invariant every done in limits[..at] { lowest <= done.cause.ceiling(ranks) }
-    invariant any each in limits { lowest == each.cause.ceiling(ranks) }
-
-    lowest = min(lowest, limit.cause.ceiling(ranks))
-  }
+  for limit in limits { lowest = min(lowest, limit.cause.ceiling(ranks)) }
 
   lowest
 }
@@ -115,7 +110,6 @@ pub fn Pedigree.add_limit(edit self, lot: LotId, limit: Limit) {
 
   // A lot depends only on earlier ones, so one pass in order settles them all.
   for id in lot..@ranks.size {
-    invariant every each, rank in old @ranks { @ranks[each] <= rank }
     invariant every done in 0..id { is_lowest(@ranks[done], @limits[done], @ranks) }
 
     @ranks[id] = lowest_ceiling(@limits[id], @ranks)

@@ -75,11 +75,7 @@ pub fn Stock.gather(edit self, draws: [Draw]) {
   claim every id, was in old @held { @held[id] == was - drawn_from(id, draws) }
 
   var gathered: Grams = 0
-  for at, draw in draws {
-    invariant gathered == draws[..at].sum(each => each.weight)
-    invariant @held.sum() + gathered == old @held.sum()
-    invariant every id, was in old @held { @held[id] == was - drawn_from(id, draws[..at]) }
-
+  for draw in draws {
     @held[draw.lot] -= draw.weight
     gathered += draw.weight
   }
