@@ -1,4 +1,4 @@
-import ./samples { day, farm, grow, log, part, stocked }
+import ./samples { day, farm, grow, log, part, stocked, usual_classes }
 
 fn Book.class_of(self, lot: Str) -> Text { @class_name(@id_of(lot)) }
 fn Book.grams_of(self, lot: Str) -> Int { @stock.held[@id_of(lot)] }
@@ -103,6 +103,23 @@ test "a lower class of the same variety limits the crops after it, and not only 
   grow(edit book, 2029, "G3", "B")
   expect ["C", "G1", "G2", "G3"].map(lot => book.class_of(lot)).join(" ")
     == "Certified Certified Certified Registered"
+}
+
+test "a class that the earlier crop held needs no rest, even as a step to a higher class" {
+  var classes = usual_classes()
+  classes[3].rest_years = 5  // Certified now needs a longer rest than the classes above it.
+
+  var book = Book.new(Ladder.new(classes))
+  log(edit book, "2020-01-01", :open_field("North", day("2000-01-01")))
+  log(edit book, "2020-01-01", :receive(part("B", 1000), "Breeder"))
+  log(edit book, "2020-01-01", :receive(part("R", 1000), "Registered"))
+  grow(edit book, 2020, "C", "R")
+  grow(edit book, 2023, "G", "B")
+  expect book.class_of("C") == "Certified" and book.class_of("G") == "Registered"
+
+  // Once the earlier crop turns out not to be Certified, that class does need its rest.
+  log(edit book, "2023-10-01", :inspect("C", :failed))
+  expect book.class_of("G") == "uncertified"
 }
 
 test "the worst inspection stands" {

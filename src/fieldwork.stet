@@ -38,7 +38,7 @@ fn Field.limits(self, rules: Ladder, planted: Date) -> List<Limit> {
     if allowed == rules.top() { continue }  // It's too long ago to matter to any class.
 
     cause: Cause = if clearing.lot is some(lot) {
-      :earlier_crop(lot, allowed)
+      :earlier_crop(lot, rules.rested(clearing.date, planted))
     } else {
       :other_crop(allowed)
     }

@@ -91,6 +91,23 @@ pub fn Ladder.best_after_rest(self, cleared: Date, planted: Date) -> Rank {
   ) else @lowest_first.size
 }
 
+// For each class, lowest first, whether a field that was cleared on that day has had its rest.
+pub fn Ladder.rested(self, cleared: Date, planted: Date) -> List<Bool> {
+  @lowest_first.map(class => calendar.has_passed(class.rest_years * 12, cleared, planted))
+}
+
+// The best class that may follow a crop of this variety, whose rank is `earlier`. Its volunteers do
+// no harm to a class that it held itself, so only the classes above it have to be `rested`.
+pub fn best_after_crop(earlier: Rank, rested: [Bool]) -> Rank {
+  claim earlier <= result <= max(earlier, rested.size)
+  claim every below in earlier..result { rested[below] }
+  claim if result < rested.size { not rested[result] }
+
+  var best = earlier
+  while best < rested.size and rested[best] { best += 1 }
+  best
+}
+
 // The best class for a crop that was inspected this often. It too meets the rules of those below.
 pub fn Ladder.best_after_inspections(self, count: Size) -> Rank {
   claim result <= @lowest_first.size

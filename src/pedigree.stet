@@ -1,6 +1,6 @@
 // Derives each lot's class. Everything in a lot's ancestry and its own record sets a limit on its
 // class, and the lot holds the lowest of those.
-import ./ladder { Rank, next_generation }
+import ./ladder { Rank, best_after_crop, next_generation }
 
 // Lots and events are both numbered from 0, in the order that they were logged.
 pub type LotId = Size
@@ -11,8 +11,8 @@ pub type Cause =
   | split_from(LotId)
   | ingredient(LotId)
   | grown_from(LotId)
-  | earlier_crop(lot: LotId, rest_allows: Rank)  // It grew in the same field.
-  | other_crop(rest_allows: Rank)                // Another variety did, or may have.
+  | earlier_crop(lot: LotId, rested: List<Bool>)  // It grew in the same field.
+  | other_crop(rest_allows: Rank)                 // Another variety did, or may have.
   | inspection(allows: Rank)
   | few_inspections(allow: Rank)
 
@@ -38,8 +38,7 @@ pub fn Cause.ceiling(self, ranks: [Rank]) -> Rank {
   match self {
     :split_from(lot) | :ingredient(lot) => ranks[lot]
     :grown_from(seed) => next_generation(ranks[seed])
-    // Volunteers from an earlier crop do no harm to a class that it held itself.
-    :earlier_crop(lot, rest_allows) => max(ranks[lot], rest_allows)
+    :earlier_crop(lot, rested) => best_after_crop(ranks[lot], rested)
     :received_as(rank) | :other_crop(rank) | :inspection(rank) | :few_inspections(rank) => rank
   }
 }

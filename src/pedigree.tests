@@ -33,7 +33,7 @@ test "a late finding reaches every descendant, and the next crop in the field" {
     [:split_from(1)],
     [:grown_from(2)],
     [:ingredient(0), :ingredient(2)],
-    [:grown_from(0), :earlier_crop(1, certified)],
+    [:grown_from(0), :earlier_crop(1, [true, false, false, false])],
   ])
   expect pedigree.ranks == [breeder, foundation, foundation, registered, foundation, foundation]
 
