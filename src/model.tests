@@ -12,6 +12,8 @@ import ./samples { day, part, usual_classes }
 // The classes are highest first, as the seed manager gives them.
 data Model { classes: List<Class>, log: List<Event> = [] }
 
+type Ranks = Map<Text, Int>
+
 fn Model.class(self, rank: Int) -> Class { @classes[@classes.size - rank] }
 
 fn Model.class_name(self, rank: Int) -> Text {
@@ -62,35 +64,36 @@ fn Model.grams(self, lot: Str) -> Int {
   })
 }
 
-// With `is_lucky`, nothing ever goes wrong in a field.
-fn Model.rank(self, lot: Str, is_lucky: Bool = false) -> Int {
+// Every lot's rank, oldest first. With `is_lucky`, nothing ever goes wrong in a field.
+fn Model.ranks(self, is_lucky: Bool = false) -> Ranks {
+  var ranks = Ranks()
   for at, event in @log {
     match event.action {
-      :receive(portion, class) if portion.lot == lot => return @rank_named(class)
-      :split(from, pieces) if weight_of(lot, pieces) > 0 => return @rank(from, is_lucky)
-      :blend(into, parts) if into == lot =>
-        return parts.map(each => @rank(each.lot, is_lucky)).min() else panic("an ingredient")
-      :plant(crop, field, seed) if crop == lot => {
-        best = max(@rank(seed.lot, is_lucky) - 1, 0)
-        if is_lucky { return best }
-        return min(best, min(@field_allows(at, field, event.date), @inspections_allow(lot)))
+      :receive(portion, class) => ranks[portion.lot] = @rank_named(class)
+      :split(from, pieces) => for piece in pieces { ranks[piece.lot] = ranks[from] }
+      :blend(lot, parts) =>
+        ranks[lot] = parts.map(each => ranks[each.lot]).min() else panic("an ingredient")
+      :plant(lot, field, seed) => {
+        best = max(ranks[seed.lot] - 1, 0)
+        allowed = min(@field_allows(at, field, event.date, ranks), @inspections_allow(lot))
+        ranks[lot] = if is_lucky { best } else { min(best, allowed) }
       }
       else => {}
     }
   }
 
-  panic("every lot was logged")
+  ranks
 }
 
 // The best class for a planting that follows the first `count` events.
-fn Model.field_allows(self, count: Int, field: Str, planted: Date) -> Int {
+fn Model.field_allows(self, count: Int, field: Str, planted: Date, ranks: Ranks) -> Int {
   var past = List<(Date, Int)>()
   for event in @log[..count] {
     match event.action {
       :open_field(name, since) if name == field => past.push((since, 0))
       :other_crop(name) if name == field => past.push((event.date, 0))
       :harvest(Portion { lot, .. }) | :abandon(lot) if @field_of(lot) == field =>
-        past.push((event.date, @rank(lot)))
+        past.push((event.date, ranks[lot]))
       else => {}
     }
   }
@@ -142,8 +145,7 @@ fn latest_test(log: [Event], lot: Str) -> (Date, Int)? {
   none
 }
 
-fn Model.is_fit(self, lot: Str, on: Date) -> Bool {
-  class = @rank(lot)
+fn Model.is_fit(self, lot: Str, class: Int, on: Date) -> Bool {
   (date, percent) = latest_test(@log, lot) else return false
   class > 0
     and percent >= @class(class).min_germination
@@ -172,7 +174,8 @@ fn Model.is_allowed(self, event: Event) -> Bool {
     :blend(_, parts) =>
       parts[0].lot != parts[1].lot and parts.all(each => each.weight <= @grams(each.lot))
     :discard(portion) => portion.weight <= @grams(portion.lot)
-    :sell(portion) => portion.weight <= @grams(portion.lot) and @is_fit(portion.lot, event.date)
+    :sell(portion) => portion.weight <= @grams(portion.lot)
+      and @is_fit(portion.lot, @ranks()[portion.lot], event.date)
     :other_crop(field) => @is_free(field)
     :plant(_, field, seed) => @is_free(field) and seed.weight <= @grams(seed.lot)
     :inspect(lot, _) => @field_of(lot) is not none
@@ -217,32 +220,69 @@ fn next_actions(edit rng: random.Rng, model: Model, lots: [Text]) -> List<Action
   }
 }
 
-fn Model.check_lots(self, book: Book, on: Date) {
-  found = downgrades.all(book.pedigree)
-  selling = lists.for_sale(book, on)
-  testing = lists.needing_tests(book, on)
+fn Model.check_book(self, book: Book, on: Date) {
+  ranks = @ranks()
+  @check_lots(book, ranks)
+  @check_lists(book, ranks, on)
+  @check_downgrades(book, ranks)
+}
 
+fn Model.check_lots(self, book: Book, ranks: Ranks) {
+  expect book.lots.map(lot => lot.name) == ranks.keys()
   for id, lot in book.lots {
-    class = @rank(lot.name)
-    held = @grams(lot.name)
-    expect book.class_name(id) == @class_name(class) and book.stock.held[id] == held
-    expect selling.has(id) == (held > 0 and @is_fit(lot.name, on))
-    expect testing.has(id) == (held > 0 and class > 0 and not @is_fit(lot.name, on))
+    expect book.class_name(id) == @class_name(ranks[lot.name])
+    expect book.stock.held[id] == @grams(lot.name)
+    expect lot.latest_test.map(test => (test.date, Int(test.percent)))
+      == latest_test(@log, lot.name)
+  }
+}
 
-    for field in ["F0", "F1", "F2"].filter(name => @is_free(name)) {
-      best = min(class - 1, @field_allows(@log.size, field, on))
-      listed = lists.plantable(book, on, field).first_where(each => each.seed == id)
-      expect (listed?.produces else 0) == if held > 0 { max(best, 0) } else { 0 }
+fn Model.check_lists(self, book: Book, ranks: Ranks, on: Date) {
+  lots = ranks.keys().filter(lot => @grams(lot) > 0)
+  expect lists.for_sale(book, on).map(id => book.lots[id].name)
+    == lots.filter(lot => @is_fit(lot, ranks[lot], on))
+  expect lists.needing_tests(book, on).map(id => book.lots[id].name)
+    == lots.filter(lot => ranks[lot] > 0 and not @is_fit(lot, ranks[lot], on))
+
+  fields: List<Str?> = [none, "F0", "F1", "F2"]
+  for field in fields {
+    var allowed = @classes.size
+    if field is some(name) {
+      if not @is_free(name) {
+        expect lists.plantable(book, on, name) fails :field_in_use(_, _)
+        continue
+      }
+
+      allowed = @field_allows(@log.size, name, on, ranks)
     }
 
-    // A lot that lost a class in a field has a downgrade that ends at the class it holds, and any
-    // other has none but a blend's.
+    expect lists.plantable(book, on, field)
+        .map(each => (book.lots[each.seed].name, Int(each.produces)))
+      == lots.map(lot => (lot, min(ranks[lot] - 1, allowed))).filter(((_, class)) => class > 0)
+  }
+}
+
+fn Model.check_downgrades(self, book: Book, ranks: Ranks) {
+  found = downgrades.all(book.pedigree)
+  lucky = @ranks(is_lucky: true)
+
+  // A lot that lost a class in a field has a downgrade that ends at the class it holds, and any
+  // other has none but a blend's.
+  for id, lot in book.lots {
     in_fields = found.filter(each => each.lot == id and each.limit.cause is not :ingredient(_))
-    if class < @rank(lot.name, is_lucky: true) {
-      expect in_fields.map(each => each.to).min() == class
+    if ranks[lot.name] < lucky[lot.name] {
+      expect in_fields.map(each => each.to).min() == ranks[lot.name]
     } else {
       expect in_fields.is_empty()
     }
+  }
+
+  // A blend lists each ingredient that's below its best one.
+  for at, event in @log {
+    :blend(_, parts) = event.action else continue
+    best = parts.map(each => ranks[each.lot]).max() else panic("an ingredient")
+    expect found.filter(each => each.limit.event == at).map(each => (Int(each.from), Int(each.to)))
+      == parts.map(each => (best, ranks[each.lot])).filter(((from, to)) => to < from)
   }
 
   for downgrade in found {
@@ -254,7 +294,7 @@ fn Model.check_lots(self, book: Book, on: Date) {
       expect found.any(
         own => own.lot == downgrade.found_in
           and own.limit == downgrade.limit
-          and own.to == @rank(lot)
+          and own.to == ranks[lot]
       )
     }
 
@@ -294,10 +334,11 @@ fn run_seasons(edit rng: random.Rng, classes: List<Class>) {
 
       book.record(event)
       model.log.push(event)
+      model.check_book(book, date)
     }
   }
 
-  model.check_lots(book, date)
+  model.check_book(book, date)
 }
 
 // No rule has to get stricter toward the top.
