@@ -34,7 +34,7 @@ pub type Book {
 }
   claim @pedigree.ranks.size == @lots.size and @stock.held.size == @lots.size
   claim every _, id in @ids { id < @lots.size }
-  claim every event in @events { is_linked(event.action, @ids, @pedigree.limits) }
+  claim every event in @events { @is_linked(event.action) }
 
 pub fn Book.new(take ladder: Ladder) -> Book {
   Book { ladder, pedigree: Pedigree.new(), stock: Stock.new() }
@@ -177,6 +177,8 @@ fn Book.add_lot(edit self, take lot: Lot, take limits: List<Limit>, draws: [Draw
 }
 
 fn Book.receive(edit self, portion: Portion, class: Str) {
+  claim if succeeds { @is_received(portion.lot, class) }
+
   @check_is_new(portion.lot)
   rank = @rank_named(class)
   if not @stock.has_room_for(portion.weight) { fail Refusal.too_heavy }
@@ -187,7 +189,7 @@ fn Book.receive(edit self, portion: Portion, class: Str) {
 
 // A piece is the same seed, so the test that was made before the split still covers it.
 fn Book.split(edit self, lot: Str, pieces: [Portion]) {
-  claim if succeeds { is_split(lot, pieces, @ids, @pedigree.limits) }
+  claim if succeeds { @is_split(lot, pieces) }
 
   parent = @id_of_seed(lot)
   if pieces.is_empty() { fail Refusal.no_pieces }
@@ -203,7 +205,7 @@ fn Book.split(edit self, lot: Str, pieces: [Portion]) {
   for at, piece in pieces {
     invariant @ids.get(lot) == parent and @lots.size == old @lots.size + at
     invariant every done in 0..at { @stock.held[old @lots.size + done] == pieces[done].weight }
-    invariant is_split(lot, pieces[..at], @ids, @pedigree.limits)
+    invariant @is_split(lot, pieces[..at])
 
     draw = Draw { lot: parent, weight: piece.weight }
     new = Lot { name: piece.lot, latest_test: @lots[parent].latest_test }
@@ -213,7 +215,7 @@ fn Book.split(edit self, lot: Str, pieces: [Portion]) {
 
 // No ingredient's test says how the mixture germinates, so a blend starts with none.
 fn Book.blend(edit self, lot: Str, ingredients: [Portion]) {
-  claim if succeeds { is_blend(lot, ingredients, @ids, @pedigree.limits) }
+  claim if succeeds { @is_blend(lot, ingredients) }
 
   @check_is_new(lot)
   if ingredients.size < 2 { fail Refusal.too_few_ingredients }

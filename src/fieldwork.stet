@@ -56,7 +56,7 @@ pub fn Book.best_in_field(self, field: Str, planted: Date) -> Rank {
 }
 
 fn Book.plant(edit self, lot: Str, field: Str, seed: Portion, date: Date) {
-  claim if succeeds { is_crop(lot, seed.lot, @ids, @pedigree.limits) }
+  claim if succeeds { @is_crop(lot, seed.lot) }
 
   @check_is_new(lot)
   history = @free_field(field).limits(@ladder, date)

@@ -2,33 +2,59 @@
 part of book
 
 // Whether the pedigree has the links between lots that this action made.
-spec fn is_linked(action: Action, ids: Ids, limits: [List<Limit>]) -> Bool {
+spec fn Book.is_linked(self, action: Action) -> Bool {
   match action {
-    :blend(lot, ingredients) => is_blend(lot, ingredients, ids, limits)
-    :split(lot, pieces) => is_split(lot, pieces, ids, limits)
-    :plant(lot, _, seed) => is_crop(lot, seed.lot, ids, limits)
+    :receive(portion, class) => @is_received(portion.lot, class)
+    :blend(lot, ingredients) => @is_blend(lot, ingredients)
+    :split(lot, pieces) => @is_split(lot, pieces)
+    :plant(lot, _, seed) => @is_crop(lot, seed.lot)
     else => true
   }
 }
 
-spec fn is_blend(lot: Str, ingredients: [Portion], ids: Ids, limits: [List<Limit>]) -> Bool {
-  every portion in ingredients {
-    ids.get(portion.lot) is some(source) and has_cause(ids.get(lot), :ingredient(source), limits)
-  }
+spec fn Book.is_received(self, lot: Str, class: Str) -> Bool {
+  @ids.get(lot) is some(id)
+    and @is_stored(id, 1)
+    and @pedigree.limits[id][0].cause is :received_as(rank)
+    and @ladder.rank_of(class) == rank
 }
 
-spec fn is_split(lot: Str, pieces: [Portion], ids: Ids, limits: [List<Limit>]) -> Bool {
+spec fn Book.is_blend(self, lot: Str, ingredients: [Portion]) -> Bool {
+  @ids.get(lot) is some(id)
+    and @is_stored(id, ingredients.size)
+    and (every at, portion in ingredients {
+      @pedigree.limits[id][at].cause is :ingredient(source) and @ids.get(portion.lot) == source
+    })
+}
+
+spec fn Book.is_split(self, lot: Str, pieces: [Portion]) -> Bool {
   every piece in pieces {
-    ids.get(lot) is some(source) and has_cause(ids.get(piece.lot), :split_from(source), limits)
+    @ids.get(piece.lot) is some(id)
+      and @is_stored(id, 1)
+      and @pedigree.limits[id][0].cause is :split_from(source)
+      and @ids.get(lot) == source
   }
 }
 
-spec fn is_crop(lot: Str, seed: Str, ids: Ids, limits: [List<Limit>]) -> Bool {
-  ids.get(seed) is some(source) and has_cause(ids.get(lot), :grown_from(source), limits)
+spec fn Book.is_crop(self, lot: Str, seed: Str) -> Bool {
+  @ids.get(lot) is some(id)
+    and id < @pedigree.limits.size
+    and @pedigree.limits[id].size > 0
+    and @pedigree.limits[id][0].cause is :grown_from(source)
+    and @ids.get(seed) == source
 }
 
-spec fn has_cause(lot: LotId?, cause: Cause, limits: [List<Limit>]) -> Bool {
-  lot is some(id) and id < limits.size and any limit in limits[id] { limit.cause == cause }
+// Whether a lot never stood in a field, and has no limits but those of its origins.
+spec fn Book.is_stored(self, id: LotId, origins: Int) -> Bool {
+  id < @lots.size
+    and id < @pedigree.limits.size
+    and @lots[id].stage is :stored
+    and @pedigree.limits[id].size == origins
+}
+
+// The rank that a lot holds now, or none if there's no such lot.
+pub spec fn Book.rank_held(self, lot: Str) -> Rank? {
+  if @ids.get(lot) is some(id) { @pedigree.ranks[id] } else { none }
 }
 
 spec fn Book.ranks_at_most(self, lot: Str, source: Str, steps_lower: Int) -> Bool {
@@ -50,4 +76,21 @@ pub proof fn no_lot_outranks_its_seed(book: Book, event: Event) {
   }
 
   claim if event.action is :plant(lot, _, seed) { book.ranks_at_most(lot, seed.lot, 1) }
+}
+
+// Seed that never stood in a field has nothing of its own to lose a class by.
+pub proof fn stored_seed_holds_its_class(book: Book, event: Event) {
+  require book.events.has(event)
+
+  claim if event.action is :receive(portion, class) {
+    book.rank_held(portion.lot) is some(rank) and book.ladder.name_of(rank) == class
+  }
+
+  claim if event.action is :blend(lot, ingredients) {
+    any portion in ingredients { book.rank_held(lot) == book.rank_held(portion.lot) }
+  }
+
+  claim if event.action is :split(lot, pieces) {
+    every piece in pieces { book.rank_held(piece.lot) == book.rank_held(lot) }
+  }
 }
