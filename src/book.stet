@@ -1,6 +1,6 @@
 // The record of one variety. It checks each event against what came before, and keeps every lot's
 // class and weight up to date.
-part fieldwork, lineage
+part fieldwork, lineage, weights
 
 import time { Date }
 import ./calendar
@@ -8,7 +8,7 @@ import ./events { Action, Event, Finding, Portion, Refusal }
 import ./germination { Test, Verdict }
 import ./ladder { Ladder, Rank, uncertified }
 import ./pedigree { Cause, EventId, Limit, LotId, Pedigree }
-import ./stock { Draw, Stock }
+import ./stock { Draw, Stock, Totals }
 
 pub data Lot { name: Text, stage: Stage = :stored, latest_test: Test? = none }
 
@@ -33,7 +33,8 @@ pub type Book {
   fields: Map<Text, Field> = Map(),
 }
   claim @pedigree.ranks.size == @lots.size and @stock.held.size == @lots.size
-  claim every _, id in @ids { id < @lots.size }
+  claim every name, id in @ids { id < @lots.size and @lots[id].name == name }
+  claim every id, lot in @lots { @ids.get(lot.name) == id }
   claim every event in @events { @is_linked(event.action) }
 
 pub fn Book.new(take ladder: Ladder) -> Book {
@@ -58,6 +59,15 @@ pub fn Book.record(edit self, event: Event) fails Refusal {
   claim if event.action is :sell(portion) {
     succeeds == ((old self).is_in_order(event.date) and (old self).can_supply(portion, event.date))
   }
+
+  // The grams leave and reach just the lots that were named, and the totals follow.
+  claim if succeeds {
+    every lot: Text {
+      @grams_in(lot) == (old self).grams_in(lot) + grams_gained(lot, event.action)
+    }
+  }
+
+  claim if succeeds { is_counted(event.action, old @stock.totals, @stock.totals) }
 
   // Splitting and blending conserve weight.
   claim if event.action is :split(_, _) | :blend(_, _) {
@@ -189,7 +199,17 @@ fn Book.receive(edit self, portion: Portion, class: Str) {
 
 // A piece is the same seed, so the test that was made before the split still covers it.
 fn Book.split(edit self, lot: Str, pieces: [Portion]) {
+  claim if fails { identical(self, old self) }
   claim if succeeds { @is_split(lot, pieces) }
+  claim if succeeds {
+    every at, piece in pieces { @stock.held.get(old @lots.size + at) == piece.weight }
+  }
+
+  claim if succeeds {
+    every name: Text {
+      @grams_in(name) == (old self).grams_in(name) + gained_by_split(name, lot, pieces)
+    }
+  }
 
   parent = @id_of_seed(lot)
   if pieces.is_empty() { fail Refusal.no_pieces }
@@ -206,21 +226,40 @@ fn Book.split(edit self, lot: Str, pieces: [Portion]) {
     invariant @ids.get(lot) == parent and @lots.size == old @lots.size + at
     invariant every done in 0..at { @stock.held[old @lots.size + done] == pieces[done].weight }
     invariant @is_split(lot, pieces[..at])
+    invariant every name: Text {
+      @grams_in(name) == (old self).grams_in(name) + gained_by_split(name, lot, pieces[..at])
+    }
 
     draw = Draw { lot: parent, weight: piece.weight }
     new = Lot { name: piece.lot, latest_test: @lots[parent].latest_test }
+    spec held = @stock.held
     _ = @add_lot(new, [@limit(:split_from(parent))], [draw])
+    prove @stock.held == held.with_item_at(parent, held[parent] - piece.weight) + [piece.weight]
   }
 }
 
 // No ingredient's test says how the mixture germinates, so a blend starts with none.
 fn Book.blend(edit self, lot: Str, ingredients: [Portion]) {
+  claim if fails { identical(self, old self) }
   claim if succeeds { @is_blend(lot, ingredients) }
+  claim if succeeds {
+    @stock.held.last() is some(grams) and grams == total(ingredients)
+  }
+
+  claim if succeeds {
+    every name: Text {
+      @grams_in(name) == (old self).grams_in(name) + gained_by_blend(name, lot, ingredients)
+    }
+  }
 
   @check_is_new(lot)
   if ingredients.size < 2 { fail Refusal.too_few_ingredients }
   check_distinct(ingredients)
   draws = ingredients.map(portion => @draw(portion))
+  prove draws.sum(draw => draw.weight) == total(ingredients)
+  prove every id, each in @lots {
+    stock.drawn_from(id, draws) == shares_of(each.name, ingredients)
+  }
 
   _ = @add_lot(Lot { name: lot }, draws.map(draw => @limit(:ingredient(draw.lot))), draws)
 }
