@@ -1,6 +1,6 @@
 // The record of one variety. It checks each event against what came before, and keeps every lot's
 // class and weight up to date.
-part fieldwork, lineage, weights
+part fieldwork, lineage, sales, weights
 
 import time { Date }
 import ./calendar
@@ -37,6 +37,16 @@ pub type Book {
   claim every id, lot in @lots { @ids.get(lot.name) == id }
   claim every event in @events { @is_linked(event.action) }
 
+  // What was logged later never happened earlier.
+  claim every later, event in @events {
+    every earlier in 0..later { @events[earlier].date <= event.date }
+  }
+
+  // A crop has no seed, and so no test, until it's harvested.
+  claim every id, lot in @lots {
+    lot.is_seed() or (@stock.held[id] == 0 and lot.latest_test is none)
+  }
+
 pub fn Book.new(take ladder: Ladder) -> Book {
   Book { ladder, pedigree: Pedigree.new(), stock: Stock.new() }
 }
@@ -45,6 +55,7 @@ pub fn Book.new(take ladder: Ladder) -> Book {
 pub fn Book.record(edit self, event: Event) fails Refusal {
   claim if fails { identical(self, old self) }
   claim if succeeds { @events == old @events + [event] }
+  claim @ladder == old @ladder
 
   // No lot gets a class back.
   claim every id, rank in old @pedigree.ranks { @pedigree.ranks[id] <= rank }
@@ -58,6 +69,11 @@ pub fn Book.record(edit self, event: Event) fails Refusal {
   claim if event.action is not :sell(_) { @stock.totals.sold == old @stock.totals.sold }
   claim if event.action is :sell(portion) {
     succeeds == ((old self).is_in_order(event.date) and (old self).can_supply(portion, event.date))
+  }
+
+  // The test on record is the lot's latest, and no other lot's.
+  claim if succeeds {
+    every lot: Text { @test_of(lot) == (old self).test_after(lot, event) }
   }
 
   // The grams leave and reach just the lots that were named, and the totals follow.
@@ -107,26 +123,6 @@ pub spec fn Book.is_in_order(self, date: Date) -> Bool {
   if @events.last() is some(last) { last.date <= date } else { true }
 }
 
-spec fn Book.can_supply(self, portion: Portion, on: Date) -> Bool {
-  @ids.get(portion.lot) is some(id)
-    and portion.weight <= @stock.held[id]
-    and @is_fit_for_sale(id, on)
-}
-
-// Whether a lot is seed with a class, whose latest test meets that class's minimum and hasn't
-// expired.
-pub spec fn Book.is_fit_for_sale(self, id: LotId, on: Date) -> Bool {
-  require id < @lots.size
-
-  rank = @pedigree.ranks[id]
-  @lots[id].is_seed()
-    and rank != uncertified
-    and @lots[id].latest_test is some(test)
-    and @ladder.lowest_first.get(rank - 1) is some(class)
-    and test.percent >= class.min_germination
-    and not calendar.has_passed(class.test_months, test.date, on)
-}
-
 // Returns none if the lot is uncertified, since then no test would let it be sold.
 pub fn Book.test_verdict(self, id: LotId, on: Date) -> Verdict? {
   germination.judge(@lots[id].latest_test, try @ladder.class(@pedigree.ranks[id]), on)
@@ -174,6 +170,8 @@ fn Book.limit(self, cause: Cause) -> Limit { Limit { cause, event: @events.size 
 // Adds a lot that's made of the seed in `draws`, which may be none yet.
 fn Book.add_lot(edit self, take lot: Lot, take limits: List<Limit>, draws: [Draw]) -> LotId {
   require not @ids.has(lot.name)
+  proved require lot.is_seed() or (draws.is_empty() and lot.latest_test is none)
+  claim @lots == old @lots + [old lot]
   claim result == old @lots.size and @ids.get(old lot.name) == result
   claim @pedigree.limits == old @pedigree.limits + [old limits]
   claim every name, id in old @ids { @ids.get(name) == id }
@@ -211,6 +209,12 @@ fn Book.split(edit self, lot: Str, pieces: [Portion]) {
     }
   }
 
+  claim if succeeds {
+    every name: Text {
+      @test_of(name) == (old self).test_of(if names(pieces, name) { lot } else { name })
+    }
+  }
+
   parent = @id_of_seed(lot)
   if pieces.is_empty() { fail Refusal.no_pieces }
   check_distinct(pieces)
@@ -228,6 +232,10 @@ fn Book.split(edit self, lot: Str, pieces: [Portion]) {
     invariant @is_split(lot, pieces[..at])
     invariant every name: Text {
       @grams_in(name) == (old self).grams_in(name) + gained_by_split(name, lot, pieces[..at])
+    }
+
+    invariant every name: Text {
+      @test_of(name) == (old self).test_of(if names(pieces[..at], name) { lot } else { name })
     }
 
     draw = Draw { lot: parent, weight: piece.weight }
