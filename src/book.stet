@@ -1,6 +1,6 @@
 // The record of one variety. It checks each event against what came before, and keeps every lot's
 // class and weight up to date.
-part fieldwork, lineage, sales, weights
+part crops, fieldwork, lineage, sales, weights
 
 import time { Date }
 import ./calendar
@@ -36,6 +36,8 @@ pub type Book {
   claim every name, id in @ids { id < @lots.size and @lots[id].name == name }
   claim every id, lot in @lots { @ids.get(lot.name) == id }
   claim every event in @events { @is_linked(event.action) }
+  claim every rank in @pedigree.ranks { rank <= @ladder.lowest_first.size }
+  claim every _, field in @fields { field.is_within(@lots.size) }
 
   // What was logged later never happened earlier.
   claim every later, event in @events {
@@ -65,6 +67,14 @@ pub fn Book.record(edit self, event: Event) fails Refusal {
     every id, rank in old @pedigree.ranks { @pedigree.ranks[id] == rank }
   }
 
+  // A crop starts a step below its seed, or lower if that's all that its field allows.
+  claim if succeeds and event.action is :plant(lot, field, seed) {
+    @ids.get(seed.lot) is some(id)
+      and id < old @lots.size
+      and @rank_held(lot) is some(rank)
+      and rank == (old self).would_produce(id, field, event.date)
+  }
+
   // Seed is sold only by a sale, which goes through just when its lot is fit and holds enough.
   claim if event.action is not :sell(_) { @stock.totals.sold == old @stock.totals.sold }
   claim if event.action is :sell(portion) {
@@ -74,6 +84,8 @@ pub fn Book.record(edit self, event: Event) fails Refusal {
   // The test on record is the lot's latest, and no other lot's.
   claim if succeeds {
     every lot: Text { @test_of(lot) == (old self).test_after(lot, event) }
+  } by {
+    cases event.action
   }
 
   // The grams leave and reach just the lots that were named, and the totals follow.
@@ -81,6 +93,8 @@ pub fn Book.record(edit self, event: Event) fails Refusal {
     every lot: Text {
       @grams_in(lot) == (old self).grams_in(lot) + grams_gained(lot, event.action)
     }
+  } by {
+    cases event.action
   }
 
   claim if succeeds { is_counted(event.action, old @stock.totals, @stock.totals) }
@@ -171,6 +185,9 @@ fn Book.limit(self, cause: Cause) -> Limit { Limit { cause, event: @events.size 
 fn Book.add_lot(edit self, take lot: Lot, take limits: List<Limit>, draws: [Draw]) -> LotId {
   require not @ids.has(lot.name)
   proved require lot.is_seed() or (draws.is_empty() and lot.latest_test is none)
+  proved require limits.size > 0
+    and limits[0].cause.precedes(@lots.size)
+    and limits[0].cause.ceiling(@pedigree.ranks) <= @ladder.lowest_first.size
   claim @lots == old @lots + [old lot]
   claim result == old @lots.size and @ids.get(old lot.name) == result
   claim @pedigree.limits == old @pedigree.limits + [old limits]

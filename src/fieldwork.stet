@@ -32,8 +32,19 @@ fn Book.log_other_crop(edit self, field: Str, date: Date) {
 
 // The limits that a field's past sets on a crop that's planted there on this date.
 fn Field.limits(self, rules: Ladder, planted: Date) -> List<Limit> {
+  claim @is_told_by(result, planted, rules)
+
   var limits = List<Limit>()
-  for clearing in @clearings {
+  for at, clearing in @clearings {
+    invariant every limit in limits {
+      any done in @clearings { done.sets(limit, planted, rules) }
+    }
+
+    invariant every done in @clearings[..at] {
+      rules.best_after_rest(done.date, planted) == rules.lowest_first.size
+        or any limit in limits { done.sets(limit, planted, rules) }
+    }
+
     allowed = rules.best_after_rest(clearing.date, planted)
     if allowed == rules.top() { continue }  // It's too long ago to matter to any class.
 
@@ -51,15 +62,32 @@ fn Field.limits(self, rules: Ladder, planted: Date) -> List<Limit> {
 
 // The best class that a field's past allows a crop that's planted there on this date.
 pub fn Book.best_in_field(self, field: Str, planted: Date) -> Rank {
+  claim succeeds == @is_free(field)
+  claim if succeeds { result == @field_allows(field, planted) }
+
   limits = @free_field(field).limits(@ladder, planted)
+  proof limits_keep_the_rest_rule(@fields[field], limits, planted, @ladder, @pedigree.ranks)
   limits.map(limit => limit.cause.ceiling(@pedigree.ranks)).min() else @ladder.top()
 }
 
 fn Book.plant(edit self, lot: Str, field: Str, seed: Portion, date: Date) {
   claim if succeeds { @is_crop(lot, seed.lot) }
+  claim if succeeds {
+    @ids.get(seed.lot) is some(id)
+      and id < old @lots.size
+      and @rank_held(lot) is some(rank)
+      and rank == (old self).would_produce(id, field, date)
+  }
+
+  claim if succeeds {
+    every name: Text {
+      @grams_in(name) == (old self).grams_in(name) - share_of(name, seed)
+    }
+  }
 
   @check_is_new(lot)
   history = @free_field(field).limits(@ladder, date)
+  proof limits_keep_the_rest_rule(@fields[field], history, date, @ladder, @pedigree.ranks)
   draw = @draw(seed)
 
   crop = Lot { name: lot, stage: :growing(field, 0) }

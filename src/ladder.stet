@@ -93,6 +93,11 @@ pub fn Ladder.best_after_rest(self, cleared: Date, planted: Date) -> Rank {
 
 // For each class, lowest first, whether a field that was cleared on that day has had its rest.
 pub fn Ladder.rested(self, cleared: Date, planted: Date) -> List<Bool> {
+  claim result.size == @lowest_first.size
+  claim every at, class in @lowest_first {
+    result[at] == calendar.has_passed(class.rest_years * 12, cleared, planted)
+  }
+
   @lowest_first.map(class => calendar.has_passed(class.rest_years * 12, cleared, planted))
 }
 
