@@ -1,12 +1,12 @@
 // The record of one variety. It checks each event against what came before, and keeps every lot's
 // class and weight up to date.
-part crops, fieldwork, lineage, sales, weights
+part admission, crops, fieldwork, lineage, sales, weights
 
 import time { Date }
 import ./calendar
 import ./events { Action, Event, Finding, Portion, Refusal }
 import ./germination { Test, Verdict }
-import ./ladder { Ladder, Rank, uncertified }
+import ./ladder { Ladder, Rank, uncertified, uncertified_name }
 import ./pedigree { Cause, EventId, Limit, LotId, Pedigree }
 import ./stock { Draw, Stock, Totals }
 
@@ -55,6 +55,10 @@ pub fn Book.new(take ladder: Ladder) -> Book {
 
 // Logs an event, which can't be dated before the last one. This is the only way to change a book.
 pub fn Book.record(edit self, event: Event) fails Refusal {
+  claim succeeds == ((old self).is_in_order(event.date) and (old self).allows(event)) by {
+    cases event.action
+  }
+
   claim if fails { identical(self, old self) }
   claim if succeeds { @events == old @events + [event] }
   claim @ladder == old @ladder
@@ -133,10 +137,6 @@ pub fn Book.record(edit self, event: Event) fails Refusal {
   @events.push(event)
 }
 
-pub spec fn Book.is_in_order(self, date: Date) -> Bool {
-  if @events.last() is some(last) { last.date <= date } else { true }
-}
-
 // Returns none if the lot is uncertified, since then no test would let it be sold.
 pub fn Book.test_verdict(self, id: LotId, on: Date) -> Verdict? {
   germination.judge(@lots[id].latest_test, try @ladder.class(@pedigree.ranks[id]), on)
@@ -165,6 +165,8 @@ fn Book.check_is_new(self, lot: Str) {
 }
 
 fn check_distinct(portions: [Portion]) {
+  claim succeeds == are_distinct(portions)
+
   var names = Set<Text>()
   for portion in portions {
     if not names.add(portion.lot) { fail Refusal.listed_twice(portion.lot) }
@@ -212,8 +214,30 @@ fn Book.receive(edit self, portion: Portion, class: Str) {
   @stock.put_in(id, portion.weight, :received)
 }
 
+fn Book.lot_to_split(self, lot: Str, pieces: [Portion]) -> LotId {
+  claim succeeds == @can_split(lot, pieces)
+  claim if succeeds { @ids.get(lot) == result }
+
+  parent = @id_of_seed(lot)
+  if pieces.is_empty() { fail Refusal.no_pieces }
+  check_distinct(pieces)
+
+  var left = @stock.held[parent]
+  for at, piece in pieces {
+    invariant left == @stock.held[parent] - total(pieces[..at])
+    invariant every done in 0..at { @is_new(pieces[done].lot) }
+
+    @check_is_new(piece.lot)
+    if piece.weight > left { fail Refusal.not_enough(lot, @stock.held[parent]) }
+    left -= piece.weight
+  }
+
+  parent
+}
+
 // A piece is the same seed, so the test that was made before the split still covers it.
 fn Book.split(edit self, lot: Str, pieces: [Portion]) {
+  claim succeeds == (old self).can_split(lot, pieces)
   claim if fails { identical(self, old self) }
   claim if succeeds { @is_split(lot, pieces) }
   claim if succeeds {
@@ -232,17 +256,7 @@ fn Book.split(edit self, lot: Str, pieces: [Portion]) {
     }
   }
 
-  parent = @id_of_seed(lot)
-  if pieces.is_empty() { fail Refusal.no_pieces }
-  check_distinct(pieces)
-
-  var left = @stock.held[parent]
-  for piece in pieces {
-    @check_is_new(piece.lot)
-    if piece.weight > left { fail Refusal.not_enough(lot, @stock.held[parent]) }
-    left -= piece.weight
-  }
-
+  parent = @lot_to_split(lot, pieces)
   for at, piece in pieces {
     invariant @ids.get(lot) == parent and @lots.size == old @lots.size + at
     invariant every done in 0..at { @stock.held[old @lots.size + done] == pieces[done].weight }
@@ -265,6 +279,7 @@ fn Book.split(edit self, lot: Str, pieces: [Portion]) {
 
 // No ingredient's test says how the mixture germinates, so a blend starts with none.
 fn Book.blend(edit self, lot: Str, ingredients: [Portion]) {
+  claim succeeds == (old self).can_blend(lot, ingredients)
   claim if fails { identical(self, old self) }
   claim if succeeds { @is_blend(lot, ingredients) }
   claim if succeeds {
