@@ -73,8 +73,7 @@ pub fn Book.record(edit self, event: Event) fails Refusal {
 
   // A crop starts a step below its seed, or lower if that's all that its field allows.
   claim if succeeds and event.action is :plant(lot, field, seed) {
-    @ids.get(seed.lot) is some(id)
-      and id < old @lots.size
+    (old @ids).get(seed.lot) is some(id)
       and @rank_held(lot) is some(rank)
       and rank == (old self).would_produce(id, field, event.date)
   }

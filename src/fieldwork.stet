@@ -73,8 +73,7 @@ pub fn Book.best_in_field(self, field: Str, planted: Date) -> Rank {
 fn Book.plant(edit self, lot: Str, field: Str, seed: Portion, date: Date) {
   claim if succeeds { @is_crop(lot, seed.lot) }
   claim if succeeds {
-    @ids.get(seed.lot) is some(id)
-      and id < old @lots.size
+    (old @ids).get(seed.lot) is some(id)
       and @rank_held(lot) is some(rank)
       and rank == (old self).would_produce(id, field, date)
   }

@@ -39,6 +39,21 @@ pub data Prospect { seed: LotId, produces: Rank }
 // The lots whose crop would have a class, if it passed its inspections. With no field, this takes
 // it that the field has had all the rest that it needs.
 pub fn plantable(book: Book, on: Date, field: Str? = none) -> List<Prospect> {
+  claim succeeds == (book.is_in_order(on) and (if field is some(name) { book.is_free(name) }))
+  claim if succeeds {
+    every prospect in result {
+      prospect.seed < book.lots.size
+        and prospect.produces == book.would_produce(prospect.seed, field, on)
+    }
+  }
+
+  claim if succeeds {
+    every id in 0..book.lots.size {
+      result.any(prospect => prospect.seed == id)
+        == (book.stock.held[id] > 0 and book.would_produce(id, field, on) != uncertified)
+    }
+  }
+
   book.check_date(on)
   field_allows = if field is some(name) { book.best_in_field(name, on) } else { book.ladder.top() }
 

@@ -1,0 +1,27 @@
+// Rules that take several calls to state. Nothing runs these: each is proved for every input.
+import time { Date }
+import ./book { Book }
+import ./events { Event, Portion }
+import ./ladder { uncertified }
+import ./lists
+
+// A lot that's listed for a field can be planted there, and its crop starts with the listed class.
+// The crop of any other lot is uncertified.
+pub fn a_planting_gets_the_listed_class(
+  book: Book,
+  date: Date,
+  field: Text,
+  seed: Portion,
+  crop: Text,
+) -> Bool {
+  proved require book.is_in_order(date) and book.is_free(field)
+  proved require book.is_new(crop) and seed.weight <= book.grams_in(seed.lot)
+  claim succeeds and result
+
+  id = book.id_of(seed.lot)
+  listed = lists.plantable(book, date, field).first_where(prospect => prospect.seed == id)
+
+  var planted = copy book
+  planted.record(Event { date, action: :plant(crop, field, seed) })
+  planted.pedigree.ranks[planted.id_of(crop)] == (listed?.produces else uncertified)
+}
