@@ -78,6 +78,13 @@ pub fn Book.record(edit self, event: Event) fails Refusal {
       and rank == (old self).would_produce(id, field, event.date)
   }
 
+  // An inspection or a harvest lowers its crop just as far as it has to.
+  claim if succeeds and event.action is :inspect(lot, _) | :harvest(Portion { lot, .. }) {
+    (old @ids).get(lot) is some(id)
+      and @pedigree.ranks[id] == (old self).rank_after(id, event.action)
+      and @pedigree.only_spreads_from(id, old @pedigree)
+  }
+
   // Seed is sold only by a sale, which goes through just when its lot is fit and holds enough.
   claim if event.action is not :sell(_) { @stock.totals.sold == old @stock.totals.sold }
   claim if event.action is :sell(portion) {

@@ -39,6 +39,27 @@ pub spec fn Book.would_produce(self, seed: LotId, field: Str?, on: Date) -> Int 
   if field is some(name) { min(step_lower, @field_allows(name, on)) } else { step_lower }
 }
 
+// A crop's rank once it has been inspected or harvested.
+pub spec fn Book.rank_after(self, crop: LotId, action: Action) -> Int {
+  require crop < @lots.size
+
+  rank = @pedigree.ranks[crop]
+  match action {
+    :inspect(_, finding) => @rank_after_finding(rank, finding)
+    :harvest(_) if @lots[crop].stage is :growing(_, count) =>
+      min(rank, @ladder.best_after_inspections(count))
+    else => rank
+  }
+}
+
+spec fn Book.rank_after_finding(self, rank: Int, finding: Finding) -> Int {
+  match finding {
+    :passed => rank
+    :failed => uncertified
+    :no_better_than(class) => min(rank, @ladder.rank_of(class) else rank)
+  }
+}
+
 pub spec fn Book.field_allows(self, field: Str, on: Date) -> Int {
   if @fields.get(field) is some(found) { found.best_class(on, @ladder, @pedigree.ranks) } else { 0 }
 }

@@ -98,6 +98,12 @@ fn Book.plant(edit self, lot: Str, field: Str, seed: Portion, date: Date) {
 // A finding can come in after the harvest. It still lowers the class, but doesn't count as one of
 // the inspections that the class asks for.
 fn Book.inspect(edit self, lot: Str, finding: Finding) {
+  claim if succeeds {
+    (old @ids).get(lot) is some(id)
+      and @pedigree.ranks[id] == (old self).rank_after_finding(old @pedigree.ranks[id], finding)
+      and @pedigree.only_spreads_from(id, old @pedigree)
+  }
+
   id = @id_of(lot)
   if @lots[id].stage is :stored { fail Refusal.not_planted(lot) }
   allowed: Rank? = match finding {

@@ -62,6 +62,8 @@ pub fn Ladder.name_of(self, rank: Rank) -> Text {
 }
 
 pub fn Ladder.rank_of(self, name: Str) -> Rank? {
+  claim if result is some(rank) { rank <= @lowest_first.size and @name_of(rank) == name }
+
   if name == uncertified_name { return uncertified }
   (try @lowest_first.find_where(class => class.name == name)) + 1
 }

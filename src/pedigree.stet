@@ -104,6 +104,10 @@ pub fn Pedigree.add_limit(edit self, lot: LotId, limit: Limit) {
   // No lot gets a class back.
   claim every id, rank in old @ranks { @ranks[id] <= rank }
 
+  // The lot falls as far as this limit, and another lot only falls with one that it depends on.
+  claim @ranks[lot] == min(old @ranks[lot], limit.cause.ceiling(old @ranks))
+  claim @only_spreads_from(lot, old self)
+
   @limits[lot].push(limit)
   if limit.cause.ceiling(@ranks) >= @ranks[lot] { return }
 
@@ -113,4 +117,16 @@ pub fn Pedigree.add_limit(edit self, lot: LotId, limit: Limit) {
 
     @ranks[id] = lowest_ceiling(@limits[id], @ranks)
   }
+}
+
+// Whether each other lot that has lost a class depends on one that has too.
+pub spec fn Pedigree.only_spreads_from(self, lot: LotId, was: Pedigree) -> Bool {
+  @ranks.size == was.ranks.size
+    and (every id, limits in was.limits {
+      if id != lot and @ranks[id] < was.ranks[id] {
+        any limit in limits {
+          limit.cause.source() is some(source) and @ranks[source] < was.ranks[source]
+        }
+      }
+    })
 }
