@@ -55,7 +55,3 @@ spec fn are_distinct(portions: [Portion]) -> Bool {
     every earlier in 0..later { portions[earlier].lot != portion.lot }
   }
 }
-
-pub spec fn Book.stage_of(self, lot: Str) -> Stage? {
-  if @ids.get(lot) is some(id) { @lots[id].stage } else { none }
-}

@@ -1,6 +1,6 @@
 // The record of one variety. It checks each event against what came before, and keeps every lot's
 // class and weight up to date.
-part admission, crops, fieldwork, lineage, sales, weights
+part admission, changes, crops, fieldwork, lineage, sales, seasons, weights
 
 import time { Date }
 import ./calendar
@@ -63,6 +63,9 @@ pub fn Book.record(edit self, event: Event) fails Refusal {
   claim if succeeds { @events == old @events + [event] }
   claim @ladder == old @ladder
 
+  // The weights, the tests, the crops and the fields change just as the event says.
+  claim if succeeds { @follows(old self, event.date, event.action) }
+
   // No lot gets a class back.
   claim every id, rank in old @pedigree.ranks { @pedigree.ranks[id] <= rank }
 
@@ -91,24 +94,6 @@ pub fn Book.record(edit self, event: Event) fails Refusal {
     succeeds == ((old self).is_in_order(event.date) and (old self).can_supply(portion, event.date))
   }
 
-  // The test on record is the lot's latest, and no other lot's.
-  claim if succeeds {
-    every lot: Text { @test_of(lot) == (old self).test_after(lot, event) }
-  } by {
-    cases event.action
-  }
-
-  // The grams leave and reach just the lots that were named, and the totals follow.
-  claim if succeeds {
-    every lot: Text {
-      @grams_in(lot) == (old self).grams_in(lot) + grams_gained(lot, event.action)
-    }
-  } by {
-    cases event.action
-  }
-
-  claim if succeeds { is_counted(event.action, old @stock.totals, @stock.totals) }
-
   // Splitting and blending conserve weight.
   claim if event.action is :split(_, _) | :blend(_, _) {
     @stock.held.sum() == old @stock.held.sum() and @stock.totals == old @stock.totals
@@ -129,13 +114,13 @@ pub fn Book.record(edit self, event: Event) fails Refusal {
     :receive(portion, class) => @receive(portion, class)
     :split(lot, pieces) => @split(lot, pieces)
     :blend(lot, ingredients) => @blend(lot, ingredients)
-    :discard(portion) => @stock.take_out(@draw(portion), :discarded)
+    :discard(portion) => @discard(portion)
     :open_field(field, clear_since) => @open_field(field, clear_since, event.date)
     :other_crop(field) => @log_other_crop(field, event.date)
     :plant(lot, field, seed) => @plant(lot, field, seed, event.date)
     :inspect(lot, finding) => @inspect(lot, finding)
     :harvest(portion) => @harvest(portion, event.date)
-    :abandon(lot) => _ = @end_crop(@id_of(lot), event.date, :abandoned)
+    :abandon(lot) => @abandon(lot, event.date)
     :germination(lot, percent) => @log_test(lot, Test { date: event.date, percent })
     :sell(portion) => @sell(portion, event.date)
   }
@@ -211,6 +196,9 @@ fn Book.add_lot(edit self, take lot: Lot, take limits: List<Limit>, draws: [Draw
 
 fn Book.receive(edit self, portion: Portion, class: Str) {
   claim if succeeds { @is_received(portion.lot, class) }
+  claim if succeeds {
+    every date: Date { @follows(old self, date, :receive(portion, class)) }
+  }
 
   @check_is_new(portion.lot)
   rank = @rank_named(class)
@@ -251,15 +239,7 @@ fn Book.split(edit self, lot: Str, pieces: [Portion]) {
   }
 
   claim if succeeds {
-    every name: Text {
-      @grams_in(name) == (old self).grams_in(name) + gained_by_split(name, lot, pieces)
-    }
-  }
-
-  claim if succeeds {
-    every name: Text {
-      @test_of(name) == (old self).test_of(if names(pieces, name) { lot } else { name })
-    }
+    every date: Date { @follows(old self, date, :split(lot, pieces)) }
   }
 
   parent = @lot_to_split(lot, pieces)
@@ -273,6 +253,10 @@ fn Book.split(edit self, lot: Str, pieces: [Portion]) {
 
     invariant every name: Text {
       @test_of(name) == (old self).test_of(if names(pieces[..at], name) { lot } else { name })
+    }
+
+    invariant every name: Text {
+      @stage_of(name) == if names(pieces[..at], name) { :stored } else { (old self).stage_of(name) }
     }
 
     draw = Draw { lot: parent, weight: piece.weight }
@@ -293,9 +277,7 @@ fn Book.blend(edit self, lot: Str, ingredients: [Portion]) {
   }
 
   claim if succeeds {
-    every name: Text {
-      @grams_in(name) == (old self).grams_in(name) + gained_by_blend(name, lot, ingredients)
-    }
+    every date: Date { @follows(old self, date, :blend(lot, ingredients)) }
   }
 
   @check_is_new(lot)
@@ -310,12 +292,26 @@ fn Book.blend(edit self, lot: Str, ingredients: [Portion]) {
   _ = @add_lot(Lot { name: lot }, draws.map(draw => @limit(:ingredient(draw.lot))), draws)
 }
 
+fn Book.discard(edit self, portion: Portion) {
+  claim if succeeds {
+    every date: Date { @follows(old self, date, :discard(portion)) }
+  }
+
+  @stock.take_out(@draw(portion), :discarded)
+}
+
 fn Book.log_test(edit self, lot: Str, test: Test) {
+  claim if succeeds {
+    @follows(old self, test.date, :germination(lot, test.percent))
+  }
+
   id = @id_of_seed(lot)
   @lots[id].latest_test = test
 }
 
 fn Book.sell(edit self, portion: Portion, date: Date) {
+  claim if succeeds { @follows(old self, date, :sell(portion)) }
+
   draw = @draw(portion)
   verdict = @test_verdict(draw.lot, date) else fail Refusal.uncertified(portion.lot)
   if verdict != :current { fail Refusal.needs_test(portion.lot, verdict) }

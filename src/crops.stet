@@ -64,10 +64,6 @@ pub spec fn Book.field_allows(self, field: Str, on: Date) -> Int {
   if @fields.get(field) is some(found) { found.best_class(on, @ladder, @pedigree.ranks) } else { 0 }
 }
 
-pub spec fn Book.is_free(self, field: Str) -> Bool {
-  @fields.get(field) is some(found) and found.growing is none
-}
-
 spec fn Field.is_within(self, lot_count: Int) -> Bool {
   (if @growing is some(lot) { lot < lot_count })
     and (every clearing in @clearings {

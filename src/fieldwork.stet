@@ -18,6 +18,8 @@ fn Book.field(self, name: Str) -> edit Field {
 
 // Nothing is known of the field before `clear_since`, so its rest starts then.
 fn Book.open_field(edit self, name: Str, clear_since: Date, date: Date) {
+  claim if succeeds { @follows(old self, date, :open_field(name, clear_since)) }
+
   if @fields.has(name) { fail Refusal.field_exists(name) }
   if clear_since > date { fail Refusal.not_yet_clear(name) }
 
@@ -25,6 +27,8 @@ fn Book.open_field(edit self, name: Str, clear_since: Date, date: Date) {
 }
 
 fn Book.log_other_crop(edit self, field: Str, date: Date) {
+  claim if succeeds { @follows(old self, date, :other_crop(field)) }
+
   _ = @free_field(field)
 
   @field(field).clearings.push(Clearing { date, event: @events.size })
@@ -78,11 +82,7 @@ fn Book.plant(edit self, lot: Str, field: Str, seed: Portion, date: Date) {
       and rank == (old self).would_produce(id, field, date)
   }
 
-  claim if succeeds {
-    every name: Text {
-      @grams_in(name) == (old self).grams_in(name) - share_of(name, seed)
-    }
-  }
+  claim if succeeds { @follows(old self, date, :plant(lot, field, seed)) }
 
   @check_is_new(lot)
   history = @free_field(field).limits(@ladder, date)
@@ -98,6 +98,10 @@ fn Book.plant(edit self, lot: Str, field: Str, seed: Portion, date: Date) {
 // A finding can come in after the harvest. It still lowers the class, but doesn't count as one of
 // the inspections that the class asks for.
 fn Book.inspect(edit self, lot: Str, finding: Finding) {
+  claim if succeeds {
+    every date: Date { @follows(old self, date, :inspect(lot, finding)) }
+  }
+
   claim if succeeds {
     (old @ids).get(lot) is some(id)
       and @pedigree.ranks[id] == (old self).rank_after_finding(old @pedigree.ranks[id], finding)
@@ -117,12 +121,20 @@ fn Book.inspect(edit self, lot: Str, finding: Finding) {
 }
 
 fn Book.harvest(edit self, portion: Portion, date: Date) {
+  claim if succeeds { @follows(old self, date, :harvest(portion)) }
+
   id = @id_of(portion.lot)
   if not @stock.has_room_for(portion.weight) { fail Refusal.too_heavy }
 
   inspections = @end_crop(id, date, :harvested)
   @pedigree.add_limit(id, @limit(:few_inspections(@ladder.best_after_inspections(inspections))))
   @stock.put_in(id, portion.weight, :harvested)
+}
+
+fn Book.abandon(edit self, lot: Str, date: Date) {
+  claim if succeeds { @follows(old self, date, :abandon(lot)) }
+
+  _ = @end_crop(@id_of(lot), date, :abandoned)
 }
 
 // Returns how often the crop was inspected. Even an abandoned one stays in its field's history,

@@ -1,0 +1,24 @@
+// All that an event does to a book. Only claims use this.
+part of book
+
+// Whether this book is what `was` becomes by this action. Each action's function proves it of
+// itself, which keeps the proof of `record` short.
+pub spec fn Book.follows(self, was: Book, date: Date, action: Action) -> Bool {
+  opaque
+
+  event = Event { date, action }
+
+  // The grams leave and reach just the lots that were named, and the totals follow.
+  has_weights = is_counted(action, was.stock.totals, @stock.totals) and every lot: Text {
+    @grams_in(lot) == was.grams_in(lot) + grams_gained(lot, action)
+  }
+
+  // The test on record is the lot's latest, and no other lot's.
+  has_tests = every lot: Text { @test_of(lot) == was.test_after(lot, event) }
+
+  // A crop is judged by a true count of its inspections, and by all that has come off its field.
+  has_stages = every lot: Text { was.is_next_stage(lot, action, @stage_of(lot)) }
+  has_fields = every field: Text { was.is_next_field(field, event, @fields.get(field)) }
+
+  has_weights and has_tests and has_stages and has_fields
+}
