@@ -1,6 +1,6 @@
 // The record of one variety. It checks each event against what came before, and keeps every lot's
 // class and weight up to date.
-part admission, changes, crops, fieldwork, lineage, sales, seasons, weights
+part admission, changes, crops, evidence, fieldwork, lineage, sales, seasons, weights
 
 import time { Date }
 import ./calendar
@@ -49,7 +49,15 @@ pub type Book {
     lot.is_seed() or (@stock.held[id] == 0 and lot.latest_test is none)
   }
 
+  // A new book starts this way, so every limit on a class has a logged event to show for it.
+  claim every pub method {
+    if (old self).is_shown_by(old @events) { @is_shown_by(@events) }
+  }
+
 pub fn Book.new(take ladder: Ladder) -> Book {
+  claim result.ladder == old ladder and result.events.is_empty() and result.lots.is_empty()
+  claim result.is_shown_by(result.events)
+
   Book { ladder, pedigree: Pedigree.new(), stock: Stock.new() }
 }
 
@@ -125,7 +133,10 @@ pub fn Book.record(edit self, event: Event) fails Refusal {
     :sell(portion) => @sell(portion, event.date)
   }
 
+  spec done = self
+  prove done.follows(old self, event.date, event.action)
   @events.push(event)
+  proof logging_changes_nothing_else(old self, done, self, event)
 }
 
 // Returns none if the lot is uncertified, since then no test would let it be sold.
@@ -257,6 +268,14 @@ fn Book.split(edit self, lot: Str, pieces: [Portion]) {
 
     invariant every name: Text {
       @stage_of(name) == if names(pieces[..at], name) { :stored } else { (old self).stage_of(name) }
+    }
+
+    invariant @lots[..old @lots.size] == old @lots
+      and @pedigree.limits[..old @lots.size] == old @pedigree.limits
+    invariant every id in old @lots.size..@lots.size {
+      @lots[id].name == pieces[id - old @lots.size].lot
+        and @lots[id].stage is :stored
+        and @pedigree.limits[id] == [@limit(:split_from(parent))]
     }
 
     draw = Draw { lot: parent, weight: piece.weight }

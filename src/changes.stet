@@ -20,5 +20,19 @@ pub spec fn Book.follows(self, was: Book, date: Date, action: Action) -> Bool {
   has_stages = every lot: Text { was.is_next_stage(lot, action, @stage_of(lot)) }
   has_fields = every field: Text { was.is_next_field(field, event, @fields.get(field)) }
 
-  has_weights and has_tests and has_stages and has_fields
+  // No limit is set without an event to show for it.
+  has_evidence = if was.is_shown_by(was.events) { @is_shown_by(was.events + [event]) } else { true }
+
+  has_weights and has_tests and has_stages and has_fields and has_evidence
+}
+
+proof fn logging_changes_nothing_else(was: Book, done: Book, logged: Book, event: Event) {
+  require done.follows(was, event.date, event.action)
+  require identical(logged.ids, done.ids),
+    identical(logged.fields, done.fields),
+    identical(logged.lots, done.lots)
+  require identical(logged.pedigree, done.pedigree),
+    identical(logged.stock, done.stock),
+    identical(logged.ladder, done.ladder)
+  claim logged.follows(was, event.date, event.action)
 }

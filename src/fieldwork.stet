@@ -93,6 +93,16 @@ fn Book.plant(edit self, lot: Str, field: Str, seed: Portion, date: Date) {
   id = @add_lot(crop, [@limit(:grown_from(draw.lot))] + history, [])
   @stock.take_out(draw, :planted)
   @field(field).growing = id
+
+  spec event = Event { date, action: :plant(lot, field, seed) }
+  spec log = @events + [event]
+  proof evidence_lasts(old self, self, event)
+  prove @field_of(id, log) == field
+  prove if (old self).is_shown_by(@events) {
+    every limit in @pedigree.limits[id] { @is_evidence(id, limit, log) }
+  }
+
+  prove if (old self).is_shown_by(@events) { @is_shown_by(log) }
 }
 
 // A finding can come in after the harvest. It still lowers the class, but doesn't count as one of
