@@ -1,6 +1,8 @@
 // Finds the event behind each downgrade. The usual step from one generation to the next isn't one.
+part downgrade_rules
+
 import ./ladder { Rank }
-import ./pedigree { Cause, Limit, LotId, Pedigree, lowest_ceiling }
+import ./pedigree { Cause, Limit, LotId, Pedigree, is_lowest, lowest_ceiling }
 
 // `limit` has the cause and the event. It's on the record of `found_in`, which is the lot itself
 // or, if the downgrade was inherited, an ancestor.
@@ -8,38 +10,103 @@ pub data Downgrade { lot: LotId, from: Rank, to: Rank, found_in: LotId, limit: L
 
 // Lists the downgrades of every lot, in the order that the lots were logged.
 pub fn all(pedigree: Pedigree) -> List<Downgrade> {
+  // A lot that lost a class in its own field, or an ancestor's, has a downgrade to show for it.
+  claim every lot, unharmed in unharmed_ranks(pedigree) {
+    if pedigree.ranks[lot] < unharmed { shows_loss(result, lot, pedigree) }
+  }
+
+  claim every lot in 0..pedigree.limits.size { has_setbacks(result, lot, pedigree) }
+  claim every downgrade in result { is_real(downgrade, pedigree, unharmed_ranks(pedigree)) }
+
+  unharmed = unharmed_ranks(pedigree)
   var downgrades = List<Downgrade>()
-  var unharmed = List<Rank>()     // what each lot would hold if nothing had gone wrong in a field
   var worst = List<Downgrade?>()  // for each lot that holds less than that, the reason
 
-  for lot, limits in pedigree.limits {
-    origins = limits.filter(limit => is_origin(limit.cause))
-    lowest = origins.min_by(limit => limit.cause.ceiling(pedigree.ranks))
-      else panic("every lot has an origin")
-    expected = lowest.cause.ceiling(pedigree.ranks)
-    unharmed.push(lowest_ceiling(origins, unharmed))
-
-    var inherited: Downgrade? = none
-    if expected < unharmed[lot] and lowest.cause.source() is some(parent) {
-      reason = worst[parent] else panic("a lot only inherits a loss from a parent that has one")
-      inherited = Downgrade { ..reason, lot, from: unharmed[lot], to: expected }
+  for lot in 0..pedigree.limits.size {
+    invariant worst.size == lot and are_reasons(worst, pedigree)
+    invariant every done in 0..lot {
+      if pedigree.ranks[done] < unharmed[done] { shows_loss(downgrades, done, pedigree) }
     }
 
-    // Only a blend has several origins, so only there can one be below another.
-    best = origins.map(limit => limit.cause.ceiling(pedigree.ranks)).max() else expected
-    own = below(expected, lot, limits, pedigree.ranks)
+    invariant every done in 0..lot { has_setbacks(downgrades, done, pedigree) }
+    invariant every downgrade in downgrades { is_real(downgrade, pedigree, unharmed) }
 
-    if inherited is some(downgrade) { downgrades.push(downgrade) }
-    downgrades.append(below(best, lot, origins, pedigree.ranks))
-    downgrades.extend(own)
-    worst.push(own.min_by(downgrade => downgrade.to) else inherited)
+    reason = add_lot(edit downgrades, lot, pedigree, unharmed, worst)
+    worst.push(reason)
   }
 
   downgrades
 }
 
+// Adds one lot's downgrades, and returns the reason that a lot which comes from it would inherit.
+fn add_lot(
+  edit downgrades: List<Downgrade>,
+  lot: LotId,
+  pedigree: Pedigree,
+  unharmed: [Rank],
+  worst: [Downgrade?],
+) -> Downgrade? {
+  proved require worst.size == lot < unharmed.size == pedigree.limits.size
+  proved require are_reasons(worst, pedigree)
+  proved require every limit in pedigree.limits[lot] {
+    if limit.cause is :received_as(rank) { unharmed[lot] <= rank }
+  }
+
+  claim (old downgrades).is_prefix_of(downgrades)
+  claim if pedigree.ranks[lot] < unharmed[lot] { shows_loss(downgrades, lot, pedigree) }
+  claim has_setbacks(downgrades, lot, pedigree)
+  claim every at in old downgrades.size..downgrades.size {
+    is_real(downgrades[at], pedigree, unharmed)
+  }
+
+  claim if result is some(downgrade) { is_reason(downgrade, lot, pedigree) }
+
+  limits = pedigree.limits[lot]
+  origins = limits.filter(limit => is_origin(limit.cause))
+  lowest = origins.min_by(limit => limit.cause.ceiling(pedigree.ranks))
+    else panic("every lot has an origin")
+  expected = lowest.cause.ceiling(pedigree.ranks)
+
+  var inherited: Downgrade? = none
+  if expected < unharmed[lot] and lowest.cause.source() is some(parent) {
+    reason = worst[parent] else panic("a lot only inherits a loss from a parent that has one")
+    inherited = Downgrade { ..reason, lot, from: unharmed[lot], to: expected }
+  }
+
+  // Only a blend has several origins, so only there can one be below another.
+  best = origins.map(limit => limit.cause.ceiling(pedigree.ranks)).max() else expected
+  own = below(expected, lot, limits, pedigree.ranks)
+
+  if inherited is some(downgrade) { downgrades.push(downgrade) }
+  downgrades.append(below(best, lot, origins, pedigree.ranks))
+  downgrades.extend(own)
+  own.min_by(downgrade => downgrade.to) else inherited
+}
+
+// What each lot would hold if nothing had gone wrong in a field.
+pub fn unharmed_ranks(pedigree: Pedigree) -> List<Rank> {
+  claim result.size == pedigree.limits.size
+  claim every lot, limits in pedigree.limits {
+    is_lowest(result[lot], limits.filter(limit => is_origin(limit.cause)), result)
+  }
+
+  var ranks = List<Rank>()
+  for lot, limits in pedigree.limits {
+    invariant ranks.size == lot
+    invariant every done in 0..lot {
+      is_lowest(ranks[done], pedigree.limits[done].filter(limit => is_origin(limit.cause)), ranks)
+    }
+
+    ranks.push(lowest_ceiling(limits.filter(limit => is_origin(limit.cause)), ranks))
+  }
+
+  ranks
+}
+
 // Whether this says where a lot's seed came from, and not what happened to it in the field.
 fn is_origin(cause: Cause) -> Bool {
+  claim result == (cause is :received_as(_) | :split_from(_) | :ingredient(_) | :grown_from(_))
+
   match cause {
     :received_as(_) | :split_from(_) | :ingredient(_) | :grown_from(_) => true
     :earlier_crop(_, _) | :other_crop(_) | :inspection(_) | :few_inspections(_) => false
@@ -48,6 +115,22 @@ fn is_origin(cause: Cause) -> Bool {
 
 // A downgrade for each limit that allows less than `from`.
 fn below(from: Rank, lot: LotId, limits: [Limit], ranks: [Rank]) -> List<Downgrade> {
+  proved require every limit in limits { limit.cause.precedes(ranks.size) }
+  claim every downgrade in result {
+    downgrade.lot == lot
+      and downgrade.found_in == lot
+      and downgrade.from == from
+      and limits.has(downgrade.limit)
+      and downgrade.to == downgrade.limit.cause.ceiling(ranks)
+      and downgrade.to < from
+  }
+
+  claim every limit in limits {
+    if limit.cause.ceiling(ranks) < from {
+      any downgrade in result { downgrade.limit == limit }
+    }
+  }
+
   limits
     .map(limit => Downgrade { lot, from, to: limit.cause.ceiling(ranks), found_in: lot, limit })
     .filter(downgrade => downgrade.to < from)

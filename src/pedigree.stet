@@ -44,7 +44,7 @@ pub fn Cause.ceiling(self, ranks: [Rank]) -> Rank {
 }
 
 // Whether `rank` is just what these limits allow: above none of them, and as low as one of them.
-spec fn is_lowest(rank: Int, limits: [Limit], ranks: [Rank]) -> Bool {
+pub spec fn is_lowest(rank: Int, limits: [Limit], ranks: [Rank]) -> Bool {
   (every limit in limits {
     limit.cause.precedes(ranks.size) and rank <= limit.cause.ceiling(ranks)
   })

@@ -1,6 +1,7 @@
-// Rules that take several calls to state. Nothing runs these: each is proved for every input.
+// Rules that take several calls to state. The program never runs these.
 import time { Date }
 import ./book { Book }
+import ./downgrades
 import ./events { Event, Portion }
 import ./ladder { uncertified }
 import ./lists
@@ -24,4 +25,14 @@ pub fn a_planting_gets_the_listed_class(
   var planted = copy book
   planted.record(Event { date, action: :plant(crop, field, seed) })
   planted.pedigree.ranks[planted.id_of(crop)] == (listed?.produces else uncertified)
+}
+
+// Each downgrade names a logged event, and that's the one that set its limit. A new book meets the
+// `require`, and so does every book that's made from one.
+pub proof fn each_downgrade_has_its_event(book: Book) {
+  require book.is_shown_by(book.events)
+
+  claim every downgrade in downgrades.all(book.pedigree) {
+    book.is_evidence(downgrade.found_in, downgrade.limit, book.events)
+  }
 }
