@@ -49,8 +49,42 @@ pub fn parse(text: Str) -> Journal fails Error {
 
 // The book as it stood at the end of a day. Later events are left out, but they're still checked.
 pub fn Journal.book_on(self, on: Date) -> Book fails Error {
+  // It has just the events up to that day, and each has the position that it has in `entries`.
+  claim if succeeds {
+    result.events.size <= @entries.size
+      and (every at, entry in @entries {
+        if entry.event.date <= on {
+          result.events.get(at) == entry.event
+        } else {
+          at >= result.events.size
+        }
+      })
+  }
+
+  claim if succeeds {
+    result.ladder == @ladder and result.is_in_order(on) and result.is_shown_by(result.events)
+  }
+
+  // Every event is checked, and nothing but a refused one makes it fail.
+  claim if succeeds { Book.record.calls.size == @entries.size }
+  claim fails == (Book.record failed _)
+
   var book = Book.new(@ladder), as_it_stood: Book? = none
-  for entry in @entries {
+  for at, entry in @entries {
+    invariant book.ladder == @ladder and book.is_shown_by(book.events)
+    invariant book.events.size == at
+      and every done in 0..at { book.events[done] == @entries[done].event }
+    invariant if as_it_stood is some(kept) {
+      kept.ladder == @ladder
+        and kept.is_shown_by(kept.events)
+        and kept.events.size < at
+        and kept.events.is_prefix_of(book.events)
+        and book.events[kept.events.size].date > on
+        and kept.is_in_order(on)
+    } else {
+      book.is_in_order(on)
+    }
+
     if entry.event.date > on and as_it_stood is none { as_it_stood = book }
     book.record(entry.event) catch e {
       fail Error { line_number: entry.line_number, message: e.text() }
