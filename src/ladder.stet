@@ -36,6 +36,15 @@ LadderProblem is Shown {
 pub type Ladder { pub readonly lowest_first: List<Class> }
 
 pub fn Ladder.new(highest_first: [Class]) -> Ladder {
+  // Each name stands for one rank, and the ranks keep the order that was given.
+  claim succeeds
+    == (highest_first.size >= 1 and every at, class in highest_first {
+      class.name != uncertified_name
+        and every earlier in 0..at { highest_first[earlier].name != class.name }
+    })
+
+  claim if succeeds { result.lowest_first == highest_first.reversed() }
+
   if highest_first.is_empty() { fail LadderProblem.no_classes }
 
   var names = Set<Text>()
