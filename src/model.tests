@@ -5,6 +5,7 @@ import time { Date }
 import ./book { Book }
 import ./downgrades
 import ./events { Action, Event, Finding, Portion }
+import ./journal
 import ./ladder { Class, Ladder }
 import ./lists
 import ./samples { day, part, usual_classes }
@@ -309,7 +310,8 @@ fn Model.check_downgrades(self, book: Book, ranks: Ranks) {
   }
 }
 
-fn run_seasons(edit rng: random.Rng, classes: List<Class>) {
+// Logs 40 steps in a book and a model, and calls `check` after each event that they take.
+fn run_seasons(edit rng: random.Rng, classes: List<Class>, check: fn(Model, Book, Date)) -> Model {
   var book = Book.new(Ladder.new(classes)), model = Model { classes }
   var date = day("2020-01-31")
   for action in [
@@ -334,11 +336,12 @@ fn run_seasons(edit rng: random.Rng, classes: List<Class>) {
 
       book.record(event)
       model.log.push(event)
-      model.check_book(book, date)
+      check(model, book, date)
     }
   }
 
-  model.check_book(book, date)
+  check(model, book, date)
+  model
 }
 
 // No rule has to get stricter toward the top.
@@ -354,11 +357,63 @@ fn any_classes(edit rng: random.Rng) -> List<Class> {
 
 test "a book agrees with a model that rereads its events" (seed: Int) {
   var rng = random.new(seed)
-  run_seasons(edit rng, usual_classes())
+  _ = run_seasons(edit rng, usual_classes(), (model, book, on) => model.check_book(book, on))
 }
 
 test "a book agrees with the model on any ladder" (seed: Int) {
   var rng = random.new(seed)
   classes = any_classes(edit rng)
-  run_seasons(edit rng, classes)
+  _ = run_seasons(edit rng, classes, (model, book, on) => model.check_book(book, on))
+}
+
+fn Model.journal_text(self) -> Text {
+  var text = ""
+  for class in @classes {
+    text.add("class {class.name} rest-years {class.rest_years} inspections {class.inspections}")
+    text.add(" germination {class.min_germination}% test-months {class.test_months}\n")
+  }
+
+  for event in @log { text.add("{event.date} {action_text(event.action)}\n") }
+
+  text
+}
+
+fn action_text(action: Action) -> Text {
+  match action {
+    :open_field(field, since) => "field {field} clear-since {since}"
+    :other_crop(field) => "other-crop {field}"
+    :receive(portion, class) => "receive {portions_text([portion])} as {class}"
+    :plant(lot, field, seed) => "plant {lot} in {field} from {portions_text([seed])}"
+    :inspect(lot, :passed) => "inspect {lot} pass"
+    :inspect(lot, :failed) => "inspect {lot} fail"
+    :inspect(lot, :no_better_than(class)) => "inspect {lot} as {class}"
+    :harvest(portion) => "harvest {portions_text([portion])}"
+    :abandon(lot) => "abandon {lot}"
+    :germination(lot, percent) => "test {lot} {percent}%"
+    :split(lot, pieces) => "split {lot} into {portions_text(pieces)}"
+    :blend(lot, parts) => "blend {lot} from {portions_text(parts)}"
+    :sell(portion) => "sell {portions_text([portion])}"
+    :discard(portion) => "discard {portions_text([portion])}"
+  }
+}
+
+fn portions_text(portions: [Portion]) -> Text {
+  portions.map(portion => "{portion.lot} {portion.weight}g").join(" ")
+}
+
+test "a written journal reads back, and agrees with the model on any day" (seed: Int) {
+  var rng = random.new(seed)
+  classes = any_classes(edit rng)
+  model = run_seasons(edit rng, classes, (_, _, _) => {})
+  written = journal.parse(model.journal_text())
+  expect written.ladder.lowest_first == classes.reversed()
+  expect written.entries.map(entry => entry.event) == model.log
+
+  // The days are near an event's, and after the fields were opened.
+  for _ in 0..5 {
+    near = model.log[4 + rng.below(model.log.size - 4)].date
+    on = near.plus_days(rng.between(-1, 1)) else panic("a near date")
+    so_far = Model { classes, log: model.log.filter(event => event.date <= on) }
+    so_far.check_book(written.book_on(on), on)
+  }
 }
