@@ -51,6 +51,22 @@ test "an inherited downgrade names the event in the ancestor's record" {
   ]
 }
 
+test "an inherited downgrade names the worst setback of the nearest ancestor that had one" {
+  var book = farm()
+  grow(edit book, 2023, "G1", "B")
+  grow(edit book, 2024, "G2", "G1")
+  log(edit book, "2024-10-01", :split("G2", [part("S", 100)]))
+  log(edit book, "2024-11-01", :inspect("G1", :no_better_than("Registered")))
+  log(edit book, "2024-11-02", :inspect("G2", :failed))
+  log(edit book, "2024-11-03", :inspect("G2", :no_better_than("Certified")))
+  expect summary(book) == [
+    "G1: Foundation to Registered, 2024-11-01 in G1",
+    "G2: Registered to Certified, 2024-11-01 in G1",
+    "G2: Certified to uncertified, 2024-11-02 in G2",
+    "S: Registered to uncertified, 2024-11-02 in G2",
+  ]
+}
+
 test "a blend doesn't inherit a downgrade that makes no difference to it" {
   var book = farm()
   grow(edit book, 2022, "G", "B")

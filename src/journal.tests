@@ -94,6 +94,32 @@ test "a mistake is reported with its line, even if it's after the day that was a
   expect complaint("{classes}2020-01-01 sell A 1g") == "line 3: there's no lot A"
 }
 
+test "a refusal names what's at fault" {
+  start = "{classes}{every_form}\n2022-01-01 plant K in North from A 1g\n"
+  for (line, message) in [
+    ("field North clear-since 2020-01-01", "there's already a field North"),
+    ("field East clear-since 2022-01-02", "East can't be clear since a date that's still to come"),
+    ("other-crop North", "K is still growing in North"),
+    ("receive A 1g as Top", "there's already a lot A"),
+    ("receive X 1g as Elite", "there's no class Elite"),
+    ("receive X {Int.max_value()}g as Top", "that's more seed than can be counted in grams"),
+    ("split A into", "a split needs at least one piece"),
+    ("split A into X 1g X 1g", "X is listed twice"),
+    ("blend X from A 1g", "a blend needs at least two ingredients"),
+    ("discard B 5g", "B holds only 4 g"),
+    ("inspect M pass", "M didn't come from a planting, so it has no field to inspect"),
+    ("harvest H 1g", "H isn't growing"),
+    ("test K 90%", "K hasn't been harvested"),
+    ("sell G 1g", "G can't be sold: it's uncertified"),
+    ("sell M 1g", "M can't be sold: it hasn't been tested"),
+  ] {
+    expect complaint("{start}2022-01-01 {line}") == "line 19: {message}"
+  }
+
+  expect complaint("{start}2021-12-31 abandon K")
+    == "line 19: the record has already reached 2022-01-01"
+}
+
 test "a damaged journal is read or refused, and never panics" (position: u16, new_byte: u8?) {
   var bytes = copy (classes + every_form).bytes
   index = Int(position) % bytes.size

@@ -1,5 +1,5 @@
 // These tests run the real main on a simulated machine.
-import server/scenarios { CommandResult, run_command }
+import server/scenarios { CommandResult, run_command, write_file }
 
 const barley: [u8] = embed "../examples/barley.txt"
 
@@ -102,6 +102,33 @@ test "the example's report for downgrades" with scenarios {
              line 35: 2026-10-01 blend M1 from R1 500kg R2 2000kg
       """,
   )
+}
+
+test "the reports name a field's earlier crop, missed inspections and a lost crop" with scenarios {
+  with_tool(() => {
+    write_file("poor", concat([
+      barley,
+      """
+        2027-04-01 plant G in Hill from B1 1kg
+        2027-05-01 abandon G
+        2027-05-02 plant H in North from B1 1kg
+        2027-09-01 harvest H 9kg
+        """,
+    ]))
+
+    expect run_command("poor downgrades --on 2027-09-01").stdout.ends_with("""
+      G    Foundation to Certified: planted too soon after R2, which is Certified
+             line 26: 2025-08-19 harvest R2 2450.25kg
+      H    Foundation to Registered: planted too soon after R1, which is Registered
+             line 25: 2025-08-18 harvest R1 3200kg
+      H    Foundation to uncertified: harvested with too few inspections
+             line 41: 2027-09-01 harvest H 9kg
+
+      """)
+
+    expect run_command("poor lots --on 2027-09-01").stdout
+      .contains("G    Certified       0.000 kg  abandoned\n")
+  })
 }
 
 test "an earlier day's report says that it leaves events out" with scenarios {

@@ -19,6 +19,14 @@ grep -qx 'C    Certified  300.000 kg  92% on 2026-09-01  2027-03-01' out
 "$PROGRAM" journal retest --on 2027-03-01 > out
 grep -q '^C  *Certified .* its test has expired$' out
 
+# A report that can't be written mustn't pass for an empty one.
+if [ -w /dev/full ]; then
+  code=0
+  "$PROGRAM" journal lots --on 2027-03-01 > /dev/full 2> err || code=$?
+  [ "$code" = 3 ]
+  grep -q '^seedlot: output was lost' err
+fi
+
 echo '2027-03-01 sell C 1kg' >> journal
 code=0
 "$PROGRAM" journal lots > out 2> err || code=$?
