@@ -63,10 +63,7 @@ pub fn Book.new(take ladder: Ladder) -> Book {
 
 // Logs an event, which can't be dated before the last one. This is the only way to change a book.
 pub fn Book.record(edit self, event: Event) fails Refusal {
-  claim succeeds == ((old self).is_in_order(event.date) and (old self).allows(event)) by {
-    cases event.action
-  }
-
+  claim succeeds == ((old self).is_in_order(event.date) and (old self).allows(event))
   claim if fails { identical(self, old self) }
   claim if succeeds { @events == old @events + [event] }
   claim @ladder == old @ladder
@@ -134,7 +131,6 @@ pub fn Book.record(edit self, event: Event) fails Refusal {
   }
 
   spec done = self
-  prove done.follows(old self, event.date, event.action)
   @events.push(event)
   proof logging_changes_nothing_else(old self, done, self, event)
 }

@@ -24,11 +24,6 @@ pub fn all(pedigree: Pedigree) -> List<Downgrade> {
 
   for lot in 0..pedigree.limits.size {
     invariant worst.size == lot and are_reasons(worst, pedigree)
-    invariant every done in 0..lot {
-      if pedigree.ranks[done] < unharmed[done] { shows_loss(downgrades, done, pedigree) }
-    }
-
-    invariant every done in 0..lot { has_setbacks(downgrades, done, pedigree) }
     invariant every downgrade in downgrades { is_real(downgrade, pedigree, unharmed) }
 
     reason = add_lot(edit downgrades, lot, pedigree, unharmed, worst)

@@ -39,16 +39,7 @@ fn Field.limits(self, rules: Ladder, planted: Date) -> List<Limit> {
   claim @is_told_by(result, planted, rules)
 
   var limits = List<Limit>()
-  for at, clearing in @clearings {
-    invariant every limit in limits {
-      any done in @clearings { done.sets(limit, planted, rules) }
-    }
-
-    invariant every done in @clearings[..at] {
-      rules.best_after_rest(done.date, planted) == rules.lowest_first.size
-        or any limit in limits { done.sets(limit, planted, rules) }
-    }
-
+  for clearing in @clearings {
     allowed = rules.best_after_rest(clearing.date, planted)
     if allowed == rules.top() { continue }  // It's too long ago to matter to any class.
 

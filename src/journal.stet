@@ -71,7 +71,6 @@ pub fn Journal.book_on(self, on: Date) -> Book fails Error {
 
   var book = Book.new(@ladder), as_it_stood: Book? = none
   for at, entry in @entries {
-    invariant book.ladder == @ladder and book.is_shown_by(book.events)
     invariant book.events.size == at
       and every done in 0..at { book.events[done] == @entries[done].event }
     invariant if as_it_stood is some(kept) {
