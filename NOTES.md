@@ -8,7 +8,7 @@
 - **Can the rules change over time?** We say no: one ladder judges the whole record, past sales included.
 
 ## Rules that must always hold
-1. A blend never ranks above its lowest ingredient, and a split holds the class of the lot that it came from.
+1. A blend never ranks above its lowest ingredient, or below it, and a split holds the class of the lot that it came from.
 2. A harvest never outranks its planted seed. It is at least a step lower, unless the seed was already uncertified.
 3. A lot never gets a class back, and never loses one without a logged event to show for it.
 4. No seed is sold without a class and a current, passing germination test. A test never changes a class.
@@ -20,7 +20,7 @@
 - Events on the same day count in the order they were logged. A report for an earlier day leaves out later events and says so, but a mistake in them is still an error.
 - Weights are whole grams, and an event moves at least one. A part of a gram is refused, never rounded.
 - A planting takes seed from one lot, and a field holds one crop at a time.
-- To hold a class, a crop also has to meet the rest and inspection rules of every class below it.
+- To hold a class, a crop also has to meet the rest and inspection rules of every class below it. A lower class may ask for more than a higher one, but its rest still doesn't apply after a crop that held it.
 - Rest runs from the day that the earlier crop left the field to the day of planting. An abandoned crop counts too, with the class that it held while it stood.
 - A crop that breaks a field rule, or has too few inspections, isn't refused. It takes the best class whose rules it meets.
 - The worst inspection stands. Every inspection of the standing crop counts toward the number required, whatever it found.

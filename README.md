@@ -70,11 +70,29 @@ fn main() {
 ```
 
 ## What's proved, and what's tested
-These are proved for every book and every call that returns:
-- A blend never ranks above any of its ingredients, nor a piece above the lot that it was split from. A crop is at least a step below its planted seed, or else uncertified. That stays true whatever is logged later.
-- A lot never gets a class back. Only an inspection or a harvest changes the class of an existing lot, so a test never does.
-- A sale that's in date order goes through exactly when its lot holds enough seed, has a class, and has a test on record that meets the class's minimum and hasn't expired. The lists for sale and for retesting follow the same rule. That the right test is on record is only tested.
-- A split or a blend leaves the total weight unchanged, and each new lot weighs just what was logged. The stock always equals what was received or harvested, less what was planted, sold or discarded. That the seed is taken from the lots that were named is only tested.
-- A refused event changes nothing.
+These are proved for every ladder, every book and every call that returns. `stet prove --list-claims` lists the claims themselves.
 
-These are only tested, by examples and against a slow model over generated seasons: that a class is no lower than it should be, how field history and inspections limit it, which other events are refused, the list of what may be planted, and the events named for downgrades. Reading the journal and printing the reports are tested by examples, and on a journal of 100,000 lots. That no lot's weight goes below zero is also checked at run time.
+**Classes**
+- A received lot holds just the class that it came with, a piece just that of the lot that it was split from, and a blend just that of its lowest ingredient. A crop is at least a step below its planted seed, or else uncertified. All of that stays true whatever is logged later.
+- A crop starts exactly a step below its seed, unless its field's past allows less, and then it starts with the best class that the field allows. That past is all that was logged as coming off the field.
+- An inspection lowers its crop just as far as it found, and a harvest just as far as the inspections of the standing crop fall short. No other lot falls, unless its seed or an earlier crop in its field falls too. Just how far such a late finding lowers the crops that were planted afterward is only tested.
+- A lot never gets a class back. Only an inspection or a harvest changes the class of an existing lot, so a test never does.
+
+**Sales and weights**
+- A sale that's in date order goes through exactly when its lot holds enough seed, has a class, and has a test on record that meets the class's minimum and hasn't expired.
+- The test on record is the lot's latest. A piece starts with the test that its lot had, and a received lot, a blend or a harvest with none.
+- An event moves just the grams that it names, out of and into just the lots that it names, and every other lot keeps its weight. So a split or a blend leaves the total unchanged. The stock always equals what was received or harvested, less what was planted, sold or discarded.
+
+**Events**
+- An event is taken exactly when it's in date order and meets the conditions in src/admission.stet, so nobody takes more from a lot than it holds. A refused event changes nothing. Which reason is given for a refusal is only tested.
+- A journal's book for a day has just the events up to that day. Later events are still checked, and it fails only if one of the events is refused.
+
+**Lists**
+- The lists for sale and for retesting have just the lots that the sale rule puts there.
+- The plantable list has just the lots in stock whose crop would start with a class. A lot that's listed for a field can be planted there that day, and its crop starts with the listed class.
+- A lot that holds less than it would if nothing had gone wrong in a field has a downgrade that ends at the class it holds. Each of a lot's own setbacks is listed, and so is each ingredient that's below a blend's best one.
+- Each listed downgrade is a real fall, and names the logged event that set a limit on that lot or on an ancestor. That an inherited one names the nearest such ancestor is only tested.
+
+**Only tested.** Besides what's named above, that's the order of the lists, that nothing is on one twice, reading the journal, and printing the reports. A slow model, which shares no code with the library, is compared with the book after every event of generated seasons, on generated ladders whose rules needn't get stricter toward the top. Those seasons are also written as journals and read back. The reports are tested by examples, and on a journal of 100,000 lots.
+
+**Checked at run time.** It isn't proved that a call never panics. Indexes and sums that the compiler can't prove are checked as the program runs, as is that no lot's weight goes below zero. So a lot's id that isn't in the book panics.
