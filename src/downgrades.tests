@@ -73,3 +73,18 @@ test "a blend doesn't inherit a downgrade that makes no difference to it" {
   log(edit book, "2022-10-01", :blend("M", [part("G", 10), part("R", 10)]))
   expect summary(book) == ["G: Foundation to Registered, 2020-01-01 in G"]
 }
+
+test "what lowered a crop is still listed once its seed has fallen as far" {
+  var book = farm()
+  grow(edit book, 2023, "G1", "B")
+  grow(edit book, 2024, "G2", "G1")
+  log(edit book, "2024-10-01", :split("G2", [part("S", 100)]))
+  log(edit book, "2024-11-01", :inspect("G2", :failed))
+  log(edit book, "2024-12-01", :inspect("G1", :failed))
+  expect summary(book) == [
+    "G1: Foundation to uncertified, 2024-12-01 in G1",
+    "G2: Registered to uncertified, 2024-12-01 in G1",
+    "G2: Registered to uncertified, 2024-11-01 in G2",
+    "S: Registered to uncertified, 2024-11-01 in G2",
+  ]
+}
