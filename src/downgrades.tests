@@ -1,5 +1,8 @@
+import random
 import ./book { Book }
-import ./samples { farm, grow, log, part }
+import ./events { Action }
+import ./ladder { Class, Ladder }
+import ./samples { day, farm, grow, log, part }
 
 // Each downgrade, with the date of the event behind it.
 fn summary(book: Book) -> List<Text> {
@@ -87,4 +90,77 @@ test "what lowered a crop is still listed once its seed has fallen as far" {
     "G2: Registered to uncertified, 2024-11-01 in G2",
     "S: Registered to uncertified, 2024-11-01 in G2",
   ]
+}
+
+// A crop a year in one of two fields, each followed by findings on any crop so far. The ladder is
+// long, so that a lot can fall several times. Calls `check` after each event.
+fn run_late_findings(edit rng: random.Rng, check: fn(Book)) {
+  var book = Book.new(Ladder.new(List.filled_by(9, at => Class {
+    name: "C{9 - at}",
+    rest_years: if at < 4 { rng.below(4) } else { 0 },
+    inspections: if at < 4 { rng.below(2) } else { 0 },
+    min_germination: 0,
+    test_months: 1,
+  })))
+
+  for field in ["F0", "F1"] {
+    log(edit book, "2020-01-01", :open_field(field, day("2018-01-01")))
+  }
+
+  log(edit book, "2020-01-01", :receive(part("L0", 100), "C9"))
+
+  for crop in 1..=6 {
+    var actions = [Action.plant("L{crop}", "F{rng.below(2)}", part("L{rng.below(crop)}", 1))]
+      + List.filled(rng.below(2), Action.inspect("L{crop}", :passed))
+    actions.push(:harvest(part("L{crop}", 100)))
+    for _ in 0..rng.below(3) {
+      actions.push(:inspect("L{1 + rng.below(crop)}", :no_better_than("C{1 + rng.below(9)}")))
+    }
+
+    for action in actions {
+      log(edit book, "{2020 + crop}-01-01", action)
+      check(book)
+    }
+  }
+}
+
+// At some time, a crop held less than its seed allowed.
+data Loss { crop: LotId, allowed: Rank, held: Rank }
+
+test "no later event takes a fall in class off the list" (seed: Int) {
+  var rng = random.new(seed)
+  var before = List<Rank>(), harmful_events = List<Int>(), losses = List<Loss>()
+  run_late_findings(edit rng, book => {
+    ranks = book.pedigree.ranks
+    for lot, rank in before {
+      if ranks[lot] < rank { harmful_events.push_unique(book.events.size - 1) }
+    }
+
+    for event in book.events {
+      :plant(name, _, portion) = event.action else continue
+      crop = book.id_of(name)
+      allowed = ranks[book.id_of(portion.lot)] - 1
+      if ranks[crop] < allowed {
+        losses.push_unique(Loss { crop, allowed, held: ranks[crop] })
+      }
+    }
+
+    before = ranks
+
+    found = all(book.pedigree)
+    for event in harmful_events { expect found.any(each => each.limit.event == event) }
+
+    for loss in losses {
+      own = found.filter(each => each.lot == loss.crop and each.found_in == loss.crop)
+      expect own.any(each => each.to <= loss.held < each.from)
+    }
+
+    // Nothing is listed twice, and a crop is only blamed if it has held less than its seed allowed.
+    for each in found {
+      expect found.count(other => other.lot == each.lot and other.limit == each.limit) == 1
+      if each.found_in == each.lot {
+        expect losses.any(loss => loss.crop == each.lot and loss.allowed == each.from)
+      }
+    }
+  })
 }
