@@ -31,4 +31,5 @@
 - Seed may be planted with no current test. Uncertified seed and the lowest class may be planted too, but aren't listed for it, since their crop is uncertified.
 - Uncertified seed can't be sold and needs no test. Log it as discarded if it leaves as grain.
 - The usual step between generations isn't listed as a downgrade. A blend lists each ingredient that's below its best one. An inherited downgrade names only the worst setback of the nearest ancestor that had one.
+- What lowered a crop stays listed even if its seed later falls as far. Anything else on its record is listed only while it allows less than the seed does.
 - A book refuses seed once the grams that it has received and harvested would pass 2^63 - 1.

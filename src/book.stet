@@ -74,6 +74,9 @@ pub fn Book.record(edit self, event: Event) fails Refusal {
   // No lot gets a class back.
   claim every id, rank in old @pedigree.ranks { @pedigree.ranks[id] <= rank }
 
+  // What lowered a crop stays on record, whatever happens to its seed.
+  claim @pedigree.keeps_falls_of(old @pedigree)
+
   // Only an inspection or a harvest can change the class of a lot that's already there.
   claim if event.action is not :inspect(_, _) | :harvest(_) {
     every id, rank in old @pedigree.ranks { @pedigree.ranks[id] == rank }

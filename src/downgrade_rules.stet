@@ -19,19 +19,28 @@ spec fn has_setbacks(downgrades: [Downgrade], lot: LotId, pedigree: Pedigree) ->
   }
 }
 
+// Whether all that has ever taken a lot below what its seed allowed is listed.
+spec fn has_falls(downgrades: [Downgrade], lot: LotId, pedigree: Pedigree) -> Bool {
+  pedigree.falls.get(lot) is some(falls) and every fall in falls {
+    any downgrade in downgrades {
+      downgrade.lot == lot and downgrade.found_in == lot and downgrade.limit == fall.limit
+    }
+  }
+}
+
 // A setback is an ingredient that's below another, or something in the field that allows less than
-// the seed does.
+// the seed does now.
 spec fn is_setback(limit: Limit, limits: [Limit], ranks: [Rank]) -> Bool {
   require limit.cause.precedes(ranks.size), every each in limits { each.cause.precedes(ranks.size) }
 
   allows = limit.cause.ceiling(ranks)
-  if is_origin(limit.cause) {
+  if limit.cause.is_origin() {
     any other in limits {
-      is_origin(other.cause) and allows < other.cause.ceiling(ranks)
+      other.cause.is_origin() and allows < other.cause.ceiling(ranks)
     }
   } else {
     every other in limits {
-      if is_origin(other.cause) { allows < other.cause.ceiling(ranks) }
+      if other.cause.is_origin() { allows < other.cause.ceiling(ranks) }
     }
   }
 }
@@ -46,9 +55,13 @@ pub spec fn is_real(downgrade: Downgrade, pedigree: Pedigree, unharmed: [Rank]) 
     and pedigree.limits[downgrade.found_in].has(downgrade.limit)
     and if downgrade.found_in == downgrade.lot {
       downgrade.limit.cause.ceiling(pedigree.ranks) == downgrade.to
-        and any origin in pedigree.limits[downgrade.lot] {
-          is_origin(origin.cause) and origin.cause.ceiling(pedigree.ranks) == downgrade.from
-        }
+        and (pedigree.falls[downgrade.lot].has(Fall {
+          from: downgrade.from,
+          limit: downgrade.limit,
+        })
+          or any origin in pedigree.limits[downgrade.lot] {
+            origin.cause.is_origin() and origin.cause.ceiling(pedigree.ranks) == downgrade.from
+          })
     } else {
       unharmed.get(downgrade.lot) == downgrade.from
         and is_reason(downgrade, downgrade.lot, pedigree)
@@ -60,7 +73,7 @@ spec fn is_reason(downgrade: Downgrade, lot: LotId, pedigree: Pedigree) -> Bool 
   downgrade.found_in <= lot < pedigree.ranks.size
     and comes_from(lot, downgrade.found_in, pedigree)
     and pedigree.limits[downgrade.found_in].has(downgrade.limit)
-    and not is_origin(downgrade.limit.cause)
+    and not downgrade.limit.cause.is_origin()
     and downgrade.limit.cause.ceiling(pedigree.ranks) == pedigree.ranks[downgrade.found_in]
 }
 
@@ -77,7 +90,7 @@ spec fn comes_from(lot: LotId, ancestor: LotId, pedigree: Pedigree) -> Bool {
 
   lot == ancestor
     or (pedigree.limits.get(lot) is some(limits) and any limit in limits {
-      is_origin(limit.cause)
+      limit.cause.is_origin()
         and limit.cause.source() is some(parent)
         and parent < lot
         and comes_from(parent, ancestor, pedigree)

@@ -2,7 +2,7 @@
 part downgrade_rules
 
 import ./ladder { Rank }
-import ./pedigree { Cause, Limit, LotId, Pedigree, is_lowest, lowest_ceiling }
+import ./pedigree { Fall, Limit, LotId, Pedigree, is_lowest, lowest_ceiling }
 
 // `limit` has the cause and the event. It's on the record of `found_in`, which is the lot itself
 // or, if the downgrade was inherited, an ancestor.
@@ -16,6 +16,7 @@ pub fn all(pedigree: Pedigree) -> List<Downgrade> {
   }
 
   claim every lot in 0..pedigree.limits.size { has_setbacks(result, lot, pedigree) }
+  claim every lot in 0..pedigree.limits.size { has_falls(result, lot, pedigree) }
   claim every downgrade in result { is_real(downgrade, pedigree, unharmed_ranks(pedigree)) }
 
   unharmed = unharmed_ranks(pedigree)
@@ -50,6 +51,7 @@ fn add_lot(
   claim (old downgrades).is_prefix_of(downgrades)
   claim if pedigree.ranks[lot] < unharmed[lot] { shows_loss(downgrades, lot, pedigree) }
   claim has_setbacks(downgrades, lot, pedigree)
+  claim has_falls(downgrades, lot, pedigree)
   claim every at in old downgrades.size..downgrades.size {
     is_real(downgrades[at], pedigree, unharmed)
   }
@@ -57,7 +59,7 @@ fn add_lot(
   claim if result is some(downgrade) { is_reason(downgrade, lot, pedigree) }
 
   limits = pedigree.limits[lot]
-  origins = limits.filter(limit => is_origin(limit.cause))
+  origins = limits.filter(limit => limit.cause.is_origin())
   lowest = origins.min_by(limit => limit.cause.ceiling(pedigree.ranks))
     else panic("every lot has an origin")
   expected = lowest.cause.ceiling(pedigree.ranks)
@@ -70,42 +72,40 @@ fn add_lot(
 
   // Only a blend has several origins, so only there can one be below another.
   best = origins.map(limit => limit.cause.ceiling(pedigree.ranks)).max() else expected
-  own = below(expected, lot, limits, pedigree.ranks)
+  own = below(expected, lot, limits, pedigree.ranks) + overtaken(expected, lot, pedigree)
+  prove pedigree.ranks[lot] <= expected
+  prove if inherited is some(downgrade) { is_real(downgrade, pedigree, unharmed) }
+  prove every downgrade in below(best, lot, origins, pedigree.ranks) {
+    is_real(downgrade, pedigree, unharmed)
+  }
+
+  prove has_falls(own, lot, pedigree)
+  prove every downgrade in own { is_real(downgrade, pedigree, unharmed) }
 
   if inherited is some(downgrade) { downgrades.push(downgrade) }
   downgrades.append(below(best, lot, origins, pedigree.ranks))
   downgrades.extend(own)
-  own.min_by(downgrade => downgrade.to) else inherited
+  own.first_where(downgrade => downgrade.to == pedigree.ranks[lot]) else inherited
 }
 
 // What each lot would hold if nothing had gone wrong in a field.
 pub fn unharmed_ranks(pedigree: Pedigree) -> List<Rank> {
   claim result.size == pedigree.limits.size
   claim every lot, limits in pedigree.limits {
-    is_lowest(result[lot], limits.filter(limit => is_origin(limit.cause)), result)
+    is_lowest(result[lot], limits.filter(limit => limit.cause.is_origin()), result)
   }
 
   var ranks = List<Rank>()
   for lot, limits in pedigree.limits {
     invariant ranks.size == lot
     invariant every done in 0..lot {
-      is_lowest(ranks[done], pedigree.limits[done].filter(limit => is_origin(limit.cause)), ranks)
+      is_lowest(ranks[done], pedigree.limits[done].filter(limit => limit.cause.is_origin()), ranks)
     }
 
-    ranks.push(lowest_ceiling(limits.filter(limit => is_origin(limit.cause)), ranks))
+    ranks.push(lowest_ceiling(limits.filter(limit => limit.cause.is_origin()), ranks))
   }
 
   ranks
-}
-
-// Whether this says where a lot's seed came from, and not what happened to it in the field.
-fn is_origin(cause: Cause) -> Bool {
-  claim result == (cause is :received_as(_) | :split_from(_) | :ingredient(_) | :grown_from(_))
-
-  match cause {
-    :received_as(_) | :split_from(_) | :ingredient(_) | :grown_from(_) => true
-    :earlier_crop(_, _) | :other_crop(_) | :inspection(_) | :few_inspections(_) => false
-  }
 }
 
 // A downgrade for each limit that allows less than `from`.
@@ -129,4 +129,35 @@ fn below(from: Rank, lot: LotId, limits: [Limit], ranks: [Rank]) -> List<Downgra
   limits
     .map(limit => Downgrade { lot, from, to: limit.cause.ceiling(ranks), found_in: lot, limit })
     .filter(downgrade => downgrade.to < from)
+}
+
+// A downgrade for each of a lot's falls that its seed, which now allows `expected`, has caught up
+// with.
+fn overtaken(expected: Rank, lot: LotId, pedigree: Pedigree) -> List<Downgrade> {
+  proved require lot < pedigree.falls.size
+  claim every downgrade in result {
+    downgrade.lot == lot
+      and downgrade.found_in == lot
+      and pedigree.falls[lot].has(Fall { from: downgrade.from, limit: downgrade.limit })
+      and pedigree.limits[lot].has(downgrade.limit)
+      and not downgrade.limit.cause.is_origin()
+      and downgrade.to == downgrade.limit.cause.ceiling(pedigree.ranks)
+      and downgrade.to < downgrade.from
+  }
+
+  claim every fall in pedigree.falls[lot] {
+    pedigree.limits[lot].has(fall.limit)
+      and (fall.limit.cause.ceiling(pedigree.ranks) < expected
+        or any downgrade in result { downgrade.limit == fall.limit })
+  }
+
+  pedigree.falls[lot]
+    .map(fall => Downgrade {
+      lot,
+      from: fall.from,
+      to: fall.limit.cause.ceiling(pedigree.ranks),
+      found_in: lot,
+      limit: fall.limit,
+    })
+    .filter(downgrade => downgrade.to >= expected)
 }

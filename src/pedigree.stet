@@ -26,6 +26,16 @@ pub fn Cause.source(self) -> LotId? {
   }
 }
 
+// Whether this says where a lot's seed came from, and not what happened to it in the field.
+pub fn Cause.is_origin(self) -> Bool {
+  claim result == (self is :received_as(_) | :split_from(_) | :ingredient(_) | :grown_from(_))
+
+  match self {
+    :received_as(_) | :split_from(_) | :ingredient(_) | :grown_from(_) => true
+    :earlier_crop(_, _) | :other_crop(_) | :inspection(_) | :few_inspections(_) => false
+  }
+}
+
 // Whether it depends only on the lots before this one.
 pub fn Cause.precedes(self, lot: LotId) -> Bool {
   if @source() is some(source) { source < lot } else { true }
@@ -63,12 +73,73 @@ pub fn lowest_ceiling(limits: [Limit], ranks: [Rank]) -> Rank {
   lowest
 }
 
-// Both lists have an item for each lot.
+// A limit that took a crop below what its seed allowed at the time, which was `from`. The ranks
+// alone can't show that once the seed has fallen as far.
+pub data Fall { from: Rank, limit: Limit }
+
+// Whether each fall is by a limit of the lot's own, which still allows less than it fell from.
+spec fn are_real(falls: [Fall], limits: [Limit], ranks: [Rank]) -> Bool {
+  every fall in falls {
+    limits.has(fall.limit)
+      and not fall.limit.cause.is_origin()
+      and fall.limit.cause.precedes(ranks.size)
+      and fall.limit.cause.ceiling(ranks) < fall.from
+  }
+}
+
+// Whether a lot's falls are real, and its rank is set by one of them or else by its seed.
+pub spec fn account_for(falls: [Fall], rank: Int, limits: [Limit], ranks: [Rank]) -> Bool {
+  opaque
+
+  are_real(falls, limits, ranks) and any limit in limits {
+    limit.cause.precedes(ranks.size)
+      and limit.cause.ceiling(ranks) <= rank
+      and (limit.cause.is_origin() or any fall in falls { fall.limit == limit })
+  }
+}
+
+// That stays so as other lots are added or lowered, and as the lot gains limits.
+proof fn falls_last(
+  falls: [Fall],
+  rank: Int,
+  limits: [Limit],
+  ranks: [Rank],
+  more: [Limit],
+  lower: [Rank],
+) {
+  require account_for(falls, rank, limits, ranks), limits.is_prefix_of(more)
+  require ranks.size <= lower.size, every id, was in ranks { lower[id] <= was }
+  claim account_for(falls, rank, more, lower) and are_real(falls, more, lower)
+
+  prove every limit in limits {
+    if limit.cause.precedes(ranks.size) { limit.cause.ceiling(lower) <= limit.cause.ceiling(ranks) }
+  }
+}
+
+// Call this when a lot gets a new rank. If that's not its seed's doing, it notes what did it.
+fn note_fall(edit falls: List<Fall>, limits: [Limit], ranks: [Rank]) {
+  proved require are_real(falls, limits, ranks),
+    every limit in limits { limit.cause.precedes(ranks.size) }
+  claim (old falls).is_prefix_of(falls)
+  claim account_for(falls, lowest_ceiling(limits, ranks), limits, ranks)
+  claim every at in old falls.size..falls.size {
+    is_lowest(falls[at].from, limits.filter(limit => limit.cause.is_origin()), ranks)
+  }
+
+  from = lowest_ceiling(limits.filter(limit => limit.cause.is_origin()), ranks)
+  worst = limits.min_by(limit => limit.cause.ceiling(ranks)) else panic("every lot has a limit")
+  if worst.cause.ceiling(ranks) < from and not falls.any(fall => fall.limit == worst) {
+    falls.push(Fall { from, limit: worst })
+  }
+}
+
+// Each list has an item for each lot.
 pub type Pedigree {
   pub readonly limits: List<List<Limit>> = [],
   pub readonly ranks: List<Rank> = [],
+  pub readonly falls: List<List<Fall>> = [],
 }
-  claim @limits.size == @ranks.size
+  claim @limits.size == @ranks.size == @falls.size
 
   // No lot is its own ancestor.
   claim every lot, limits in @limits {
@@ -77,6 +148,10 @@ pub type Pedigree {
 
   // No rank is out of date.
   claim every lot, limits in @limits { is_lowest(@ranks[lot], limits, @ranks) }
+
+  // No crop holds less than its seed allows without a fall to show for it, and none is forgotten.
+  claim every lot, falls in @falls { account_for(falls, @ranks[lot], @limits[lot], @ranks) }
+  claim every method { @keeps_falls_of(old self) }
 
 pub fn Pedigree.new() -> Pedigree {
   claim result.ranks.is_empty()
@@ -89,8 +164,14 @@ pub fn Pedigree.add_lot(edit self, take limits: List<Limit>) {
   claim @limits == old @limits + [old limits]
   claim @ranks[..old @ranks.size] == old @ranks
 
+  var falls = List<Fall>()
+  note_fall(edit falls, limits, @ranks)
+  @falls.push(falls)
   @ranks.push(lowest_ceiling(limits, @ranks))
   @limits.push(limits)
+  prove every each, its in @falls { account_for(its, @ranks[each], @limits[each], @ranks) } by {
+    falls_last(its, @ranks[each], @limits[each], old @ranks, @limits[each], @ranks)
+  }
 }
 
 // Adds to a lot's record. If that lowers its class, the lots that depend on it follow.
@@ -109,14 +190,39 @@ pub fn Pedigree.add_limit(edit self, lot: LotId, limit: Limit) {
   claim @only_spreads_from(lot, old self)
 
   @limits[lot].push(limit)
+  prove every each, falls in @falls { account_for(falls, @ranks[each], @limits[each], @ranks) } by {
+    falls_last(falls, @ranks[each], (old @limits)[each], @ranks, @limits[each], @ranks)
+  }
+
   if limit.cause.ceiling(@ranks) >= @ranks[lot] { return }
 
   // A lot depends only on earlier ones, so one pass in order settles them all.
   for id in lot..@ranks.size {
     invariant every done in 0..id { is_lowest(@ranks[done], @limits[done], @ranks) }
+    invariant @falls.size == @ranks.size and @keeps_falls_of(old self)
+    invariant every each, falls in @falls {
+      account_for(falls, @ranks[each], @limits[each], @ranks)
+    }
 
-    @ranks[id] = lowest_ceiling(@limits[id], @ranks)
+    spec before = @ranks
+    rank = lowest_ceiling(@limits[id], @ranks)
+    if rank < @ranks[id] { note_fall(edit @falls[id], @limits[id], @ranks) }
+    prove every each, falls in @falls {
+      account_for(falls, if each == id { rank } else { @ranks[each] }, @limits[each], @ranks)
+    }
+
+    @ranks[id] = rank
+    prove every each, falls in @falls {
+      account_for(falls, @ranks[each], @limits[each], @ranks)
+    } by {
+      falls_last(falls, @ranks[each], @limits[each], before, @limits[each], @ranks)
+    }
   }
+}
+
+pub spec fn Pedigree.keeps_falls_of(self, was: Pedigree) -> Bool {
+  was.falls.size <= @falls.size
+    and every lot, falls in was.falls { falls.is_prefix_of(@falls[lot]) }
 }
 
 // Whether each other lot that has lost a class depends on one that has too.
