@@ -61,6 +61,11 @@ test "comments, blank lines and a Windows editor's marks are passed over" {
     == [(5, Action.receive(part("Bin#4", 1), "Top"))]
 }
 
+test "a comment that ends with a lone CR doesn't hide the event after it" {
+  expect complaint("{classes}2020-01-01 receive A 1g as Top # new\r2020-01-02 discard A 1g\n")
+    == "line 3: expected LF or CR LF to end each line, but found another kind of line break"
+}
+
 test "a weight is exact, or it's refused" (grams: Weight) {
   expect parse_weight("{grams}g") == grams
   expect parse_weight("{grams / 1000}.{(grams % 1000).zero_pad(3)}kg") == grams
