@@ -1,3 +1,4 @@
+import unicode
 import ./downgrades
 import ./samples { day, part }
 
@@ -64,6 +65,40 @@ test "comments, blank lines and a Windows editor's marks are passed over" {
 test "a comment that ends with a lone CR doesn't hide the event after it" {
   expect complaint("{classes}2020-01-01 receive A 1g as Top # new\r2020-01-02 discard A 1g\n")
     == "line 3: expected LF or CR LF to end each line, but found another kind of line break"
+}
+
+// Unicode's white space that doesn't stay on its line.
+fn line_breaks() -> List<Char> {
+  var breaks = List<Char>()
+  for code in 0..0x10000 {
+    char = Char.of(u32(code)) else continue
+    if char.is_space() and char != '\t' and unicode.category(char) != :space_separator {
+      breaks.push(char)
+    }
+  }
+
+  breaks
+}
+
+test "however a commented line ends, the journal is read whole or is refused" {
+  lines = (classes + every_form).lines()
+  whole = parse(classes + every_form)
+  for char in line_breaks() {
+    for odd_line in 0..lines.size {
+      var text = ""
+      for at, line in lines {
+        text.add("{line} # note{if at == odd_line { char } else { '\n' }}")
+      }
+
+      journal = parse(text) catch e {
+        expect char != '\n' and e.line_number == odd_line + 1
+        continue
+      }
+
+      expect journal.ladder.lowest_first == whole.ladder.lowest_first
+      expect journal.entries.map(entry => entry.event) == whole.entries.map(entry => entry.event)
+    }
+  }
 }
 
 test "a weight is exact, or it's refused" (grams: Weight) {
