@@ -41,7 +41,7 @@ Events follow in date order. Each line starts with a date such as `2026-04-30`, 
 | `blend M1 from F1a 10kg F2 20kg` | M1 is a new lot. |
 | `sell F1 50kg`, `discard F1 2kg` | Seed left the store. A sale is refused unless the lot may be sold that day. |
 
-A name is one word, and a word that begins with `#` starts a comment. [NOTES.md](NOTES.md) has the finer rules, and the questions that the spec leaves open.
+A name is one word, and a word that begins with `#` starts a comment. Lines end with LF or CR LF, and any other line break inside one is refused. [NOTES.md](NOTES.md) has the finer rules, and the questions that the spec leaves open.
 
 ## The library
 Make a `Book` from a `Ladder`, and `record` events in it. Then ask `lists` and `downgrades` about it. `journal.parse` reads the text form. This is a file in src/:

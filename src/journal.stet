@@ -1,5 +1,6 @@
 // Reads a book from text: the classes, highest first, and then one event on each line.
 import time { Date }
+import unicode
 import ./book { Book }
 import ./events { Action, Event, Finding, Portion }
 import ./ladder { Class, Ladder, Months, Percent, Years }
@@ -28,6 +29,13 @@ pub fn parse(text: Str) -> Journal fails Error {
   var classes = List<Class>(), entries = List<Entry>()
   for index, line in text.trim_prefix("\u{feff}").lines() {
     line_number = index + 1
+    if has_line_break(line) {
+      fail Error {
+        line_number,
+        message: "expected LF or CR LF to end each line, but found another kind of line break",
+      }
+    }
+
     words = words_of(line)
     first = words.first() else continue
     {
@@ -91,6 +99,13 @@ pub fn Journal.book_on(self, on: Date) -> Book fails Error {
   }
 
   as_it_stood else book
+}
+
+// An editor may show any of these as a new line, and then a comment would hide what looks like an
+// event. Editors don't agree on them, so they're refused, and not taken for line endings.
+fn has_line_break(line: Str) -> Bool {
+  unicode.trim(line).chars
+    .any(char => char is '\r' | '\u{b}' | '\u{c}' | '\u{85}' | '\u{2028}' | '\u{2029}')
 }
 
 // A comment starts with a word that begins with #, so a name such as Bin#4 can have one inside it.

@@ -1,4 +1,3 @@
-import unicode
 import ./downgrades
 import ./samples { day, part }
 
