@@ -232,3 +232,14 @@ test "seed with no test may be planted, but its crop can't be tested before the 
   log(edit book, "2023-04-01", :plant("G", "North", part("B", 10)))
   expect log(edit book, "2023-04-01", :germination("G", 99)) fails :not_harvested("G")
 }
+
+test "a test doesn't cover a day before it was made, and a later crop doesn't spoil a field" {
+  var book = farm()
+  log(edit book, "2030-01-01", :germination("R", 99))
+  log(edit book, "2030-01-01", :other_crop("North"))
+  last = day("2030-01-01")
+  expect book.test_verdict(book.id_of("R"), day("2025-01-01")) fails :out_of_order(last)
+  expect book.best_in_field("North", day("2025-01-01")) fails :out_of_order(last)
+  expect book.test_verdict(book.id_of("R"), last) == :current
+  expect book.best_in_field("North", last) == uncertified
+}
