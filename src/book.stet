@@ -140,6 +140,8 @@ pub fn Book.record(edit self, event: Event) fails Refusal {
 
 // Returns none if the lot is uncertified, since then no test would let it be sold.
 pub fn Book.test_verdict(self, id: LotId, on: Date) -> Verdict? fails Refusal {
+  claim succeeds == @is_in_order(on)
+
   germination.judge(@lots[id].latest_test, try @ladder.class(@pedigree.ranks[id]), on)
 }
 

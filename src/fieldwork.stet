@@ -57,7 +57,7 @@ fn Field.limits(self, rules: Ladder, planted: Date) -> List<Limit> {
 
 // The best class that a field's past allows a crop that's planted there on this date.
 pub fn Book.best_in_field(self, field: Str, planted: Date) -> Rank {
-  claim succeeds == @is_free(field)
+  claim succeeds == (@is_in_order(planted) and @is_free(field))
   claim if succeeds { result == @field_allows(field, planted) }
 
   limits = @free_field(field).limits(@ladder, planted)
