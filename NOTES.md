@@ -18,6 +18,7 @@
 ## Other rules
 - A book is about one variety. Names are case-sensitive, and a lot's name can't be used again.
 - Events on the same day count in the order they were logged. A report for an earlier day leaves out later events and says so, but a mistake in them is still an error.
+- In the library, a book answers no question about a day before its last event. Ask the journal for that day's book.
 - Weights are whole grams, and an event moves at least one. A part of a gram is refused, never rounded.
 - A planting takes seed from one lot, and a field holds one crop at a time.
 - To hold a class, a crop also has to meet the rest and inspection rules of every class below it. A lower class may ask for more than a higher one, but its rest still doesn't apply after a crop that held it.

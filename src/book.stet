@@ -141,7 +141,15 @@ pub fn Book.record(edit self, event: Event) fails Refusal {
 // Returns none if the lot is uncertified, since then no test would let it be sold.
 pub fn Book.test_verdict(self, id: LotId, on: Date) -> Verdict? fails Refusal {
   claim succeeds == @is_in_order(on)
+  claim if succeeds { (result is none) == (@pedigree.ranks[id] == uncertified) }
+  claim if succeeds { (result is some(:current)) == @is_fit_for_sale(id, on) }
 
+  @check_date(on)
+  @judge_test(id, on)
+}
+
+// The same, for a caller that has already checked the date.
+internal fn Book.judge_test(self, id: LotId, on: Date) -> Verdict? {
   germination.judge(@lots[id].latest_test, try @ladder.class(@pedigree.ranks[id]), on)
 }
 
@@ -159,6 +167,7 @@ fn Book.rank_named(self, class: Str) -> Rank {
   @ladder.rank_of(class) else fail Refusal.unknown_class(class)
 }
 
+// A book can't look back, so it takes no event and answers no question for an earlier day.
 pub fn Book.check_date(self, date: Date) {
   if @events.last() is some(last) and date < last.date { fail Refusal.out_of_order(last.date) }
 }
@@ -333,7 +342,7 @@ fn Book.sell(edit self, portion: Portion, date: Date) {
   claim if succeeds { @follows(old self, date, :sell(portion)) }
 
   draw = @draw(portion)
-  verdict = @test_verdict(draw.lot, date) else fail Refusal.uncertified(portion.lot)
+  verdict = @judge_test(draw.lot, date) else fail Refusal.uncertified(portion.lot)
   if verdict != :current { fail Refusal.needs_test(portion.lot, verdict) }
 
   @stock.take_out(draw, :sold)

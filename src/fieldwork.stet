@@ -60,6 +60,7 @@ pub fn Book.best_in_field(self, field: Str, planted: Date) -> Rank {
   claim succeeds == (@is_in_order(planted) and @is_free(field))
   claim if succeeds { result == @field_allows(field, planted) }
 
+  @check_date(planted)
   limits = @free_field(field).limits(@ladder, planted)
   proof limits_keep_the_rest_rule(@fields[field], limits, planted, @ladder, @pedigree.ranks)
   limits.map(limit => limit.cause.ceiling(@pedigree.ranks)).min() else @ladder.top()

@@ -14,7 +14,7 @@ pub fn for_sale(book: Book, on: Date) -> List<LotId> {
   }
 
   book.check_date(on)
-  in_stock(book).filter(id => book.test_verdict(id, on) == :current)
+  in_stock(book).filter(id => book.judge_test(id, on) == :current)
 }
 
 // The lots that only a new germination test is keeping from sale.
@@ -31,7 +31,7 @@ pub fn needing_tests(book: Book, on: Date) -> List<LotId> {
   }
 
   book.check_date(on)
-  in_stock(book).filter(id => book.test_verdict(id, on) is some(verdict) and verdict != :current)
+  in_stock(book).filter(id => book.judge_test(id, on) is some(verdict) and verdict != :current)
 }
 
 pub data Prospect { seed: LotId, produces: Rank }
