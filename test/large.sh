@@ -44,3 +44,18 @@ grep -qx 'Nothing would produce certified seed.' plantable
 
 report downgrades
 [ "$(grep -c '^G.*it comes from F, which was lowered by an inspection$' downgrades)" = 100000 ]
+
+# A bulk of 2,000 rows, all below its first ingredient. The report has a short line for each.
+awk 'BEGIN {
+  print "class Breeder rest-years 3 inspections 1 germination 70% test-months 24"
+  print "class Foundation rest-years 3 inspections 1 germination 80% test-months 12"
+  print "2000-01-01 receive B 1kg as Breeder"
+  for (row = 0; row < 2000; row++) print "2000-01-01 receive R" row " 1kg as Foundation"
+  printf "2000-01-01 blend M from B 1kg"
+  for (row = 0; row < 2000; row++) printf " R" row " 1kg"
+  print ""
+}' > journal
+
+report downgrades
+[ "$(grep -c '^M .*blended with R' downgrades)" = 2000 ]
+[ "$(wc -c < downgrades)" -lt 200000 ]
