@@ -55,13 +55,21 @@ pub fn plantable(book: Book, on: Date, field: Str?) -> Text {
   lot_table(["PRODUCES"], rows, "Nothing would produce certified seed.")
 }
 
-// Each downgrade takes two lines: what happened, and the journal's line that's behind it.
+// Each downgrade takes two lines: what happened, and the journal's line that's behind it. A
+// blend's ingredients share that line, which is as long as they are many, so it follows the last.
 pub fn downgrade_list(book: Book, entries: [Entry]) -> Text {
   var rows = List<List<Text>>()
-  for each in downgrades.all(book.pedigree) {
+  found = downgrades.all(book.pedigree)
+  for at, each in found {
     change = "{book.ladder.name_of(each.from)} to {book.ladder.name_of(each.to)}"
-    entry = entries[each.limit.event]
     rows.push([book.lots[each.lot].name, "{change}: {reason(book, each)}"])
+    if found.get(at + 1) is some(next)
+        and next.lot == each.lot
+        and next.limit.event == each.limit.event {
+      continue
+    }
+
+    entry = entries[each.limit.event]
     rows.push(["", "  line {entry.line_number}: {entry.text.words().list().join(" ")}"])
   }
 
