@@ -44,14 +44,11 @@ Events follow in date order. Each line starts with a date such as `2026-04-30`, 
 A name is one word, and a word that begins with `#` starts a comment. Lines end with LF or CR LF, and any other line break inside one is refused. [NOTES.md](NOTES.md) has the finer rules, and the questions that the spec leaves open.
 
 ## The library
-Make a `Book` from a `Ladder`, and `record` events in it. Then ask `lists` and `downgrades` about it. `journal.parse` reads the text form. This is a file in src/:
+Add it to your own Stet project with `stet add THIS_FOLDER lab/seedlot`, where `lab` is any scope that you like. Make a `Book` from a `Ladder`, and `record` events in it. Then ask `for_sale`, `needing_tests`, `plantable` and `all_downgrades` about it. `parse_journal` reads the text form. [seedlot.stet](seedlot.stet) lists all that you can import.
 
 ```stet
+import lab/seedlot { Book, Class, Event, Ladder, Portion }
 import time { Date }
-import ./book { Book }
-import ./events { Event, Portion }
-import ./ladder { Class, Ladder }
-import ./lists
 
 fn main() {
   var book = Book.new(Ladder.new([
@@ -63,7 +60,7 @@ fn main() {
   book.record(Event { date, action: :receive(Portion { lot: "B1", weight: 20_000 }, "Breeder") })
   book.record(Event { date, action: :germination("B1", 97) })
 
-  for id in lists.for_sale(book, date) {
+  for id in seedlot.for_sale(book, date) {
     Console.print("{book.lots[id].name} may be sold as {book.class_name(id)}")
   }
 }

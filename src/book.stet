@@ -153,7 +153,9 @@ internal fn Book.judge_test(self, id: LotId, on: Date) -> Verdict? {
   germination.judge(@lots[id].latest_test, try @ladder.class(@pedigree.ranks[id]), on)
 }
 
-pub fn Book.id_of(self, lot: Str) -> LotId { @ids.get(lot) else fail Refusal.unknown_lot(lot) }
+pub fn Book.id_of(self, lot: Str) -> LotId fails Refusal {
+  @ids.get(lot) else fail Refusal.unknown_lot(lot)
+}
 
 pub fn Book.class_name(self, id: LotId) -> Text { @ladder.name_of(@pedigree.ranks[id]) }
 
@@ -168,7 +170,7 @@ fn Book.rank_named(self, class: Str) -> Rank {
 }
 
 // A book can't look back, so it takes no event and answers no question for an earlier day.
-pub fn Book.check_date(self, date: Date) {
+pub fn Book.check_date(self, date: Date) fails Refusal {
   if @events.last() is some(last) and date < last.date { fail Refusal.out_of_order(last.date) }
 }
 

@@ -56,7 +56,7 @@ fn Field.limits(self, rules: Ladder, planted: Date) -> List<Limit> {
 }
 
 // The best class that a field's past allows a crop that's planted there on this date.
-pub fn Book.best_in_field(self, field: Str, planted: Date) -> Rank {
+pub fn Book.best_in_field(self, field: Str, planted: Date) -> Rank fails Refusal {
   claim succeeds == (@is_in_order(planted) and @is_free(field))
   claim if succeeds { result == @field_allows(field, planted) }
 

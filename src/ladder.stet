@@ -35,7 +35,7 @@ LadderProblem is Shown {
 
 pub type Ladder { pub readonly lowest_first: List<Class> }
 
-pub fn Ladder.new(highest_first: [Class]) -> Ladder {
+pub fn Ladder.new(highest_first: [Class]) -> Ladder fails LadderProblem {
   // Each name stands for one rank, and the ranks keep the order that was given.
   claim succeeds
     == (highest_first.size >= 1 and every at, class in highest_first {

@@ -16,7 +16,9 @@ test "a user can get each of the lists" {
   expect book.test_verdict(book.id_of("R3"), today) == :too_low
   expect seedlot.plantable(book, today).map(each => book.ladder.name_of(each.produces)).join(" ")
     == "Foundation Registered Certified"
-  expect seedlot.plantable(book, today, "Hill").map(each => book.ladder.name_of(each.produces)).join(" ")
+  expect seedlot.plantable(book, today, "Hill")
+      .map(each => book.ladder.name_of(each.produces))
+      .join(" ")
     == "Certified Certified Certified"
 
   found = seedlot.all_downgrades(book)

@@ -153,13 +153,13 @@ pub type Pedigree {
   claim every lot, falls in @falls { account_for(falls, @ranks[lot], @limits[lot], @ranks) }
   claim every method { @keeps_falls_of(old self) }
 
-pub fn Pedigree.new() -> Pedigree {
+internal fn Pedigree.new() -> Pedigree {
   claim result.ranks.is_empty()
 
   Pedigree {}
 }
 
-pub fn Pedigree.add_lot(edit self, take limits: List<Limit>) {
+internal fn Pedigree.add_lot(edit self, take limits: List<Limit>) {
   require not limits.is_empty(), limits.all(limit => limit.cause.precedes(@ranks.size))
   claim @limits == old @limits + [old limits]
   claim @ranks[..old @ranks.size] == old @ranks
@@ -175,7 +175,7 @@ pub fn Pedigree.add_lot(edit self, take limits: List<Limit>) {
 }
 
 // Adds to a lot's record. If that lowers its class, the lots that depend on it follow.
-pub fn Pedigree.add_limit(edit self, lot: LotId, limit: Limit) {
+internal fn Pedigree.add_limit(edit self, lot: LotId, limit: Limit) {
   require lot < @ranks.size, limit.cause.precedes(lot)
   claim @ranks.size == old @ranks.size
   claim every id, limits in old @limits {

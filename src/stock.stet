@@ -24,18 +24,18 @@ pub type Stock { pub readonly held: List<Grams> = [], pub readonly totals: Total
   claim @held.sum() + @totals.planted + @totals.sold + @totals.discarded
     == @totals.received + @totals.harvested
 
-pub fn Stock.new() -> Stock {
+internal fn Stock.new() -> Stock {
   claim result.held.is_empty()
 
   Stock {}
 }
 
 // Whether this much more can still be counted. Every other sum is at most what came in.
-pub fn Stock.has_room_for(self, weight: Weight) -> Bool {
+internal fn Stock.has_room_for(self, weight: Weight) -> Bool {
   @totals.received + @totals.harvested <= Int.max_value() - weight
 }
 
-pub fn Stock.put_in(edit self, lot: LotId, weight: Weight, source: Source) {
+internal fn Stock.put_in(edit self, lot: LotId, weight: Weight, source: Source) {
   require lot < @held.size, @has_room_for(weight)
   claim @held.size == old @held.size
   claim every id, was in old @held {
@@ -49,7 +49,7 @@ pub fn Stock.put_in(edit self, lot: LotId, weight: Weight, source: Source) {
   }
 }
 
-pub fn Stock.take_out(edit self, draw: Draw, destination: Destination) {
+internal fn Stock.take_out(edit self, draw: Draw, destination: Destination) {
   require draw.lot < @held.size, draw.weight <= @held[draw.lot]
   claim @held.size == old @held.size
   claim every id, was in old @held {
@@ -66,7 +66,7 @@ pub fn Stock.take_out(edit self, draw: Draw, destination: Destination) {
 
 // Moves seed into a new lot. One draw makes a piece of a split, several make a blend, and none make
 // an empty lot. Each lot has to hold all that's drawn from it.
-pub fn Stock.gather(edit self, draws: [Draw]) {
+internal fn Stock.gather(edit self, draws: [Draw]) {
   claim @held.size == old @held.size + 1
   claim @held.sum() == old @held.sum() and @totals == old @totals
 
