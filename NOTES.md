@@ -31,6 +31,7 @@
 - A piece of a split keeps the test that its lot had at the time, and later tests of either don't cover the other. A blend or a harvest needs a test of its own.
 - Seed may be planted with no current test. Uncertified seed and the lowest class may be planted too, but aren't listed for it, since their crop is uncertified.
 - Uncertified seed can't be sold and needs no test. Log it as discarded if it leaves as grain.
-- The usual step between generations isn't listed as a downgrade. A blend lists each ingredient that's below its best one. An inherited downgrade names only the worst setback of the nearest ancestor that had one.
+- The usual step between generations isn't listed as a downgrade. A blend lists each ingredient that's below its best one. A crop that's lowered by a late finding on an earlier crop in its field names that crop's harvest or abandonment, and the finding is listed under the earlier crop.
+- An inherited downgrade names one event: the one that set the class of the nearest crop, going back through the seed, that lost its class in its own field. At a blend, it goes back through the lowest ingredient, or the first listed of those that tie.
 - What lowered a crop stays listed even if its seed later falls as far. Anything else on its record is listed only while it allows less than the seed does.
 - A book refuses seed once the grams that it has received and harvested would pass 2^63 - 1.

@@ -89,7 +89,7 @@ These are proved for every ladder, every book and every call that returns. `stet
 - The plantable list has just the lots in stock whose crop would start with a class. A lot that's listed for a field can be planted there that day, and its crop starts with the listed class.
 - A lot that holds less than it would if nothing had gone wrong in a field has a downgrade that ends at the class it holds. Everything on a crop's own record that allows less than its seed does is listed, and so is each ingredient that's below a blend's best one.
 - What took a crop below what its seed allowed stays listed, whatever is logged later.
-- Each listed downgrade is a real fall, and names the logged event that set a limit on that lot or on an ancestor. That an inherited one names the nearest such ancestor is only tested.
+- Each listed downgrade is a real fall, and names the logged event that set a limit on that lot or on an ancestor. Which ancestor an inherited one names, as NOTES.md gives it, is only tested.
 
 **Only tested.** Besides what's named above, that's the order of the lists, that nothing is on one twice, reading the journal, and printing the reports. A slow model, which shares no code with the library, is compared with the book after every event of generated seasons, on generated ladders whose rules needn't get stricter toward the top. Those seasons are also written as journals and read back. The reports are tested by examples, and on a journal of 100,000 lots.
 

@@ -164,3 +164,18 @@ test "no later event takes a fall in class off the list" (seed: Int) {
     }
   })
 }
+
+test "a blend inherits from its lowest ingredient, and from the first listed of those that tie" {
+  var book = farm()
+  on = "2030-10-01"
+  grow(edit book, 2023, "G", "B")
+  grow(edit book, 2030, "H", "B")
+  log(edit book, on, :split("G", [part("S", 100)]))
+  log(edit book, on, :blend("M", [part("S", 1), part("H", 1)]))
+  log(edit book, on, :inspect("H", :no_better_than("Registered")))
+  log(edit book, on, :inspect("G", :no_better_than("Registered")))
+  expect summary(book).last() == "M: Foundation to Registered, {on} in G"
+
+  log(edit book, on, :inspect("H", :failed))
+  expect summary(book).has("M: Foundation to uncertified, {on} in H")
+}
