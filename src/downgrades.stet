@@ -71,7 +71,8 @@ fn add_lot(
   }
 
   // Only a blend has several origins, so only there can one be below another.
-  best = origins.map(limit => limit.cause.ceiling(pedigree.ranks)).max() else expected
+  best = origins.map(limit => limit.cause.ceiling(pedigree.ranks)).max()
+    else panic("every lot has an origin")
   own = below(expected, lot, limits, pedigree.ranks) + overtaken(expected, lot, pedigree)
   prove pedigree.ranks[lot] <= expected
   prove if inherited is some(downgrade) { is_real(downgrade, pedigree, unharmed) }
