@@ -80,7 +80,6 @@ fn add_lot(
     is_real(downgrade, pedigree, unharmed)
   }
 
-  prove has_falls(own, lot, pedigree)
   prove every downgrade in own { is_real(downgrade, pedigree, unharmed) }
 
   if inherited is some(downgrade) { downgrades.push(downgrade) }

@@ -110,10 +110,6 @@ proof fn falls_last(
   require account_for(falls, rank, limits, ranks), limits.is_prefix_of(more)
   require ranks.size <= lower.size, every id, was in ranks { lower[id] <= was }
   claim account_for(falls, rank, more, lower) and are_real(falls, more, lower)
-
-  prove every limit in limits {
-    if limit.cause.precedes(ranks.size) { limit.cause.ceiling(lower) <= limit.cause.ceiling(ranks) }
-  }
 }
 
 // Call this when a lot gets a new rank. If that's not its seed's doing, it notes what did it.
