@@ -154,6 +154,19 @@ test "a finding after the harvest reaches the lots that came from it" {
     == "Breeder Registered Registered Registered Certified"
 }
 
+test "a finding after the harvest reaches a later crop in the field, from other seed" {
+  var book = farm()
+  grow(edit book, 2023, "G1", "B")
+  grow(edit book, 2025, "G2", "B")
+  expect book.class_of("G2") == "Foundation"
+  log(edit book, "2025-10-01", :inspect("G1", :no_better_than("Registered")))
+  expect book.class_of("G2") == "Registered"
+
+  // The field had one year's rest, which is enough for Certified after any crop.
+  log(edit book, "2025-10-02", :inspect("G1", :failed))
+  expect book.class_of("G2") == "Certified"
+}
+
 test "an abandoned crop frees its field, and stays in its history" {
   var book = farm()
   log(edit book, "2023-03-01", :plant("Lost", "North", part("R", 10)))

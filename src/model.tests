@@ -8,7 +8,7 @@ import ./events { Action, Event, Finding, Portion }
 import ./journal
 import ./ladder { Class, Ladder }
 import ./lists
-import ./samples { day, part, usual_classes }
+import ./samples { day, part, run_late_findings, usual_classes }
 
 // The classes are highest first, as the seed manager gives them.
 data Model { classes: List<Class>, log: List<Event> = [] }
@@ -364,6 +364,15 @@ test "a book agrees with the model on any ladder" (seed: Int) {
   var rng = random.new(seed)
   classes = any_classes(edit rng)
   _ = run_seasons(edit rng, classes, (model, book, on) => model.check_book(book, on))
+}
+
+test "a book agrees with the model on how far late findings reach" (seed: Int) {
+  var rng = random.new(seed)
+  run_late_findings(edit rng, book => {
+    model = Model { classes: book.ladder.lowest_first.reversed(), log: book.events }
+    model.check_lots(book, model.ranks())
+    model.check_downgrades(book, model.ranks())
+  })
 }
 
 fn Model.journal_text(self) -> Text {
