@@ -6,6 +6,9 @@
 - **Does a poor germination result lower the class?** The spec only covers an expired test. We treat a poor result the same way: it blocks sale and leaves the class alone.
 - **Can a planting be harvested twice,** as a perennial would be? We say no: one planting gives one lot.
 - **Can the rules change over time?** We say no: one ladder judges the whole record, past sales included.
+- **Must a crop also meet the rules of the classes below its own?** We say yes, so a Foundation crop that has had Foundation's rest is uncertified if Certified asks for a longer one. The alternative is to judge each class by its own rule alone.
+- **Can stored seed lose its class by a finding?** We say no: only a crop can be inspected. Received seed, a piece or a blend that turns out to be off-type can only be discarded, and what came from it keeps its class. The alternative is to allow a finding on any lot.
+- **Does a supplier's germination test count?** A test can't be dated before its lot was received, and one that's logged on arrival runs from that day, which is too long. The alternative is to let a test give an earlier date.
 
 ## Rules that must always hold
 1. A blend never ranks above its lowest ingredient, or below it, and a split holds the class of the lot that it came from.

@@ -91,6 +91,6 @@ These are proved for every ladder, every book and every call that returns. `stet
 - What took a crop below what its seed allowed stays listed, whatever is logged later.
 - Each listed downgrade is a real fall, and names the logged event that set a limit on that lot or on an ancestor. Which ancestor an inherited one names, as NOTES.md gives it, is only tested.
 
-**Only tested.** Besides what's named above, that's the order of the lists, that nothing is on one twice, reading the journal, and printing the reports. A slow model, which shares no code with the library, is compared with the book after every event of generated seasons, on generated ladders whose rules needn't get stricter toward the top. Those seasons are also written as journals and read back. The reports are tested by examples, and on a journal of 100,000 lots.
+**Only tested.** Besides what's named above, that's the order of the lists, that nothing is on one twice, reading the journal, and printing the reports. A slow model, which shares no code with the library, is compared with the book after every event of generated seasons, on generated ladders whose rules needn't get stricter toward the top. Those seasons are also written as journals and read back. Generated runs of late findings are compared with the model too. The reports are tested by examples, and on a journal of 100,000 lots. The example above is run in a project of its own.
 
 **Checked at run time.** It isn't proved that a call never panics. Indexes and sums that the compiler can't prove are checked as the program runs, as is that no lot's weight goes below zero. So a lot's id that isn't in the book panics.
