@@ -34,12 +34,14 @@ Events follow in date order. Each line starts with a date such as `2026-04-30`, 
 | `other-crop North` | Another variety, or other seed of this crop that isn't in the journal, came off the field. |
 | `receive B1 20kg as Breeder` | A lot arrived with a class. |
 | `plant F1 in North from B1 12.5kg` | B1 was planted. Its crop is the new lot F1. |
-| `inspect F1 pass`, `inspect F1 fail`, `inspect F1 as Certified` | The crop keeps its class, is uncertified, or is at best that class. |
+| `inspect F1 pass`, `inspect F1 fail`, `inspect F1 as Certified` | The lot keeps its class, is uncertified, or is at best that class. It can be any lot, even one that's used up. |
 | `harvest F1 410kg`, `abandon F1` | The crop left its field. |
 | `test F1 95%` | A germination result. |
 | `split F1 into F1a 100kg F1b 250g` | The pieces are new lots, and the rest stays in F1. |
 | `blend M1 from F1a 10kg F2 20kg` | M1 is a new lot. |
 | `sell F1 50kg`, `discard F1 2kg` | Seed left the store. A sale is refused unless the lot may be sold that day. |
+
+A finding lowers its lot and all that came from it, before or after, but never the seed that the lot itself came from. To lower only what's left in a bin, split that off and inspect the piece.
 
 A name is one word, and a word that begins with `#` starts a comment. Lines end with LF or CR LF, and any other line break inside one is refused. [NOTES.md](NOTES.md) has the finer rules, and the questions that the spec leaves open.
 

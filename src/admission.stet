@@ -15,8 +15,8 @@ pub spec fn Book.allows(self, event: Event) -> Bool {
     :open_field(field, clear_since) => not @fields.has(field) and clear_since <= event.date
     :other_crop(field) => @is_free(field)
     :plant(lot, field, seed) => @is_new(lot) and @is_free(field) and @holds(seed)
-    :inspect(lot, finding) => @stage_of(lot) is some(:growing(_, _) | :harvested | :abandoned)
-      and (if finding is :no_better_than(class) { @is_class(class) })
+    :inspect(lot, finding) =>
+      not @is_new(lot) and (if finding is :no_better_than(class) { @is_class(class) })
     :harvest(portion) => @stage_of(portion.lot) is some(:growing(_, _)) and @can_count(portion)
     :abandon(lot) => @stage_of(lot) is some(:growing(_, _))
     :germination(lot, _) => @stage_of(lot) is some(:stored | :harvested)

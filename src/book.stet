@@ -74,7 +74,7 @@ pub fn Book.record(edit self, event: Event) fails Refusal {
   // No lot gets a class back.
   claim every id, rank in old @pedigree.ranks { @pedigree.ranks[id] <= rank }
 
-  // What lowered a crop stays on record, whatever happens to its seed.
+  // What lowered a lot stays on record, whatever happens to its seed.
   claim @pedigree.keeps_falls_of(old @pedigree)
 
   // Only an inspection or a harvest can change the class of a lot that's already there.
@@ -89,7 +89,7 @@ pub fn Book.record(edit self, event: Event) fails Refusal {
       and rank == (old self).would_produce(id, field, event.date)
   }
 
-  // An inspection or a harvest lowers its crop just as far as it has to.
+  // An inspection or a harvest lowers its lot just as far as it has to.
   claim if succeeds and event.action is :inspect(lot, _) | :harvest(Portion { lot, .. }) {
     (old @ids).get(lot) is some(id)
       and @pedigree.ranks[id] == (old self).rank_after(id, event.action)

@@ -167,6 +167,50 @@ test "a finding after the harvest reaches a later crop in the field, from other 
   expect book.class_of("G2") == "Certified"
 }
 
+test "a finding on used-up seed stops the sale of its crop, and earlier sales stand" {
+  var book = farm()
+  on = "2023-10-01"
+  grow(edit book, 2023, "G", "B")
+  log(edit book, on, :discard(part("B", 990)))
+  log(edit book, on, :germination("G", 99))
+  log(edit book, on, :sell(part("G", 100)))
+  log(edit book, on, :inspect("B", :failed))
+  expect log(edit book, on, :sell(part("G", 1))) fails :uncertified("G")
+  expect book.stock.totals.sold == 100
+}
+
+test "a finding on a piece reaches what's made from it before or after, and no other lot" {
+  var book = farm()
+  on = "2023-10-01"
+  grow(edit book, 2023, "G", "B")
+  log(edit book, on, :split("G", [part("S", 100), part("Other", 100)]))
+  log(edit book, on, :blend("Before", [part("S", 10), part("B", 10)]))
+  log(edit book, on, :inspect("S", :no_better_than("Registered")))
+  log(edit book, on, :split("S", [part("After", 10)]))
+  log(edit book, on, :inspect("Before", :failed))
+  expect ["B", "G", "Other", "S", "After", "Before"].map(lot => book.class_of(lot)).join(" ")
+    == "Breeder Foundation Foundation Registered Registered uncertified"
+}
+
+test "a finding on seed reaches a later crop in the field where that seed was grown" {
+  var book = farm()
+  log(edit book, "2020-01-01", :split("B", [part("S", 100)]))
+  grow(edit book, 2023, "G1", "S")
+  grow(edit book, 2025, "G2", "B")
+  log(edit book, "2025-10-01", :inspect("S", :failed))
+  expect ["B", "G1", "G2"].map(lot => book.class_of(lot)).join(" ")
+    == "Breeder uncertified Certified"
+}
+
+test "an inspection of the seed isn't one of its crop" {
+  var book = farm()
+  log(edit book, "2023-03-01", :inspect("B", :passed))
+  log(edit book, "2023-04-01", :plant("G", "North", part("B", 10)))
+  log(edit book, "2023-06-01", :inspect("B", :passed))
+  log(edit book, "2023-09-01", :harvest(part("G", 500)))
+  expect book.class_of("G") == "uncertified"
+}
+
 test "an abandoned crop frees its field, and stays in its history" {
   var book = farm()
   log(edit book, "2023-03-01", :plant("Lost", "North", part("R", 10)))
@@ -185,7 +229,8 @@ test "fieldwork that makes no sense is refused" {
   expect log(edit book, on, :plant("G", "Nroth", part("B", 1))) fails :unknown_field("Nroth")
   expect log(edit book, on, :plant("R", "North", part("B", 1))) fails :lot_exists("R")
   expect log(edit book, on, :plant("G", "North", part("B", 1001))) fails :not_enough("B", 1000)
-  expect log(edit book, on, :inspect("B", :passed)) fails :not_planted("B")
+  expect log(edit book, on, :inspect("X", :passed)) fails :unknown_lot("X")
+  expect log(edit book, on, :inspect("B", :no_better_than("Elite"))) fails :unknown_class("Elite")
   expect log(edit book, on, :harvest(part("B", 1))) fails :not_growing("B")
 
   log(edit book, on, :plant("G", "North", part("B", 1)))

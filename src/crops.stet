@@ -39,14 +39,14 @@ pub spec fn Book.would_produce(self, seed: LotId, field: Str?, on: Date) -> Int 
   if field is some(name) { min(step_lower, @field_allows(name, on)) } else { step_lower }
 }
 
-// A crop's rank once it has been inspected or harvested.
-pub spec fn Book.rank_after(self, crop: LotId, action: Action) -> Int {
-  require crop < @lots.size
+// A lot's rank once it has been inspected or harvested.
+pub spec fn Book.rank_after(self, lot: LotId, action: Action) -> Int {
+  require lot < @lots.size
 
-  rank = @pedigree.ranks[crop]
+  rank = @pedigree.ranks[lot]
   match action {
     :inspect(_, finding) => @rank_after_finding(rank, finding)
-    :harvest(_) if @lots[crop].stage is :growing(_, count) =>
+    :harvest(_) if @lots[lot].stage is :growing(_, count) =>
       min(rank, @ladder.best_after_inspections(count))
     else => rank
   }

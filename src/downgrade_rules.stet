@@ -28,8 +28,8 @@ spec fn has_falls(downgrades: [Downgrade], lot: LotId, pedigree: Pedigree) -> Bo
   }
 }
 
-// A setback is an ingredient that's below another, or something in the field that allows less than
-// the seed does now.
+// A setback is an ingredient that's below another, or a finding or something in the field that
+// allows less than the seed does now.
 spec fn is_setback(limit: Limit, limits: [Limit], ranks: [Rank]) -> Bool {
   require limit.cause.precedes(ranks.size), every each in limits { each.cause.precedes(ranks.size) }
 
@@ -68,7 +68,7 @@ pub spec fn is_real(downgrade: Downgrade, pedigree: Pedigree, unharmed: [Rank]) 
     }
 }
 
-// Whether this names what happened in a field to set the class of this lot, or of an ancestor.
+// Whether this names the finding, or what in a field, set the class of this lot or of an ancestor.
 spec fn is_reason(downgrade: Downgrade, lot: LotId, pedigree: Pedigree) -> Bool {
   downgrade.found_in <= lot < pedigree.ranks.size
     and comes_from(lot, downgrade.found_in, pedigree)

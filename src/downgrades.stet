@@ -10,7 +10,7 @@ pub data Downgrade { lot: LotId, from: Rank, to: Rank, found_in: LotId, limit: L
 
 // Lists the downgrades of every lot, in the order that the lots were logged.
 pub fn all(pedigree: Pedigree) -> List<Downgrade> {
-  // A lot that lost a class in its own field, or an ancestor's, has a downgrade to show for it.
+  // A lot that lost a class by a field or a finding, even an ancestor's, has a downgrade for it.
   claim every lot, unharmed in unharmed_ranks(pedigree) {
     if pedigree.ranks[lot] < unharmed { shows_loss(result, lot, pedigree) }
   }
@@ -88,7 +88,7 @@ fn add_lot(
   own.first_where(downgrade => downgrade.to == pedigree.ranks[lot]) else inherited
 }
 
-// What each lot would hold if nothing had gone wrong in a field.
+// What each lot would hold if nothing had gone wrong in a field, or been found by an inspection.
 pub fn unharmed_ranks(pedigree: Pedigree) -> List<Rank> {
   claim result.size == pedigree.limits.size
   claim every lot, limits in pedigree.limits {

@@ -90,6 +90,40 @@ test "what lowered a crop is still listed once its seed has fallen as far" {
   ]
 }
 
+test "a finding on a piece falls from what its parent allows, and outlasts the parent's fall" {
+  var book = farm()
+  log(edit book, "2020-02-01", :split("B", [part("S", 100)]))
+  log(edit book, "2020-02-01", :split("S", [part("T", 10)]))
+  log(edit book, "2020-03-01", :inspect("B", :no_better_than("Foundation")))
+  log(edit book, "2020-03-02", :inspect("S", :no_better_than("Registered")))
+  log(edit book, "2020-03-03", :inspect("T", :no_better_than("Registered")))
+  log(edit book, "2020-03-04", :inspect("B", :no_better_than("Registered")))
+  expect summary(book) == [
+    "B: Breeder to Foundation, 2020-03-01 in B",
+    "B: Breeder to Registered, 2020-03-04 in B",
+    "S: Breeder to Registered, 2020-03-04 in B",
+    "S: Foundation to Registered, 2020-03-02 in S",
+    "T: Breeder to Registered, 2020-03-02 in S",
+  ]
+
+  log(edit book, "2020-03-05", :inspect("B", :failed))
+  expect summary(book).has("S: Foundation to Registered, 2020-03-02 in S")
+  expect summary(book).last() == "T: Breeder to uncertified, 2020-03-05 in B"
+}
+
+test "a finding on a blend falls from its lowest ingredient, and only the finding is inherited" {
+  var book = farm()
+  log(edit book, "2020-02-01", :blend("M", [part("B", 10), part("R", 10)]))
+  log(edit book, "2020-02-02", :split("M", [part("S", 1)]))
+  log(edit book, "2020-03-01", :inspect("M", :no_better_than("Foundation")))
+  log(edit book, "2020-03-02", :inspect("M", :no_better_than("Certified")))
+  expect summary(book) == [
+    "M: Breeder to Registered, 2020-02-01 in M",
+    "M: Registered to Certified, 2020-03-02 in M",
+    "S: Registered to Certified, 2020-03-02 in M",
+  ]
+}
+
 // At some time, a crop held less than its seed allowed.
 data Loss { crop: LotId, allowed: Rank, held: Rank }
 

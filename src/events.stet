@@ -38,7 +38,6 @@ pub type Refusal =
   | not_enough(lot: Text, held: Grams)
   | too_heavy
   | field_in_use(field: Text, lot: Text)
-  | not_planted(lot: Text)
   | not_growing(lot: Text)
   | not_harvested(lot: Text)
   | uncertified(lot: Text)
@@ -60,7 +59,6 @@ Refusal is Shown {
       :not_enough(lot, held) => "{lot} holds only {held} g"
       :too_heavy => "that's more seed than can be counted in grams"
       :field_in_use(field, lot) => "{lot} is still growing in {field}"
-      :not_planted(lot) => "{lot} didn't come from a planting, so it has no field to inspect"
       :not_growing(lot) => "{lot} isn't growing"
       :not_harvested(lot) => "{lot} hasn't been harvested"
       :uncertified(lot) => "{lot} can't be sold: it's uncertified"

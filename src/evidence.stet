@@ -25,7 +25,7 @@ pub spec fn Book.is_evidence(self, id: LotId, limit: Limit, log: [Event]) -> Boo
     :ingredient(_) => event.action is :blend(mixture, _) and mixture == lot.name
     :grown_from(_) => event.action is :plant(crop, _, _) and crop == lot.name
     :inspection(rank) =>
-      event.action is :inspect(crop, finding) and crop == lot.name and @is_finding_of(rank, finding)
+      event.action is :inspect(name, finding) and name == lot.name and @is_finding_of(rank, finding)
     :few_inspections(_) => event.action is :harvest(portion) and portion.lot == lot.name
     :earlier_crop(earlier, _) =>
       @field_of(id, log) is some(field) and @is_clearing(field, earlier, limit.event, log)

@@ -97,8 +97,8 @@ fn Book.plant(edit self, lot: Str, field: Str, seed: Portion, date: Date) {
   prove if (old self).is_shown_by(@events) { @is_shown_by(log) }
 }
 
-// A finding can come in after the harvest. It still lowers the class, but doesn't count as one of
-// the inspections that the class asks for.
+// A finding lowers the class of any lot, but only one on a standing crop counts toward the
+// inspections that the class asks for.
 fn Book.inspect(edit self, lot: Str, finding: Finding) {
   claim if succeeds {
     every date: Date { @follows(old self, date, :inspect(lot, finding)) }
@@ -111,7 +111,6 @@ fn Book.inspect(edit self, lot: Str, finding: Finding) {
   }
 
   id = @id_of(lot)
-  if @lots[id].stage is :stored { fail Refusal.not_planted(lot) }
   allowed: Rank? = match finding {
     :passed => none
     :failed => uncertified

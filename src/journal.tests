@@ -146,7 +146,7 @@ test "a refusal names what's at fault" {
     ("split A into X 1g X 1g", "X is listed twice"),
     ("blend X from A 1g", "a blend needs at least two ingredients"),
     ("discard B 5g", "B holds only 4 g"),
-    ("inspect M pass", "M didn't come from a planting, so it has no field to inspect"),
+    ("inspect X pass", "there's no lot X"),
     ("harvest H 1g", "H isn't growing"),
     ("test K 90%", "K hasn't been harvested"),
     ("sell G 1g", "G can't be sold: it's uncertified"),

@@ -165,3 +165,104 @@ test "a refusal exits with 1, and a bad command line or file with 2" with scenar
     expect run_command("barley").exit_code == 2
   })
 }
+
+// Runs a command on a journal of these events, whose first is on line 4.
+fn expect_run(events: Str, command: Str, expected: CommandResult) {
+  with_tool(() => {
+    write_file(
+      "journal",
+      """
+        class Foundation rest-years 3 inspections 1 germination 80% test-months 12
+        class Registered rest-years 2 inspections 1 germination 85% test-months 9
+        class Certified rest-years 1 inspections 1 germination 85% test-months 9
+        {events}
+        """,
+    )
+
+    expect run_command("journal {command}") == expected
+  })
+}
+
+fn printed(report: Str) -> CommandResult { CommandResult { stdout: "{report}\n" } }
+
+test "a finding on received seed lowers its piece and its crop" with scenarios {
+  events = """
+    2025-03-01 field North clear-since 2019-09-01
+    2025-03-01 receive F1 100kg as Foundation
+    2025-03-02 split F1 into F1a 40kg
+    2025-04-10 plant R1 in North from F1 60kg
+    2025-07-10 inspect R1 pass
+    2025-08-20 harvest R1 1800kg
+    2025-11-03 inspect F1 as Registered # notice from the supplier
+    """
+
+  expected = printed("""
+    As of 2025-12-01
+    F1   Foundation to Registered: lowered by an inspection
+           line 10: 2025-11-03 inspect F1 as Registered # notice from the supplier
+    F1a  Foundation to Registered: it comes from F1, which was lowered by an inspection
+           line 10: 2025-11-03 inspect F1 as Registered # notice from the supplier
+    R1   Registered to Certified: it comes from F1, which was lowered by an inspection
+           line 10: 2025-11-03 inspect F1 as Registered # notice from the supplier
+    """)
+
+  expect_run(events, "downgrades --on 2025-12-01", expected)
+}
+
+test "a finding on a piece lowers its blend, and not its parent" with scenarios {
+  events = """
+    2026-03-01 receive A 100kg as Registered
+    2026-03-01 receive B 50kg as Registered
+    2026-03-02 split A into A1 30kg A2 20kg
+    2026-03-03 blend M from A1 10kg B 10kg
+    2026-03-04 inspect A1 fail
+    2026-03-05 inspect A1 pass
+    2026-03-05 inspect B as Foundation
+    """
+
+  expected = printed("""
+    As of 2026-04-01
+    LOT  CLASS           WEIGHT  STATE
+    A    Registered   50.000 kg  in stock
+    B    Registered   40.000 kg  in stock
+    A1   uncertified  20.000 kg  in stock
+    A2   Registered   20.000 kg  in stock
+    M    uncertified  20.000 kg  in stock
+
+    received   150.000 kg
+    harvested    0.000 kg
+    planted      0.000 kg
+    sold         0.000 kg
+    discarded    0.000 kg
+    in stock   150.000 kg
+    """)
+
+  expect_run(events, "lots --on 2026-04-01", expected)
+}
+
+test "a blend's finding is listed after what it inherited and its ingredients" with scenarios {
+  events = """
+    2026-03-01 receive A 100kg as Foundation
+    2026-03-01 receive B 100kg as Foundation
+    2026-03-02 blend M from A 50kg B 50kg
+    2026-03-03 split M into M1 25kg
+    2026-03-04 inspect M as Registered
+    2026-03-05 inspect A as Registered
+    """
+
+  expected = printed("""
+    As of 2026-04-01
+    A   Foundation to Registered: lowered by an inspection
+          line 9: 2026-03-05 inspect A as Registered
+    M   Foundation to Registered: it comes from A, which was lowered by an inspection
+          line 9: 2026-03-05 inspect A as Registered
+    M   Foundation to Registered: blended with A
+          line 6: 2026-03-02 blend M from A 50kg B 50kg
+    M   Foundation to Registered: lowered by an inspection
+          line 8: 2026-03-04 inspect M as Registered
+    M1  Foundation to Registered: it comes from M, which was lowered by an inspection
+          line 8: 2026-03-04 inspect M as Registered
+    """)
+
+  expect_run(events, "downgrades --on 2026-04-01", expected)
+}

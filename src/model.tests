@@ -65,25 +65,34 @@ fn Model.grams(self, lot: Str) -> Int {
   })
 }
 
-// Every lot's rank, oldest first. With `is_lucky`, nothing ever goes wrong in a field.
+// Every lot's rank, oldest first. With `is_lucky`, no field or inspection ever lowers a lot.
 fn Model.ranks(self, is_lucky: Bool = false) -> Ranks {
   var ranks = Ranks()
   for at, event in @log {
-    match event.action {
-      :receive(portion, class) => ranks[portion.lot] = @rank_named(class)
-      :split(from, pieces) => for piece in pieces { ranks[piece.lot] = ranks[from] }
-      :blend(lot, parts) =>
-        ranks[lot] = parts.map(each => ranks[each.lot]).min() else panic("an ingredient")
-      :plant(lot, field, seed) => {
-        best = max(ranks[seed.lot] - 1, 0)
-        allowed = min(@field_allows(at, field, event.date, ranks), @inspections_allow(lot))
-        ranks[lot] = if is_lucky { best } else { min(best, allowed) }
+    for (lot, best) in @new_lots(event.action, ranks) {
+      var allowed = @inspections_allow(lot)
+      if event.action is :plant(_, field, _) {
+        allowed = min(allowed, @field_allows(at, field, event.date, ranks))
       }
-      else => {}
+
+      ranks[lot] = if is_lucky { best } else { min(best, allowed) }
     }
   }
 
   ranks
+}
+
+// The lots that an action makes, each with the rank that its origin allows.
+fn Model.new_lots(self, action: Action, ranks: Ranks) -> List<(Text, Int)> {
+  match action {
+    :receive(portion, class) => [(portion.lot, @rank_named(class))]
+    :split(from, pieces) => pieces.map(piece => (piece.lot, ranks[from]))
+    :blend(lot, parts) => [
+      (lot, parts.map(each => ranks[each.lot]).min() else panic("an ingredient")),
+    ]
+    :plant(lot, _, seed) => [(lot, max(ranks[seed.lot] - 1, 0))]
+    else => []
+  }
 }
 
 // The best class for a planting that follows the first `count` events.
@@ -118,7 +127,7 @@ fn Model.field_of(self, lot: Str) -> Text? {
 fn Model.inspections_allow(self, lot: Str) -> Int {
   var best = @classes.size, count = 0
   for event in @log {
-    if event.action is :inspect(crop, finding) and crop == lot {
+    if event.action is :inspect(name, finding) and name == lot {
       count += 1
       if finding is :failed { best = 0 }
       if finding is :no_better_than(class) { best = min(best, @rank_named(class)) }
@@ -179,7 +188,7 @@ fn Model.is_allowed(self, event: Event) -> Bool {
       and @is_fit(portion.lot, @ranks()[portion.lot], event.date)
     :other_crop(field) => @is_free(field)
     :plant(_, field, seed) => @is_free(field) and seed.weight <= @grams(seed.lot)
-    :inspect(lot, _) => @field_of(lot) is not none
+    :inspect(lot, _) => @ranks().has(lot)  // Its planting may have been refused.
     :harvest(Portion { lot, .. }) | :abandon(lot) => @is_growing(lot)
     :germination(lot, _) => @field_of(lot) is none or @is_harvested(lot)
   }
@@ -267,14 +276,14 @@ fn Model.check_downgrades(self, book: Book, ranks: Ranks) {
   found = downgrades.all(book.pedigree)
   lucky = @ranks(is_lucky: true)
 
-  // A lot that lost a class in a field has a downgrade that ends at the class it holds, and any
-  // other has none but a blend's.
+  // A lot that lost a class by a field or a finding has a downgrade that ends at the class it
+  // holds, and any other has none but a blend's.
   for id, lot in book.lots {
-    in_fields = found.filter(each => each.lot == id and each.limit.cause is not :ingredient(_))
+    losses = found.filter(each => each.lot == id and each.limit.cause is not :ingredient(_))
     if ranks[lot.name] < lucky[lot.name] {
-      expect in_fields.map(each => each.to).min() == ranks[lot.name]
+      expect losses.map(each => each.to).min() == ranks[lot.name]
     } else {
-      expect in_fields.is_empty()
+      expect losses.is_empty()
     }
   }
 

@@ -26,7 +26,7 @@ pub fn Cause.source(self) -> LotId? {
   }
 }
 
-// Whether this says where a lot's seed came from, and not what happened to it in the field.
+// Whether this says where a lot's seed came from, and not what happened to it since.
 pub fn Cause.is_origin(self) -> Bool {
   claim result == (self is :received_as(_) | :split_from(_) | :ingredient(_) | :grown_from(_))
 
@@ -73,7 +73,7 @@ pub fn lowest_ceiling(limits: [Limit], ranks: [Rank]) -> Rank {
   lowest
 }
 
-// A limit that took a crop below what its seed allowed at the time, which was `from`. The ranks
+// A limit that took a lot below what its seed allowed at the time, which was `from`. The ranks
 // alone can't show that once the seed has fallen as far.
 pub data Fall { from: Rank, limit: Limit }
 
@@ -145,7 +145,7 @@ pub type Pedigree {
   // No rank is out of date.
   claim every lot, limits in @limits { is_lowest(@ranks[lot], limits, @ranks) }
 
-  // No crop holds less than its seed allows without a fall to show for it, and none is forgotten.
+  // No lot holds less than its seed allows without a fall to show for it, and none is forgotten.
   claim every lot, falls in @falls { account_for(falls, @ranks[lot], @limits[lot], @ranks) }
   claim every method { @keeps_falls_of(old self) }
 
