@@ -384,6 +384,105 @@ test "a book agrees with the model on how far late findings reach" (seed: Int) {
   })
 }
 
+// A downgrade, with the position of its event in the log.
+data Line { lot: Text, from: Int, to: Int, found_in: Text, event: Int }
+
+// A lot's own findings that allow less than its origin does, and then those that lowered it before
+// its origin fell as far. `history` has the ranks before each event, and last the ranks now.
+fn Model.findings(self, lot: Str, made_by: Action, history: [Ranks]) -> List<Line> {
+  var below = List<Line>(), overtaken = List<Line>()
+  from = @origin_allows(lot, made_by, history[@log.size])
+  for at, event in @log {
+    :inspect(name, :no_better_than(class)) = event.action else continue
+    if name != lot { continue }
+
+    line = Line { lot, from, to: @rank_named(class), found_in: lot, event: at }
+    if line.to < from {
+      below.push(line)
+    } else if line.to < history[at][lot] {
+      overtaken.push(Line { ..line, from: @origin_allows(lot, made_by, history[at]) })
+    }
+  }
+
+  below + overtaken
+}
+
+fn Model.origin_allows(self, lot: Str, made_by: Action, ranks: Ranks) -> Int {
+  Map.of_pairs(@new_lots(made_by, ranks))[lot]
+}
+
+// Every downgrade, in order, for a log that has no plantings.
+fn Model.downgrades_in_store(self, history: [Ranks]) -> List<Line> {
+  ranks = history[@log.size]
+  lucky = @ranks(is_lucky: true)
+  var lines = List<Line>(), reasons = Map<Text, Line>()
+  for at, event in @log {
+    sources: List<Text> = match event.action {
+      :split(from, _) => [from]
+      :blend(_, parts) => parts.map(each => each.lot)
+      else => []
+    }
+
+    for (lot, allowed) in @new_lots(event.action, ranks) {
+      if allowed < lucky[lot] {
+        lowest = sources.first_where(source => ranks[source] == allowed) else panic("a source")
+        reasons[lot] = Line { ..reasons[lowest], lot, from: lucky[lot], to: allowed }
+        lines.push(reasons[lot])
+      }
+
+      for source in sources {
+        best = sources.map(each => ranks[each]).max() else panic("a source")
+        if ranks[source] < best {
+          lines.push(Line { lot, from: best, to: ranks[source], found_in: lot, event: at })
+        }
+      }
+
+      own = @findings(lot, event.action, history)
+      if own.first_where(line => line.to == ranks[lot]) is some(line) { reasons[lot] = line }
+      lines.extend(own)
+    }
+  }
+
+  lines
+}
+
+test "a book agrees with the model on each downgrade of stored seed" (seed: Int) {
+  var rng = random.new(seed)
+  classes = any_classes(edit rng)
+  var book = Book.new(Ladder.new(classes)), model = Model { classes }
+  var history: List<Ranks> = [Ranks()]
+  for _ in 0..24 {
+    count = book.lots.size
+    new = "L{count}"
+    action: Action = match if count < 2 { 0 } else { rng.below(8) } {
+      0 => :receive(part(new, 100), model.class_name(classes.size - rng.below(2)))
+      1 | 2 => :split("L{rng.below(count)}", [part(new, 10)])
+      3 => :blend(new, [part("L{rng.below(count)}", 5), part("L{rng.below(count)}", 5)])
+      else => :inspect(
+        "L{rng.below(count)}",
+        :no_better_than(model.class_name(rng.below(classes.size + 1))),
+      )
+    }
+
+    event = Event { date: day("2020-01-01"), action }
+    if not model.is_allowed(event) { continue }
+
+    book.record(event)
+    model.log.push(event)
+    history.push(model.ranks())
+    model.check_lots(book, model.ranks())
+    found = downgrades.all(book.pedigree).map(each => Line {
+      lot: book.lots[each.lot].name,
+      from: each.from,
+      to: each.to,
+      found_in: book.lots[each.found_in].name,
+      event: each.limit.event,
+    })
+
+    expect found == model.downgrades_in_store(history)
+  }
+}
+
 fn Model.journal_text(self) -> Text {
   var text = ""
   for class in @classes {
