@@ -36,7 +36,7 @@ Events follow in date order. Each line starts with a date such as `2026-04-30`, 
 | `plant F1 in North from B1 12.5kg` | B1 was planted. Its crop is the new lot F1. |
 | `inspect F1 pass`, `inspect F1 fail`, `inspect F1 as Certified` | The lot keeps its class, is uncertified, or is at best that class. It can be any lot, even one that's used up. |
 | `harvest F1 410kg`, `abandon F1` | The crop left its field. |
-| `test F1 95%` | A germination result. |
+| `test F1 95%`, `test F1 95% made 2025-09-15` | A germination result. Its life runs from the day made, which is the line's own unless you give one. The test made last counts. |
 | `split F1 into F1a 100kg F1b 250g` | The pieces are new lots, and the rest stays in F1. |
 | `blend M1 from F1a 10kg F2 20kg` | M1 is a new lot. |
 | `sell F1 50kg`, `discard F1 2kg` | Seed left the store. A sale is refused unless the lot may be sold that day. |
@@ -60,7 +60,7 @@ fn main() {
 
   date = Date { year: 2026, month: 3, day: 1 }
   book.record(Event { date, action: :receive(Portion { lot: "B1", weight: 20_000 }, "Breeder") })
-  book.record(Event { date, action: :germination("B1", 97) })
+  book.record(Event { date, action: :germination("B1", 97, none) })
 
   for id in seedlot.for_sale(book, date) {
     Console.print("{book.lots[id].name} may be sold as {book.class_name(id)}")

@@ -19,7 +19,9 @@ pub spec fn Book.allows(self, event: Event) -> Bool {
       not @is_new(lot) and (if finding is :no_better_than(class) { @is_class(class) })
     :harvest(portion) => @stage_of(portion.lot) is some(:growing(_, _)) and @can_count(portion)
     :abandon(lot) => @stage_of(lot) is some(:growing(_, _))
-    :germination(lot, _) => @stage_of(lot) is some(:stored | :harvested)
+    :germination(lot, _, made) => @stage_of(lot) is some(:stored | :harvested)
+      and (made else event.date) <= event.date
+      and (if @first_test_day(lot) is some(first) { first <= (made else event.date) })
     :sell(portion) => @can_supply(portion, event.date)
   }
 }

@@ -6,11 +6,16 @@ import time { Date }
 import ./calendar
 import ./events { Action, Event, Finding, Portion, Refusal }
 import ./germination { Test, Verdict }
-import ./ladder { Ladder, Rank, uncertified, uncertified_name }
+import ./ladder { Ladder, Percent, Rank, uncertified, uncertified_name }
 import ./pedigree { Cause, EventId, Limit, LotId, Pedigree }
 import ./stock { Draw, Stock, Totals }
 
-pub data Lot { name: Text, stage: Stage = :stored, latest_test: Test? = none }
+pub data Lot {
+  name: Text,
+  stage: Stage = :stored,
+  latest_test: Test? = none,     // the one that was made last
+  testable_since: Date? = none,  // when its seed was harvested or blended, unless it was received
+}
 
 pub type Stage =
   | stored  // It was received, split or blended.
@@ -121,7 +126,7 @@ pub fn Book.record(edit self, event: Event) fails Refusal {
   match event.action {
     :receive(portion, class) => @receive(portion, class)
     :split(lot, pieces) => @split(lot, pieces)
-    :blend(lot, ingredients) => @blend(lot, ingredients)
+    :blend(lot, ingredients) => @blend(lot, ingredients, event.date)
     :discard(portion) => @discard(portion)
     :open_field(field, clear_since) => @open_field(field, clear_since, event.date)
     :other_crop(field) => @log_other_crop(field, event.date)
@@ -129,7 +134,7 @@ pub fn Book.record(edit self, event: Event) fails Refusal {
     :inspect(lot, finding) => @inspect(lot, finding)
     :harvest(portion) => @harvest(portion, event.date)
     :abandon(lot) => @abandon(lot, event.date)
-    :germination(lot, percent) => @log_test(lot, Test { date: event.date, percent })
+    :germination(lot, percent, made) => @log_test(lot, percent, made, event.date)
     :sell(portion) => @sell(portion, event.date)
   }
 
@@ -252,7 +257,7 @@ fn Book.lot_to_split(self, lot: Str, pieces: [Portion]) -> LotId {
   parent
 }
 
-// A piece is the same seed, so the test that was made before the split still covers it.
+// A piece is the same seed, so the test that was logged before the split still covers it.
 fn Book.split(edit self, lot: Str, pieces: [Portion]) {
   claim succeeds == (old self).can_split(lot, pieces)
   claim if fails { identical(self, old self) }
@@ -279,6 +284,11 @@ fn Book.split(edit self, lot: Str, pieces: [Portion]) {
     }
 
     invariant every name: Text {
+      @first_test_day(name)
+        == (old self).first_test_day(if names(pieces[..at], name) { lot } else { name })
+    }
+
+    invariant every name: Text {
       @stage_of(name) == if names(pieces[..at], name) { :stored } else { (old self).stage_of(name) }
     }
 
@@ -291,7 +301,12 @@ fn Book.split(edit self, lot: Str, pieces: [Portion]) {
     }
 
     draw = Draw { lot: parent, weight: piece.weight }
-    new = Lot { name: piece.lot, latest_test: @lots[parent].latest_test }
+    new = Lot {
+      name: piece.lot,
+      latest_test: @lots[parent].latest_test,
+      testable_since: @lots[parent].testable_since,
+    }
+
     spec held = @stock.held
     _ = @add_lot(new, [@limit(:split_from(parent))], [draw])
     prove @stock.held == held.with_item_at(parent, held[parent] - piece.weight) + [piece.weight]
@@ -299,7 +314,7 @@ fn Book.split(edit self, lot: Str, pieces: [Portion]) {
 }
 
 // No ingredient's test says how the mixture germinates, so a blend starts with none.
-fn Book.blend(edit self, lot: Str, ingredients: [Portion]) {
+fn Book.blend(edit self, lot: Str, ingredients: [Portion], date: Date) {
   claim succeeds == (old self).can_blend(lot, ingredients)
   claim if fails { identical(self, old self) }
   claim if succeeds { @is_blend(lot, ingredients) }
@@ -307,9 +322,7 @@ fn Book.blend(edit self, lot: Str, ingredients: [Portion]) {
     @stock.held.last() is some(grams) and grams == total(ingredients)
   }
 
-  claim if succeeds {
-    every date: Date { @follows(old self, date, :blend(lot, ingredients)) }
-  }
+  claim if succeeds { @follows(old self, date, :blend(lot, ingredients)) }
 
   @check_is_new(lot)
   if ingredients.size < 2 { fail Refusal.too_few_ingredients }
@@ -320,7 +333,8 @@ fn Book.blend(edit self, lot: Str, ingredients: [Portion]) {
     stock.drawn_from(id, draws) == shares_of(each.name, ingredients)
   }
 
-  _ = @add_lot(Lot { name: lot }, draws.map(draw => @limit(:ingredient(draw.lot))), draws)
+  mixture = Lot { name: lot, testable_since: date }
+  _ = @add_lot(mixture, draws.map(draw => @limit(:ingredient(draw.lot))), draws)
 }
 
 fn Book.discard(edit self, portion: Portion) {
@@ -331,12 +345,17 @@ fn Book.discard(edit self, portion: Portion) {
   @stock.take_out(@draw(portion), :discarded)
 }
 
-fn Book.log_test(edit self, lot: Str, test: Test) {
-  claim if succeeds {
-    @follows(old self, test.date, :germination(lot, test.percent))
-  }
+fn Book.log_test(edit self, lot: Str, percent: Percent, made: Date?, logged: Date) {
+  claim if succeeds { @follows(old self, logged, :germination(lot, percent, made)) }
 
   id = @id_of_seed(lot)
+  test = Test { date: made else logged, percent }
+  if test.date > logged { fail Refusal.not_yet_tested(lot) }
+  if @lots[id].testable_since is some(earliest) and test.date < earliest {
+    fail Refusal.tested_too_early(lot, earliest)
+  }
+
+  if @lots[id].latest_test is some(latest) and test.date < latest.date { return }
   @lots[id].latest_test = test
 }
 

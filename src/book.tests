@@ -172,7 +172,7 @@ test "a finding on used-up seed stops the sale of its crop, and earlier sales st
   on = "2023-10-01"
   grow(edit book, 2023, "G", "B")
   log(edit book, on, :discard(part("B", 990)))
-  log(edit book, on, :germination("G", 99))
+  log(edit book, on, :germination("G", 99, none))
   log(edit book, on, :sell(part("G", 100)))
   log(edit book, on, :inspect("B", :failed))
   expect log(edit book, on, :sell(part("G", 1))) fails :uncertified("G")
@@ -244,28 +244,62 @@ test "fieldwork that makes no sense is refused" {
 test "an expired test blocks sale without changing the class, until there's a new one" {
   var book = stocked()
   expect log(edit book, "2020-01-01", :sell(part("R", 1))) fails :needs_test("R", :untested)
-  log(edit book, "2020-01-15", :germination("R", 85))
+  log(edit book, "2020-01-15", :germination("R", 85, none))
   log(edit book, "2020-10-14", :sell(part("R", 1)))
   expect log(edit book, "2020-10-15", :sell(part("R", 1))) fails :needs_test("R", :expired)
   expect book.class_of("R") == "Registered"
-  log(edit book, "2020-10-15", :germination("R", 90))
+  log(edit book, "2020-10-15", :germination("R", 90, none))
   log(edit book, "2020-10-15", :sell(part("R", 999)))
   expect book.stock.totals.sold == 1000
 }
 
 test "the latest test counts, even if an earlier one that day was better" {
   var book = stocked()
-  log(edit book, "2020-01-15", :germination("R", 99))
-  log(edit book, "2020-01-15", :germination("R", 84))
+  log(edit book, "2020-01-15", :germination("R", 99, none))
+  log(edit book, "2020-01-15", :germination("R", 84, none))
   expect log(edit book, "2020-01-15", :sell(part("R", 1))) fails :needs_test("R", :too_low)
+}
+
+test "a test that was made earlier expires earlier, and is taken even if it has expired" {
+  var book = stocked()
+  log(edit book, "2020-01-01", :germination("R", 95, day("0001-01-01")))
+  expect log(edit book, "2020-01-01", :sell(part("R", 1))) fails :needs_test("R", :expired)
+  log(edit book, "2020-01-01", :germination("R", 95, day("2019-09-15")))
+  log(edit book, "2020-06-14", :sell(part("R", 1)))
+  expect log(edit book, "2020-06-15", :sell(part("R", 1))) fails :needs_test("R", :expired)
+}
+
+test "a test covers no piece that's already split off, and doesn't replace a piece's newer one" {
+  var book = stocked()
+  on = "2020-03-01"
+  log(edit book, "2020-02-01", :split("R", [part("Early", 10)]))
+  log(edit book, on, :germination("R", 60, day("2020-01-15")))
+  log(edit book, on, :split("R", [part("Late", 10)]))
+  log(edit book, on, :germination("Late", 99, day("2020-01-14")))
+  expect log(edit book, on, :sell(part("Early", 1))) fails :needs_test("Early", :untested)
+  expect log(edit book, on, :sell(part("Late", 1))) fails :needs_test("Late", :too_low)
+}
+
+test "a piece of a piece can't have been tested before its blend was made" {
+  var book = stocked()
+  on = "2020-03-01"
+  blended = day("2020-02-01")
+  log(edit book, "{blended}", :blend("M", [part("B", 10), part("R", 10)]))
+  log(edit book, on, :split("M", [part("S", 10)]))
+  log(edit book, on, :split("S", [part("T", 5)]))
+  log(edit book, on, :germination("T", 99, blended))
+  expect log(edit book, on, :germination("T", 99, day("2020-01-31"))) fails :tested_too_early(
+    "T",
+    blended,
+  )
 }
 
 test "a piece keeps the test from before its split, and a blend needs its own" {
   var book = stocked()
   on = "2020-01-15"
   log(edit book, on, :split("B", [part("Early", 10)]))
-  log(edit book, on, :germination("B", 99))
-  log(edit book, on, :germination("R", 99))
+  log(edit book, on, :germination("B", 99, none))
+  log(edit book, on, :germination("R", 99, none))
   log(edit book, on, :split("B", [part("Late", 10)]))
   log(edit book, on, :blend("M", [part("B", 10), part("R", 10)]))
   log(edit book, on, :sell(part("Late", 1)))
@@ -277,7 +311,7 @@ test "a test is judged by the class that the lot holds now" {
   var book = farm()
   on = "2023-10-01"
   grow(edit book, 2023, "G", "B")
-  log(edit book, on, :germination("G", 82))
+  log(edit book, on, :germination("G", 82, none))
   log(edit book, on, :sell(part("G", 1)))
   log(edit book, on, :inspect("G", :no_better_than("Registered")))
   expect log(edit book, on, :sell(part("G", 1))) fails :needs_test("G", :too_low)
@@ -288,12 +322,12 @@ test "a test is judged by the class that the lot holds now" {
 test "seed with no test may be planted, but its crop can't be tested before the harvest" {
   var book = farm()
   log(edit book, "2023-04-01", :plant("G", "North", part("B", 10)))
-  expect log(edit book, "2023-04-01", :germination("G", 99)) fails :not_harvested("G")
+  expect log(edit book, "2023-04-01", :germination("G", 99, none)) fails :not_harvested("G")
 }
 
 test "a test doesn't cover a day before it was made, and a later crop doesn't spoil a field" {
   var book = farm()
-  log(edit book, "2030-01-01", :germination("R", 99))
+  log(edit book, "2030-01-01", :germination("R", 99, none))
   log(edit book, "2030-01-01", :other_crop("North"))
   last = day("2030-01-01")
   expect book.test_verdict(book.id_of("R"), day("2025-01-01")) fails :out_of_order(last)

@@ -13,8 +13,11 @@ pub spec fn Book.follows(self, was: Book, date: Date, action: Action) -> Bool {
     @grams_in(lot) == was.grams_in(lot) + grams_gained(lot, action)
   }
 
-  // The test on record is the lot's latest, and no other lot's.
+  // The test on record is the lot's most recently made, and no other lot's.
   has_tests = every lot: Text { @test_of(lot) == was.test_after(lot, event) }
+
+  // A lot's seed can be tested from the day that it was harvested or blended.
+  has_days = every lot: Text { @first_test_day(lot) == was.first_test_day_after(lot, event) }
 
   // A crop is judged by a true count of its inspections, and by all that has come off its field.
   has_stages = every lot: Text { was.is_next_stage(lot, action, @stage_of(lot)) }
@@ -23,7 +26,7 @@ pub spec fn Book.follows(self, was: Book, date: Date, action: Action) -> Bool {
   // No limit is set without an event to show for it.
   has_evidence = if was.is_shown_by(was.events) { @is_shown_by(was.events + [event]) } else { true }
 
-  has_weights and has_tests and has_stages and has_fields and has_evidence
+  has_weights and has_tests and has_days and has_stages and has_fields and has_evidence
 }
 
 proof fn logging_changes_nothing_else(was: Book, done: Book, logged: Book, event: Event) {

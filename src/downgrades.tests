@@ -12,7 +12,7 @@ fn summary(book: Book) -> List<Text> {
 
 test "the usual step down isn't a downgrade, and nor is an expired test" {
   var book = farm()
-  log(edit book, "2020-01-01", :germination("B", 99))
+  log(edit book, "2020-01-01", :germination("B", 99, none))
   grow(edit book, 2023, "G1", "B")
   grow(edit book, 2024, "G2", "G1")
   log(edit book, "2024-10-01", :blend("M", [part("G2", 1), part("R", 1)]))

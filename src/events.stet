@@ -18,8 +18,8 @@ pub type Action =
   | plant(lot: Text, field: Text, seed: Portion)  // The new lot is empty until it's harvested.
   | inspect(lot: Text, Finding)
   | harvest(Portion)
-  | abandon(lot: Text)  // The crop ends with no harvest.
-  | germination(lot: Text, Percent)
+  | abandon(lot: Text)                            // The crop ends with no harvest.
+  | germination(lot: Text, Percent, made: Date?)  // With no day, it was made on the event's.
   | sell(Portion)
 
 pub type Finding = passed | failed | no_better_than(class: Text)
@@ -40,6 +40,8 @@ pub type Refusal =
   | field_in_use(field: Text, lot: Text)
   | not_growing(lot: Text)
   | not_harvested(lot: Text)
+  | not_yet_tested(lot: Text)
+  | tested_too_early(lot: Text, earliest: Date)
   | uncertified(lot: Text)
   | needs_test(lot: Text, Verdict)
 
@@ -61,6 +63,9 @@ Refusal is Shown {
       :field_in_use(field, lot) => "{lot} is still growing in {field}"
       :not_growing(lot) => "{lot} isn't growing"
       :not_harvested(lot) => "{lot} hasn't been harvested"
+      :not_yet_tested(lot) => "{lot} can't have been tested on a date that's still to come"
+      :tested_too_early(lot, earliest) =>
+        "{lot} can't have been tested before {earliest}, when its seed was harvested or blended"
       :uncertified(lot) => "{lot} can't be sold: it's uncertified"
       :needs_test(lot, verdict) => "{lot} can't be sold: {verdict.meaning}"
     }

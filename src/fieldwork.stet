@@ -130,6 +130,7 @@ fn Book.harvest(edit self, portion: Portion, date: Date) {
   inspections = @end_crop(id, date, :harvested)
   @pedigree.add_limit(id, @limit(:few_inspections(@ladder.best_after_inspections(inspections))))
   @stock.put_in(id, portion.weight, :harvested)
+  @lots[id].testable_since = date
 }
 
 fn Book.abandon(edit self, lot: Str, date: Date) {

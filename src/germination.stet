@@ -3,6 +3,7 @@ import time { Date }
 import ./calendar
 import ./ladder { Class, Percent }
 
+// `date` is the day that it was made, which may be before it was logged.
 pub data Test { date: Date, percent: Percent }
 
 pub table Verdict | meaning: Str {

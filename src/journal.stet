@@ -156,7 +156,9 @@ fn parse_action(words: [Str]) -> Action {
     ["inspect", lot, "as", class] => :inspect(lot, Finding.no_better_than(class))
     ["harvest", lot, weight] => :harvest(parse_portion(lot, weight))
     ["abandon", lot] => :abandon(lot)
-    ["test", lot, percent] => :germination(lot, parse_percent(percent))
+    ["test", lot, percent] => :germination(lot, parse_percent(percent), none)
+    ["test", lot, percent, "made", date] =>
+      :germination(lot, parse_percent(percent), parse_date(date))
     ["split", lot, "into", ..] if words.size % 2 == 1 => :split(lot, parse_portions(words[3..]))
     ["blend", lot, "from", ..] if words.size % 2 == 1 => :blend(lot, parse_portions(words[3..]))
     ["sell", lot, weight] => :sell(parse_portion(lot, weight))
@@ -173,7 +175,7 @@ table form_of(verb: Str) -> Str {
   "inspect"    => "inspect LOT pass, inspect LOT fail or inspect LOT as CLASS"
   "harvest"    => "harvest LOT WEIGHT"
   "abandon"    => "abandon LOT"
-  "test"       => "test LOT N%"
+  "test"       => "test LOT N% or test LOT N% made DATE"
   "split"      => "split LOT into LOT WEIGHT ..."
   "blend"      => "blend LOT from LOT WEIGHT LOT WEIGHT ..."
   "sell"       => "sell LOT WEIGHT"

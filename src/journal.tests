@@ -19,6 +19,7 @@ const every_form = """
   2022-01-01 plant H in North from A 10g
   2022-01-01 abandon H
   2022-01-01 test A 91%
+  2022-01-01 test A 92% made 2019-12-31
   2022-01-01 split A into B 5g C 0.006kg
   2022-01-01 blend M from B 1g C 2g
   2022-01-01 sell A 3g
@@ -46,7 +47,8 @@ test "every form of line is read" {
     :harvest(part("G", 2000)),
     :plant("H", "North", part("A", 10)),
     :abandon("H"),
-    :germination("A", 91),
+    :germination("A", 91, none),
+    :germination("A", 92, day("2019-12-31")),
     :split("A", [part("B", 5), part("C", 6)]),
     :blend("M", [part("B", 1), part("C", 2)]),
     :sell(part("A", 3)),
@@ -112,7 +114,13 @@ test "a book can be seen as it stood on an earlier day" {
   journal = parse(classes + every_form)
   expect journal.book_on(day("2019-12-31")).events.size == 0
   expect journal.book_on(day("2021-12-31")).stock.held == [1500]
-  expect journal.book_on(day("2022-01-01")).events.size == 15
+  expect journal.book_on(day("2022-01-01")).events.size == 16
+}
+
+test "a test is in the book from the day of its line, and not from the day that it was made" {
+  journal = parse("{classes}2020-01-01 receive A 1g as Top\n2020-03-01 test A 90% made 2020-02-01")
+  expect journal.book_on(day("2020-02-29")).test_verdict(0, day("2020-02-29")) == :untested
+  expect journal.book_on(day("2020-03-01")).test_verdict(0, day("2020-03-01")) == :current
 }
 
 test "a mistake is reported with its line, even if it's after the day that was asked for" {
@@ -130,6 +138,9 @@ test "a mistake is reported with its line, even if it's after the day that was a
   expect complaint("{classes}2020-01-01 split A into B")
     == "line 3: expected split LOT into LOT WEIGHT ..."
   expect complaint("{classes}2020-01-01 test A 101%").ends_with("but found 101%")
+  expect complaint("{classes}2020-01-01 test A 90% made")
+    == "line 3: expected test LOT N% or test LOT N% made DATE"
+  expect complaint("{classes}2020-01-01 test A 90% made 2019-02-29").ends_with("found 2019-02-29")
   expect complaint("{classes}2020-01-01 sell A 1g") == "line 3: there's no lot A"
 }
 
@@ -149,14 +160,19 @@ test "a refusal names what's at fault" {
     ("inspect X pass", "there's no lot X"),
     ("harvest H 1g", "H isn't growing"),
     ("test K 90%", "K hasn't been harvested"),
+    ("test A 90% made 2022-01-02", "A can't have been tested on a date that's still to come"),
+    (
+      "test M 90% made 2021-12-31",
+      "M can't have been tested before 2022-01-01, when its seed was harvested or blended",
+    ),
     ("sell G 1g", "G can't be sold: it's uncertified"),
     ("sell M 1g", "M can't be sold: it hasn't been tested"),
   ] {
-    expect complaint("{start}2022-01-01 {line}") == "line 19: {message}"
+    expect complaint("{start}2022-01-01 {line}") == "line 20: {message}"
   }
 
   expect complaint("{start}2021-12-31 abandon K")
-    == "line 19: the record has already reached 2022-01-01"
+    == "line 20: the record has already reached 2022-01-01"
 }
 
 test "a damaged journal is read or refused, and never panics" (position: u16, new_byte: u8?) {

@@ -4,7 +4,7 @@ fn names(book: Book, ids: [LotId]) -> Text { ids.map(id => book.lots[id].name).j
 
 test "a lot moves from the sale list to the test list when its test expires" {
   var book = farm()
-  log(edit book, "2020-01-15", :germination("R", 90))
+  log(edit book, "2020-01-15", :germination("R", 90, none))
   expect names(book, for_sale(book, day("2020-10-14"))) == "R"
   expect names(book, needing_tests(book, day("2020-10-14"))) == "B"
   expect names(book, for_sale(book, day("2020-10-15"))) == ""
@@ -14,11 +14,11 @@ test "a lot moves from the sale list to the test list when its test expires" {
 test "empty, growing and uncertified lots are on no list" {
   var book = farm()
   on = "2023-04-01"
-  log(edit book, on, :germination("R", 90))
+  log(edit book, on, :germination("R", 90, none))
   log(edit book, on, :sell(part("R", 1000)))
   log(edit book, on, :plant("G", "North", part("B", 1000)))
   log(edit book, on, :receive(part("U", 10), "uncertified"))
-  log(edit book, on, :germination("U", 100))
+  log(edit book, on, :germination("U", 100, none))
   expect for_sale(book, day(on)).is_empty() and needing_tests(book, day(on)).is_empty()
   expect plantable(book, day(on)).is_empty()
 }

@@ -141,18 +141,34 @@ fn Model.inspections_allow(self, lot: Str) -> Int {
   best
 }
 
-fn latest_test(log: [Event], lot: Str) -> (Date, Int)? {
-  for at, event in reverse log {
-    if event.action is :germination(tested, percent) and tested == lot {
-      return (event.date, percent)
+// The day made and the result of each test that covers a lot, in the order that they were logged.
+fn tests_of(log: [Event], lot: Str) -> List<(Date, Int)> {
+  var tests = List<(Date, Int)>()
+  for at, event in log {
+    if event.action is :split(from, pieces) and weight_of(lot, pieces) > 0 {
+      tests = tests_of(log[..at], from)
     }
 
-    if event.action is :split(from, pieces) and weight_of(lot, pieces) > 0 {
-      return latest_test(log[..at], from)
+    if event.action is :germination(tested, percent, made) and tested == lot {
+      tests.push((made else event.date, percent))
     }
   }
 
-  none
+  tests
+}
+
+fn latest_test(log: [Event], lot: Str) -> (Date, Int)? {
+  tests_of(log, lot).sorted_by(((made, _)) => made).last()
+}
+
+// Whether a lot's seed had been harvested or blended by this day, or else was received.
+fn Model.existed_on(self, lot: Str, date: Date) -> Bool {
+  @log.any(event => match event.action {
+    :receive(portion, _) => portion.lot == lot
+    :harvest(Portion { lot: name, .. }) | :blend(name, _) => name == lot and event.date <= date
+    :split(from, pieces) => weight_of(lot, pieces) > 0 and @existed_on(from, date)
+    else => false
+  })
 }
 
 fn Model.is_fit(self, lot: Str, class: Int, on: Date) -> Bool {
@@ -190,13 +206,14 @@ fn Model.is_allowed(self, event: Event) -> Bool {
     :plant(_, field, seed) => @is_free(field) and seed.weight <= @grams(seed.lot)
     :inspect(lot, _) => @ranks().has(lot)  // Its planting may have been refused.
     :harvest(Portion { lot, .. }) | :abandon(lot) => @is_growing(lot)
-    :germination(lot, _) => @field_of(lot) is none or @is_harvested(lot)
+    :germination(lot, _, made) =>
+      (made else event.date) <= event.date and @existed_on(lot, made else event.date)
   }
 }
 
 // Makes up the next events. Most plantings come with their inspections and harvest, so that a run
 // gets several generations deep.
-fn next_actions(edit rng: random.Rng, model: Model, lots: [Text]) -> List<Action> {
+fn next_actions(edit rng: random.Rng, model: Model, lots: [Text], today: Date) -> List<Action> {
   lot = lots[lots.size - 1 - rng.below(min(lots.size, 4))]
   other = lots[rng.below(lots.size)]
   new = "L{lots.size}"
@@ -204,14 +221,14 @@ fn next_actions(edit rng: random.Rng, model: Model, lots: [Text]) -> List<Action
   class = model.class_name(rng.below(model.classes.size + 1))
   weight = 1 + rng.below(40)
 
-  match rng.below(16) {
+  match rng.below(18) {
     0 => [:receive(part(new, 100), class)]
     1 => [:split(lot, [part(new, weight), part("{new}b", 1 + rng.below(40))])]
     2 | 3 => [:blend(new, [part(lot, weight), part(other, 1 + rng.below(40))])]
     4 => [:discard(part(lot, weight))]
     5 => [:sell(part(other, weight))]
-    6 => [:germination(lot, 99), :split(lot, [part(new, weight)]), :sell(part(new, 1))]
-    7 => [:germination(other, [69, 70, 80, 84, 85, 99][rng.below(6)])]
+    6 => [:germination(lot, 99, none), :split(lot, [part(new, weight)]), :sell(part(new, 1))]
+    7 => [:germination(other, [69, 70, 80, 84, 85, 99][rng.below(6)], none)]
     8 => [:other_crop(field)]
     9 => [:inspect(other, if weight < 10 { :failed } else { :no_better_than(class) })]
     10 => [Action.plant(new, field, part(other, 1))]
@@ -220,6 +237,11 @@ fn next_actions(edit rng: random.Rng, model: Model, lots: [Text]) -> List<Action
       Action.abandon(each)
     } else {
       :harvest(part(each, 100))
+    })
+    12 | 13 => List.filled_by(3, _ => {
+      near = if rng.below(3) == 0 { today } else { model.log[rng.below(model.log.size)].date }
+      made = near.plus_days(rng.between(-1, 1)) else panic("a near date")
+      Action.germination(lot, 60 + rng.below(41), made)
     })
     else => [
       :plant(new, field, part(other, 1)),
@@ -336,7 +358,7 @@ fn run_seasons(edit rng: random.Rng, classes: List<Class>, check: fn(Model, Book
   date = day("2022-08-31")
   for _ in 0..40 {
     date = date.plus_days([0, 1, 91, 182, 365][rng.below(5)]) else panic("a near date")
-    for action in next_actions(edit rng, model, book.lots.map(lot => lot.name)) {
+    for action in next_actions(edit rng, model, book.lots.map(lot => lot.name), date) {
       event = Event { date, action }
       if not model.is_allowed(event) {
         expect book.record(event) fails _
@@ -506,7 +528,8 @@ fn action_text(action: Action) -> Text {
     :inspect(lot, :no_better_than(class)) => "inspect {lot} as {class}"
     :harvest(portion) => "harvest {portions_text([portion])}"
     :abandon(lot) => "abandon {lot}"
-    :germination(lot, percent) => "test {lot} {percent}%"
+    :germination(lot, percent, none) => "test {lot} {percent}%"
+    :germination(lot, percent, some(made)) => "test {lot} {percent}% made {made}"
     :split(lot, pieces) => "split {lot} into {portions_text(pieces)}"
     :blend(lot, parts) => "blend {lot} from {portions_text(parts)}"
     :sell(portion) => "sell {portions_text([portion])}"

@@ -29,11 +29,33 @@ pub spec fn Book.test_of(self, lot: Str) -> Test? {
 // The test that covers a lot once this event has been logged.
 pub spec fn Book.test_after(self, lot: Str, event: Event) -> Test? {
   match event.action {
-    :germination(tested, percent) if lot == tested => Test { date: event.date, percent }
+    :germination(tested, percent, made) if lot == tested =>
+      made_last(@test_of(lot), Test { date: made else event.date, percent })
     :split(source, pieces) if names(pieces, lot) => @test_of(source)
     :blend(mixture, _) if lot == mixture => none
     :receive(portion, _) | :harvest(portion) if lot == portion.lot => none
     else => @test_of(lot)
+  }
+}
+
+// Of two tests that were made on one day, the one that was logged later counts.
+spec fn made_last(on_record: Test?, logged: Test) -> Test {
+  if on_record is some(test) and test.date > logged.date { test } else { logged }
+}
+
+// The earliest day that a lot's test can have been made. Received seed has none.
+pub spec fn Book.first_test_day(self, lot: Str) -> Date? {
+  if @ids.get(lot) is some(id) { @lots[id].testable_since } else { none }
+}
+
+// The same, once this event has been logged.
+pub spec fn Book.first_test_day_after(self, lot: Str, event: Event) -> Date? {
+  match event.action {
+    :harvest(portion) if lot == portion.lot => event.date
+    :blend(mixture, _) if lot == mixture => event.date
+    :split(source, pieces) if names(pieces, lot) => @first_test_day(source)
+    :receive(portion, _) if lot == portion.lot => none
+    else => @first_test_day(lot)
   }
 }
 

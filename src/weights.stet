@@ -13,7 +13,7 @@ pub spec fn grams_gained(lot: Str, action: Action) -> Int {
     :sell(portion) | :discard(portion) | :plant(_, _, portion) => -share_of(lot, portion)
     :split(source, pieces) => gained_by_split(lot, source, pieces)
     :blend(mixture, ingredients) => gained_by_blend(lot, mixture, ingredients)
-    :open_field(_, _) | :other_crop(_) | :inspect(_, _) | :abandon(_) | :germination(_, _) => 0
+    :open_field(_, _) | :other_crop(_) | :inspect(_, _) | :abandon(_) | :germination(_, _, _) => 0
   }
 }
 
