@@ -59,3 +59,25 @@ awk 'BEGIN {
 report downgrades
 [ "$(grep -c '^M .*blended with R' downgrades)" = 2000 ]
 [ "$(wc -c < downgrades)" -lt 200000 ]
+
+# A chain of 100,000 pieces, each split from the last and given a test that's older than its line.
+# A finding on the received lot lowers them all, and one on the last piece lowers that further.
+awk 'BEGIN {
+  print "class Foundation rest-years 3 inspections 1 germination 80% test-months 12"
+  print "class Registered rest-years 2 inspections 1 germination 85% test-months 9"
+  print "2049-10-01 receive S0 100001g as Foundation"
+  for (n = 1; n <= 100000; n++) {
+    print "2049-10-01 split S" n - 1 " into S" n " " 100001 - n "g"
+    print "2049-10-01 inspect S" n " as Foundation"
+    print "2049-10-01 test S" n " 90% made 2049-04-01"
+  }
+  print "2049-10-02 inspect S0 as Registered"
+  print "2049-10-02 inspect S100000 fail"
+}' > journal
+
+report saleable
+[ "$(grep -c ' Registered .* 90% on 2049-04-01  2050-01-01$' saleable)" = 99999 ]
+
+report downgrades
+[ "$(grep -c 'it comes from S0, which was lowered by an inspection$' downgrades)" = 100000 ]
+grep -q '^S100000  Registered to uncertified: lowered by an inspection$' downgrades
