@@ -54,6 +54,13 @@ pub type Book {
     lot.is_seed() or (@stock.held[id] == 0 and lot.latest_test is none)
   }
 
+  // An older certificate never hides a newer result, whichever was logged first.
+  claim every event in @events {
+    if event.action is :germination(lot, _, made) {
+      @test_of(lot) is some(test) and (made else event.date) <= test.date
+    }
+  }
+
   // A new book starts this way, so every limit on a class has a logged event to show for it.
   claim every pub method {
     if (old self).is_shown_by(old @events) { @is_shown_by(@events) }
@@ -335,6 +342,18 @@ fn Book.blend(edit self, lot: Str, ingredients: [Portion], date: Date) {
 
   mixture = Lot { name: lot, testable_since: date }
   _ = @add_lot(mixture, draws.map(draw => @limit(:ingredient(draw.lot))), draws)
+
+  spec event = Event { date, action: :blend(lot, ingredients) }
+  spec log = @events + [event]
+  prove every name: Text {
+    @grams_in(name) == (old self).grams_in(name) + gained_by_blend(name, lot, ingredients)
+  }
+
+  prove every name: Text { @test_of(name) == (old self).test_after(name, event) }
+  prove every name: Text { @first_test_day(name) == (old self).first_test_day_after(name, event) }
+  prove every name: Text { (old self).is_next_stage(name, event.action, @stage_of(name)) }
+  proof evidence_lasts(old self, self, event)
+  prove if (old self).is_shown_by(@events) { @is_shown_by(log) }
 }
 
 fn Book.discard(edit self, portion: Portion) {
