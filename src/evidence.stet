@@ -62,8 +62,9 @@ spec fn Book.field_of(self, id: LotId, log: [Event]) -> Text? {
 
 // What was evidence stays so as the book and its log grow.
 proof fn evidence_lasts(was: Book, now: Book, event: Event) {
-  require now.ladder == was.ladder and was.lots.is_prefix_of(now.lots)
-  require was.pedigree.limits.is_prefix_of(now.pedigree.limits)
+  require now.ladder == was.ladder and was.lots.size <= now.lots.size
+  require every id, lot in was.lots { now.lots[id].name == lot.name }
+  require every id, limits in was.pedigree.limits { limits.is_prefix_of(now.pedigree.limits[id]) }
 
   spec log = was.events + [event]
 

@@ -131,6 +131,11 @@ fn Book.harvest(edit self, portion: Portion, date: Date) {
   @pedigree.add_limit(id, @limit(:few_inspections(@ladder.best_after_inspections(inspections))))
   @stock.put_in(id, portion.weight, :harvested)
   @lots[id].testable_since = date
+
+  spec event = Event { date, action: :harvest(portion) }
+  prove every name: Text { @first_test_day(name) == (old self).first_test_day_after(name, event) }
+  proof evidence_lasts(old self, self, event)
+  prove if (old self).is_shown_by(@events) { @is_shown_by(@events + [event]) }
 }
 
 fn Book.abandon(edit self, lot: Str, date: Date) {
