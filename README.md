@@ -46,7 +46,7 @@ A finding lowers its lot and all that came from it, before or after, but never t
 A name is one word, and a word that begins with `#` starts a comment. Lines end with LF or CR LF, and any other line break inside one is refused. [NOTES.md](NOTES.md) has the finer rules, and the questions that the spec leaves open.
 
 ## The library
-Add it to your own Stet project with `stet add THIS_FOLDER lab/seedlot`, where `lab` is any scope that you like. Make a `Book` from a `Ladder`, and `record` events in it. Then ask `for_sale`, `needing_tests`, `plantable` and `all_downgrades` about it. `parse_journal` reads the text form. [seedlot.stet](seedlot.stet) lists all that you can import.
+Add it to your own Stet project with `stet add THIS_FOLDER lab/seedlot`, where `lab` is any scope that you like. Make a `Book` from a `Ladder`, and `record` events in it. Then ask `for_sale`, `needing_tests`, `plantable` and `all_downgrades` about it. The last part of `:germination` is the day that the test was made, or `none` for the event's own. `parse_journal` reads the text form. [seedlot.stet](seedlot.stet) lists all that you can import.
 
 ```stet
 import lab/seedlot { Book, Class, Event, Ladder, Portion }
@@ -72,14 +72,15 @@ fn main() {
 These are proved for every ladder, every book and every call that returns. `stet prove --list-claims` lists the claims themselves.
 
 **Classes**
-- A received lot holds just the class that it came with, a piece just that of the lot that it was split from, and a blend just that of its lowest ingredient. A crop is at least a step below its planted seed, or else uncertified. All of that stays true whatever is logged later.
+- A received lot holds just the class that it came with, a piece just that of the lot that it was split from, and a blend just that of its lowest ingredient, unless a finding on that very lot puts it lower. A crop is at least a step below its planted seed, or else uncertified. No lot ranks above a finding on it. All of that stays true whatever is logged later.
 - A crop starts exactly a step below its seed, unless its field's past allows less, and then it starts with the best class that the field allows. That past is all that was logged as coming off the field.
-- An inspection lowers its crop just as far as it found, and a harvest just as far as the inspections of the standing crop fall short. No other lot falls, unless its seed or an earlier crop in its field falls too. Just how far such a late finding lowers the crops that were planted afterward is only tested.
+- An inspection lowers its lot just as far as it found, and a harvest just as far as the inspections of the standing crop fall short. No other lot falls, unless its seed or an earlier crop in its field falls too. Just how far such a late finding lowers the crops that were planted afterward is only tested.
 - A lot never gets a class back. Only an inspection or a harvest changes the class of an existing lot, so a test never does.
 
 **Sales and weights**
-- A sale that's in date order goes through exactly when its lot holds enough seed, has a class, and has a test on record that meets the class's minimum and hasn't expired.
-- The test on record is the lot's latest. A piece starts with the test that its lot had, and a received lot, a blend or a harvest with none.
+- A sale that's in date order goes through exactly when its lot holds enough seed, has a class, and has a test on record that meets the class's minimum and hasn't expired, counted from the day made.
+- The test on record is the lot's most recently made, and of two made on one day, the one logged later. A piece starts with the test that its lot had, and a received lot, a blend or a harvest with none.
+- A test is refused if it was made after the day that it's logged, or before its seed was harvested or blended.
 - An event moves just the grams that it names, out of and into just the lots that it names, and every other lot keeps its weight. So a split or a blend leaves the total unchanged. The stock always equals what was received or harvested, less what was planted, sold or discarded.
 
 **Events**
@@ -89,10 +90,10 @@ These are proved for every ladder, every book and every call that returns. `stet
 **Lists**
 - The lists for sale and for retesting have just the lots that the sale rule puts there.
 - The plantable list has just the lots in stock whose crop would start with a class. A lot that's listed for a field can be planted there that day, and its crop starts with the listed class.
-- A lot that holds less than it would if nothing had gone wrong in a field has a downgrade that ends at the class it holds. Everything on a crop's own record that allows less than its seed does is listed, and so is each ingredient that's below a blend's best one.
-- What took a crop below what its seed allowed stays listed, whatever is logged later.
+- A lot that holds less than it would if nothing had gone wrong in a field, or been found by an inspection, has a downgrade that ends at the class it holds. Everything on a lot's own record that allows less than its seed does is listed, and so is each ingredient that's below a blend's best one.
+- A finding, or anything in its field, that took a lot below what its seed allowed stays listed, whatever is logged later.
 - Each listed downgrade is a real fall, and names the logged event that set a limit on that lot or on an ancestor. Which ancestor an inherited one names, as NOTES.md gives it, is only tested.
 
-**Only tested.** Besides what's named above, that's the order of the lists, that nothing is on one twice, reading the journal, and printing the reports. A slow model, which shares no code with the library, is compared with the book after every event of generated seasons, on generated ladders whose rules needn't get stricter toward the top. Those seasons are also written as journals and read back. Generated runs of late findings are compared with the model too. The reports are tested by examples, and on a journal of 100,000 lots. The example above is run in a project of its own.
+**Only tested.** Besides what's named above, that's the order of the lists, that nothing is on one twice, reading the journal, and printing the reports. A slow model, which shares no code with the library, is compared with the book after every event of generated seasons, on generated ladders whose rules needn't get stricter toward the top. Those seasons are also written as journals and read back. Generated runs of late findings are compared with the model too, and for findings on stored seed, so is each downgrade and its place in the list. The reports are tested by examples, and on journals of 100,000 lots. The example above is run in a project of its own.
 
 **Checked at run time.** It isn't proved that a call never panics. Indexes and sums that the compiler can't prove are checked as the program runs, as is that no lot's weight goes below zero. So a lot's id that isn't in the book panics.
