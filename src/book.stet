@@ -350,8 +350,14 @@ fn Book.blend(edit self, lot: Str, ingredients: [Portion], date: Date) {
   }
 
   prove every name: Text { @test_of(name) == (old self).test_after(name, event) }
-  prove every name: Text { @first_test_day(name) == (old self).first_test_day_after(name, event) }
-  prove every name: Text { (old self).is_next_stage(name, event.action, @stage_of(name)) }
+  prove every name: Text {
+    @first_test_day(name) == (old self).first_test_day_after(name, event)
+  }
+
+  prove every name: Text {
+    (old self).is_next_stage(name, event.action, @stage_of(name))
+  }
+
   proof evidence_lasts(old self, self, event)
   prove if (old self).is_shown_by(@events) { @is_shown_by(log) }
 }

@@ -133,7 +133,10 @@ fn Book.harvest(edit self, portion: Portion, date: Date) {
   @lots[id].testable_since = date
 
   spec event = Event { date, action: :harvest(portion) }
-  prove every name: Text { @first_test_day(name) == (old self).first_test_day_after(name, event) }
+  prove every name: Text {
+    @first_test_day(name) == (old self).first_test_day_after(name, event)
+  }
+
   proof evidence_lasts(old self, self, event)
   prove if (old self).is_shown_by(@events) { @is_shown_by(@events + [event]) }
 }
