@@ -8,12 +8,13 @@ import ./events { Action, Event, Finding, Portion, Refusal }
 import ./germination { Test, Verdict }
 import ./ladder { Ladder, Percent, Rank, uncertified, uncertified_name }
 import ./pedigree { Cause, EventId, Limit, LotId, Pedigree }
+import ./splits { Split, Splits }
 import ./stock { Draw, Stock, Totals }
 
 pub data Lot {
   name: Text,
   stage: Stage = :stored,
-  latest_test: Test? = none,     // the one that was made last
+  latest_test: Test? = none,     // of those that cover it, the one that was made last
   testable_since: Date? = none,  // when its seed was harvested or blended, unless it was received
 }
 
@@ -36,6 +37,7 @@ pub type Book {
   pub readonly stock: Stock,
   ids: Ids = Map(),
   fields: Map<Text, Field> = Map(),
+  splits: Splits,
 }
   claim @pedigree.ranks.size == @lots.size and @stock.held.size == @lots.size
   claim every name, id in @ids { id < @lots.size and @lots[id].name == name }
@@ -70,7 +72,7 @@ pub fn Book.new(take ladder: Ladder) -> Book {
   claim result.ladder == old ladder and result.events.is_empty() and result.lots.is_empty()
   claim result.is_shown_by(result.events)
 
-  Book { ladder, pedigree: Pedigree.new(), stock: Stock.new() }
+  Book { ladder, pedigree: Pedigree.new(), stock: Stock.new(), splits: Splits.new() }
 }
 
 // Logs an event, which can't be dated before the last one. This is the only way to change a book.
@@ -132,7 +134,7 @@ pub fn Book.record(edit self, event: Event) fails Refusal {
   // Each of these makes all of its checks before it changes anything.
   match event.action {
     :receive(portion, class) => @receive(portion, class)
-    :split(lot, pieces) => @split(lot, pieces)
+    :split(lot, pieces) => @split(lot, pieces, event.date)
     :blend(lot, ingredients) => @blend(lot, ingredients, event.date)
     :discard(portion) => @discard(portion)
     :open_field(field, clear_since) => @open_field(field, clear_since, event.date)
@@ -265,7 +267,7 @@ fn Book.lot_to_split(self, lot: Str, pieces: [Portion]) -> LotId {
 }
 
 // A piece is the same seed, so the test that was logged before the split still covers it.
-fn Book.split(edit self, lot: Str, pieces: [Portion]) {
+fn Book.split(edit self, lot: Str, pieces: [Portion], date: Date) {
   claim succeeds == (old self).can_split(lot, pieces)
   claim if fails { identical(self, old self) }
   claim if succeeds { @is_split(lot, pieces) }
@@ -273,9 +275,7 @@ fn Book.split(edit self, lot: Str, pieces: [Portion]) {
     every at, piece in pieces { @stock.held.get(old @lots.size + at) == piece.weight }
   }
 
-  claim if succeeds {
-    every date: Date { @follows(old self, date, :split(lot, pieces)) }
-  }
+  claim if succeeds { @follows(old self, date, :split(lot, pieces)) }
 
   parent = @lot_to_split(lot, pieces)
   for at, piece in pieces {
@@ -315,7 +315,8 @@ fn Book.split(edit self, lot: Str, pieces: [Portion]) {
     }
 
     spec held = @stock.held
-    _ = @add_lot(new, [@limit(:split_from(parent))], [draw])
+    new_id = @add_lot(new, [@limit(:split_from(parent))], [draw])
+    @splits.add(new_id, Split { parent, date })
     prove @stock.held == held.with_item_at(parent, held[parent] - piece.weight) + [piece.weight]
   }
 }
@@ -380,8 +381,9 @@ fn Book.log_test(edit self, lot: Str, percent: Percent, made: Date?, logged: Dat
     fail Refusal.tested_too_early(lot, earliest)
   }
 
-  if @lots[id].latest_test is some(latest) and test.date < latest.date { return }
-  @lots[id].latest_test = test
+  for covered in @splits.covered_by(id, test.date) {
+    if test.replaces(@lots[covered].latest_test) { @lots[covered].latest_test = test }
+  }
 }
 
 fn Book.sell(edit self, portion: Portion, date: Date) {

@@ -269,15 +269,26 @@ test "a test that was made earlier expires earlier, and is taken even if it has 
   expect log(edit book, "2020-06-15", :sell(part("R", 1))) fails :needs_test("R", :expired)
 }
 
-test "a test covers no piece that's already split off, and doesn't replace a piece's newer one" {
+test "a test covers a piece split off since it was made, and a piece's older one doesn't count" {
   var book = stocked()
   on = "2020-03-01"
   log(edit book, "2020-02-01", :split("R", [part("Early", 10)]))
   log(edit book, on, :germination("R", 60, day("2020-01-15")))
   log(edit book, on, :split("R", [part("Late", 10)]))
   log(edit book, on, :germination("Late", 99, day("2020-01-14")))
-  expect log(edit book, on, :sell(part("Early", 1))) fails :needs_test("Early", :untested)
+  expect log(edit book, on, :sell(part("Early", 1))) fails :needs_test("Early", :too_low)
   expect log(edit book, on, :sell(part("Late", 1))) fails :needs_test("Late", :too_low)
+}
+
+test "a late test passes through a piece that has a newer one, and never to a parent" {
+  var book = stocked()
+  log(edit book, "2020-02-01", :split("R", [part("Bag", 100)]))
+  log(edit book, "2020-02-02", :split("Bag", [part("Packet", 10)]))
+  log(edit book, "2020-02-03", :germination("Bag", 99, none))
+  log(edit book, "2020-02-04", :germination("R", 60, day("2020-01-30")))
+  expect book.lots.map(lot => lot.latest_test?.percent else 0) == [0, 60, 99, 60]
+  log(edit book, "2020-02-04", :germination("Packet", 90, day("2020-01-31")))
+  expect book.lots.map(lot => lot.latest_test?.percent else 0) == [0, 60, 99, 90]
 }
 
 test "a piece of a piece can't have been tested before its blend was made" {

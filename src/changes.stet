@@ -13,7 +13,7 @@ pub spec fn Book.follows(self, was: Book, date: Date, action: Action) -> Bool {
     @grams_in(lot) == was.grams_in(lot) + grams_gained(lot, action)
   }
 
-  // The test on record is the lot's most recently made, and no other lot's.
+  // The test on record is the most recently made of those that cover the lot.
   has_tests = every lot: Text { @test_of(lot) == was.test_after(lot, event) }
 
   // A lot's seed can be tested from the day that it was harvested or blended.

@@ -6,6 +6,11 @@ import ./ladder { Class, Percent }
 // `date` is the day that it was made, which may be before it was logged.
 pub data Test { date: Date, percent: Percent }
 
+// Whether this test counts in place of one that was logged before it.
+pub fn Test.replaces(self, earlier: Test?) -> Bool {
+  if earlier is some(test) { test.date <= @date } else { true }
+}
+
 pub table Verdict | meaning: Str {
   current         | "its test is current"
   untested        | "it hasn't been tested"

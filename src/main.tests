@@ -360,3 +360,46 @@ test "a test can't have been made after its line's day" with scenarios {
 
   expect_run(events, "lots --on 2026-04-01", expected)
 }
+
+test "a test reaches the pieces that were split off after the day that it was made" with scenarios {
+  events = """
+    2026-03-01 receive A 100kg as Registered
+    2026-03-01 receive B 10kg as Registered
+    2026-03-05 split A into A1 10kg
+    2026-03-06 split A into A2 20kg A3 5kg A4 5kg
+    2026-03-07 split A2 into A2x 8kg
+    2026-03-08 blend M from A2 2kg B 2kg
+    2026-03-09 test A3 88% made 2026-03-06
+    2026-03-09 test A4 50% made 2026-03-05
+    2026-03-20 test A 94% made 2026-03-05
+    2026-03-21 test A2x 90% made 2026-03-06
+    """
+
+  expected = printed("""
+    As of 2026-04-01
+    LOT  CLASS          WEIGHT  LAST TEST          EXPIRY
+    A    Registered  60.000 kg  94% on 2026-03-05  2026-12-05
+    A2   Registered  10.000 kg  94% on 2026-03-05  2026-12-05
+    A3   Registered   5.000 kg  88% on 2026-03-06  2026-12-06
+    A4   Registered   5.000 kg  94% on 2026-03-05  2026-12-05
+    A2x  Registered   8.000 kg  90% on 2026-03-06  2026-12-06
+    """)
+
+  expect_run(events, "saleable --on 2026-04-01", expected)
+}
+
+test "a poor result that's logged late stops the sale of a piece's piece" with scenarios {
+  events = """
+    2026-03-01 receive A 100kg as Registered
+    2026-03-01 test A 95%
+    2026-03-10 split A into A1 30kg
+    2026-03-11 split A1 into A1x 10kg
+    2026-03-20 sell A1x 1kg
+    2026-03-20 test A 40% made 2026-03-09
+    2026-03-20 sell A1x 1kg
+    """
+
+  expected = refused("line 10: A1x can't be sold: its germination is too low")
+
+  expect_run(events, "lots --on 2026-04-01", expected)
+}

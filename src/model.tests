@@ -141,15 +141,26 @@ fn Model.inspections_allow(self, lot: Str) -> Int {
   best
 }
 
+// Whether the test at this position in the log covers a lot.
+fn covers(log: [Event], test_at: Int, lot: Str) -> Bool {
+  :germination(tested, _, made) = log[test_at].action else return false
+  if tested == lot { return true }
+
+  for at, event in log {
+    if event.action is :split(from, pieces) and weight_of(lot, pieces) > 0 {
+      is_in_time = test_at < at or (made else log[test_at].date) < event.date
+      return is_in_time and covers(log, test_at, from)
+    }
+  }
+
+  false
+}
+
 // The day made and the result of each test that covers a lot, in the order that they were logged.
 fn tests_of(log: [Event], lot: Str) -> List<(Date, Int)> {
   var tests = List<(Date, Int)>()
   for at, event in log {
-    if event.action is :split(from, pieces) and weight_of(lot, pieces) > 0 {
-      tests = tests_of(log[..at], from)
-    }
-
-    if event.action is :germination(tested, percent, made) and tested == lot {
+    if event.action is :germination(_, percent, made) and covers(log, at, lot) {
       tests.push((made else event.date, percent))
     }
   }
@@ -404,6 +415,48 @@ test "a book agrees with the model on how far late findings reach" (seed: Int) {
     model.check_lots(book, model.ranks())
     model.check_downgrades(book, model.ranks())
   })
+}
+
+// Makes up an event in a store where seed is bagged and sold while the lab works.
+fn next_in_store(edit rng: random.Rng, model: Model, lots: [Text], today: Date) -> Action {
+  new = "L{lots.size}"
+  if lots.size < 2 { return :receive(part(new, 1000), model.classes[0].name) }
+
+  lot = lots[rng.below(lots.size)]
+  third = 1 + model.grams(lot) / 3
+  match rng.below(16) {
+    0 | 1 => :split(lot, [part(new, third)])
+    2 => :split(lot, [part(new, third), part("{new}b", third)])
+    3 => :blend(new, [part(lot, third), part(lots[rng.below(2)], third)])
+    4 => :inspect(lot, :no_better_than(model.class_name(rng.below(model.classes.size + 1))))
+    5..=9 => {
+      near = model.log[rng.below(model.log.size)].date
+      made = near.plus_days(rng.between(-1, 1)) else panic("a near date")
+      percent = [60, 80, 84, 85, 99, 100][rng.below(6)]
+      :germination(lot, percent, if rng.below(3) == 0 { today } else { made })
+    }
+    else => :sell(part(lot, 1 + rng.below(3)))
+  }
+}
+
+test "a book agrees with the model on late tests of seed that's bagged and sold" (seed: Int) {
+  var rng = random.new(seed)
+  classes = if rng.below(2) == 0 { usual_classes() } else { any_classes(edit rng) }
+  var book = Book.new(Ladder.new(classes)), model = Model { classes }
+  var date = day("2020-01-31")
+  for _ in 0..60 {
+    date = date.plus_days([0, 0, 0, 1, 1, 60][rng.below(6)]) else panic("a near date")
+    action = next_in_store(edit rng, model, book.lots.map(lot => lot.name), date)
+    event = Event { date, action }
+    if not model.is_allowed(event) {
+      expect book.record(event) fails _
+      continue
+    }
+
+    book.record(event)
+    model.log.push(event)
+    model.check_lots(book, model.ranks())
+  }
 }
 
 // A downgrade, with the position of its event in the log.

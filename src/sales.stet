@@ -29,13 +29,20 @@ pub spec fn Book.test_of(self, lot: Str) -> Test? {
 // The test that covers a lot once this event has been logged.
 pub spec fn Book.test_after(self, lot: Str, event: Event) -> Test? {
   match event.action {
-    :germination(tested, percent, made) if lot == tested =>
+    :germination(tested, percent, made) if @covers(tested, made else event.date, lot) =>
       made_last(@test_of(lot), Test { date: made else event.date, percent })
     :split(source, pieces) if names(pieces, lot) => @test_of(source)
     :blend(mixture, _) if lot == mixture => none
     :receive(portion, _) | :harvest(portion) if lot == portion.lot => none
     else => @test_of(lot)
   }
+}
+
+// Whether a test that's logged now, and was made on that day, covers this lot.
+spec fn Book.covers(self, tested: Str, made: Date, lot: Str) -> Bool {
+  @ids.get(tested) is some(source)
+    and @ids.get(lot) is some(id)
+    and @splits.covers(source, made, id)
 }
 
 // Of two tests that were made on one day, the one that was logged later counts.
