@@ -9,6 +9,7 @@ import ./src/events
 import ./src/germination
 import ./src/journal
 import ./src/ladder
+import ./src/ledger
 import ./src/lists
 import ./src/pedigree
 import ./src/stock
@@ -44,6 +45,9 @@ pub type Fall = pedigree.Fall
 pub type Stock = stock.Stock
 pub type Grams = stock.Grams
 pub type Totals = stock.Totals
+pub type Ledger = ledger.Ledger
+pub type Sale = ledger.Sale
+pub type SaleId = ledger.SaleId
 
 // What the lists give.
 pub type Prospect = lists.Prospect

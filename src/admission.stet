@@ -22,7 +22,7 @@ pub spec fn Book.allows(self, event: Event) -> Bool {
     :germination(lot, _, made) => @stage_of(lot) is some(:stored | :harvested)
       and (made else event.date) <= event.date
       and (if @first_test_day(lot) is some(first) { first <= (made else event.date) })
-    :sell(portion) => @can_supply(portion, event.date)
+    :sell(portion, _) => @can_supply(portion, event.date)
   }
 }
 

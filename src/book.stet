@@ -7,6 +7,7 @@ import ./calendar
 import ./events { Action, Event, Finding, Portion, Refusal }
 import ./germination { Test, Verdict }
 import ./ladder { Ladder, Percent, Rank, uncertified, uncertified_name }
+import ./ledger { Ledger, Sale }
 import ./pedigree { Cause, EventId, Limit, LotId, Pedigree }
 import ./splits { Split, Splits }
 import ./stock { Draw, Stock, Totals }
@@ -35,6 +36,7 @@ pub type Book {
   pub readonly lots: List<Lot> = [],
   pub readonly pedigree: Pedigree,
   pub readonly stock: Stock,
+  pub readonly ledger: Ledger,
   ids: Ids = Map(),
   fields: Map<Text, Field> = Map(),
   splits: Splits,
@@ -72,7 +74,13 @@ pub fn Book.new(take ladder: Ladder) -> Book {
   claim result.ladder == old ladder and result.events.is_empty() and result.lots.is_empty()
   claim result.is_shown_by(result.events)
 
-  Book { ladder, pedigree: Pedigree.new(), stock: Stock.new(), splits: Splits.new() }
+  Book {
+    ladder,
+    pedigree: Pedigree.new(),
+    stock: Stock.new(),
+    ledger: Ledger.new(),
+    splits: Splits.new(),
+  }
 }
 
 // Logs an event, which can't be dated before the last one. This is the only way to change a book.
@@ -111,8 +119,8 @@ pub fn Book.record(edit self, event: Event) fails Refusal {
   }
 
   // Seed is sold only by a sale, which goes through just when its lot is fit and holds enough.
-  claim if event.action is not :sell(_) { @stock.totals.sold == old @stock.totals.sold }
-  claim if event.action is :sell(portion) {
+  claim if event.action is not :sell(_, _) { @stock.totals.sold == old @stock.totals.sold }
+  claim if event.action is :sell(portion, _) {
     succeeds == ((old self).is_in_order(event.date) and (old self).can_supply(portion, event.date))
   }
 
@@ -144,7 +152,7 @@ pub fn Book.record(edit self, event: Event) fails Refusal {
     :harvest(portion) => @harvest(portion, event.date)
     :abandon(lot) => @abandon(lot, event.date)
     :germination(lot, percent, made) => @log_test(lot, percent, made, event.date)
-    :sell(portion) => @sell(portion, event.date)
+    :sell(portion, buyer) => @sell(portion, buyer, event.date)
   }
 
   spec done = self
@@ -383,15 +391,20 @@ fn Book.log_test(edit self, lot: Str, percent: Percent, made: Date?, logged: Dat
 
   for covered in @splits.covered_by(id, test.date) {
     if test.replaces(@lots[covered].latest_test) { @lots[covered].latest_test = test }
+    @ledger.add_test(covered, test)
   }
 }
 
-fn Book.sell(edit self, portion: Portion, date: Date) {
-  claim if succeeds { @follows(old self, date, :sell(portion)) }
+fn Book.sell(edit self, portion: Portion, buyer: Text?, date: Date) {
+  claim if succeeds { @follows(old self, date, :sell(portion, buyer)) }
 
   draw = @draw(portion)
   verdict = @judge_test(draw.lot, date) else fail Refusal.uncertified(portion.lot)
   if verdict != :current { fail Refusal.needs_test(portion.lot, verdict) }
 
+  test = @lots[draw.lot].latest_test else panic("a lot whose test is current has one")
+  sold_as = @pedigree.ranks[draw.lot]
+  sale = Sale { event: @events.size, date, buyer, lot: draw.lot, weight: draw.weight, sold_as }
+  @ledger.add(sale, test)
   @stock.take_out(draw, :sold)
 }

@@ -173,9 +173,9 @@ test "a finding on used-up seed stops the sale of its crop, and earlier sales st
   grow(edit book, 2023, "G", "B")
   log(edit book, on, :discard(part("B", 990)))
   log(edit book, on, :germination("G", 99, none))
-  log(edit book, on, :sell(part("G", 100)))
+  log(edit book, on, :sell(part("G", 100), none))
   log(edit book, on, :inspect("B", :failed))
-  expect log(edit book, on, :sell(part("G", 1))) fails :uncertified("G")
+  expect log(edit book, on, :sell(part("G", 1), none)) fails :uncertified("G")
   expect book.stock.totals.sold == 100
 }
 
@@ -243,13 +243,13 @@ test "fieldwork that makes no sense is refused" {
 
 test "an expired test blocks sale without changing the class, until there's a new one" {
   var book = stocked()
-  expect log(edit book, "2020-01-01", :sell(part("R", 1))) fails :needs_test("R", :untested)
+  expect log(edit book, "2020-01-01", :sell(part("R", 1), none)) fails :needs_test("R", :untested)
   log(edit book, "2020-01-15", :germination("R", 85, none))
-  log(edit book, "2020-10-14", :sell(part("R", 1)))
-  expect log(edit book, "2020-10-15", :sell(part("R", 1))) fails :needs_test("R", :expired)
+  log(edit book, "2020-10-14", :sell(part("R", 1), none))
+  expect log(edit book, "2020-10-15", :sell(part("R", 1), none)) fails :needs_test("R", :expired)
   expect book.class_of("R") == "Registered"
   log(edit book, "2020-10-15", :germination("R", 90, none))
-  log(edit book, "2020-10-15", :sell(part("R", 999)))
+  log(edit book, "2020-10-15", :sell(part("R", 999), none))
   expect book.stock.totals.sold == 1000
 }
 
@@ -257,16 +257,16 @@ test "the latest test counts, even if an earlier one that day was better" {
   var book = stocked()
   log(edit book, "2020-01-15", :germination("R", 99, none))
   log(edit book, "2020-01-15", :germination("R", 84, none))
-  expect log(edit book, "2020-01-15", :sell(part("R", 1))) fails :needs_test("R", :too_low)
+  expect log(edit book, "2020-01-15", :sell(part("R", 1), none)) fails :needs_test("R", :too_low)
 }
 
 test "a test that was made earlier expires earlier, and is taken even if it has expired" {
   var book = stocked()
   log(edit book, "2020-01-01", :germination("R", 95, day("0001-01-01")))
-  expect log(edit book, "2020-01-01", :sell(part("R", 1))) fails :needs_test("R", :expired)
+  expect log(edit book, "2020-01-01", :sell(part("R", 1), none)) fails :needs_test("R", :expired)
   log(edit book, "2020-01-01", :germination("R", 95, day("2019-09-15")))
-  log(edit book, "2020-06-14", :sell(part("R", 1)))
-  expect log(edit book, "2020-06-15", :sell(part("R", 1))) fails :needs_test("R", :expired)
+  log(edit book, "2020-06-14", :sell(part("R", 1), none))
+  expect log(edit book, "2020-06-15", :sell(part("R", 1), none)) fails :needs_test("R", :expired)
 }
 
 test "a test covers a piece split off since it was made, and a piece's older one doesn't count" {
@@ -276,8 +276,8 @@ test "a test covers a piece split off since it was made, and a piece's older one
   log(edit book, on, :germination("R", 60, day("2020-01-15")))
   log(edit book, on, :split("R", [part("Late", 10)]))
   log(edit book, on, :germination("Late", 99, day("2020-01-14")))
-  expect log(edit book, on, :sell(part("Early", 1))) fails :needs_test("Early", :too_low)
-  expect log(edit book, on, :sell(part("Late", 1))) fails :needs_test("Late", :too_low)
+  expect log(edit book, on, :sell(part("Early", 1), none)) fails :needs_test("Early", :too_low)
+  expect log(edit book, on, :sell(part("Late", 1), none)) fails :needs_test("Late", :too_low)
 }
 
 test "a late test passes through a piece that has a newer one, and never to a parent" {
@@ -289,6 +289,19 @@ test "a late test passes through a piece that has a newer one, and never to a pa
   expect book.lots.map(lot => lot.latest_test?.percent else 0) == [0, 60, 99, 60]
   log(edit book, "2020-02-04", :germination("Packet", 90, day("2020-01-31")))
   expect book.lots.map(lot => lot.latest_test?.percent else 0) == [0, 60, 99, 90]
+}
+
+test "a sale is judged by the last test that was made by its day, whenever that's logged" {
+  var book = stocked()
+  log(edit book, "2020-02-01", :germination("R", 95, none))
+  for on in ["2020-02-02", "2020-02-03", "2020-02-03", "2020-02-05"] {
+    log(edit book, on, :sell(part("R", 1), "Coop"))
+  }
+
+  log(edit book, "2020-02-05", :germination("R", 90, none))
+  log(edit book, "2020-02-06", :germination("R", 40, none))
+  log(edit book, "2020-02-06", :germination("R", 60, day("2020-02-03")))
+  expect List.filled_by(4, id => Int(book.ledger.test_of(id).percent)) == [95, 60, 60, 90]
 }
 
 test "a piece of a piece can't have been tested before its blend was made" {
@@ -313,9 +326,9 @@ test "a piece keeps the test from before its split, and a blend needs its own" {
   log(edit book, on, :germination("R", 99, none))
   log(edit book, on, :split("B", [part("Late", 10)]))
   log(edit book, on, :blend("M", [part("B", 10), part("R", 10)]))
-  log(edit book, on, :sell(part("Late", 1)))
-  expect log(edit book, on, :sell(part("Early", 1))) fails :needs_test("Early", :untested)
-  expect log(edit book, on, :sell(part("M", 1))) fails :needs_test("M", :untested)
+  log(edit book, on, :sell(part("Late", 1), none))
+  expect log(edit book, on, :sell(part("Early", 1), none)) fails :needs_test("Early", :untested)
+  expect log(edit book, on, :sell(part("M", 1), none)) fails :needs_test("M", :untested)
 }
 
 test "a test is judged by the class that the lot holds now" {
@@ -323,11 +336,11 @@ test "a test is judged by the class that the lot holds now" {
   on = "2023-10-01"
   grow(edit book, 2023, "G", "B")
   log(edit book, on, :germination("G", 82, none))
-  log(edit book, on, :sell(part("G", 1)))
+  log(edit book, on, :sell(part("G", 1), none))
   log(edit book, on, :inspect("G", :no_better_than("Registered")))
-  expect log(edit book, on, :sell(part("G", 1))) fails :needs_test("G", :too_low)
+  expect log(edit book, on, :sell(part("G", 1), none)) fails :needs_test("G", :too_low)
   log(edit book, on, :inspect("G", :failed))
-  expect log(edit book, on, :sell(part("G", 1))) fails :uncertified("G")
+  expect log(edit book, on, :sell(part("G", 1), none)) fails :uncertified("G")
 }
 
 test "seed with no test may be planted, but its crop can't be tested before the harvest" {

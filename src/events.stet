@@ -20,7 +20,7 @@ pub type Action =
   | harvest(Portion)
   | abandon(lot: Text)                            // The crop ends with no harvest.
   | germination(lot: Text, Percent, made: Date?)  // With no day, it was made on the event's.
-  | sell(Portion)
+  | sell(Portion, buyer: Text?)
 
 pub type Finding = passed | failed | no_better_than(class: Text)
 

@@ -161,7 +161,8 @@ fn parse_action(words: [Str]) -> Action {
       :germination(lot, parse_percent(percent), parse_date(date))
     ["split", lot, "into", ..] if words.size % 2 == 1 => :split(lot, parse_portions(words[3..]))
     ["blend", lot, "from", ..] if words.size % 2 == 1 => :blend(lot, parse_portions(words[3..]))
-    ["sell", lot, weight] => :sell(parse_portion(lot, weight))
+    ["sell", lot, weight] => :sell(parse_portion(lot, weight), none)
+    ["sell", lot, weight, "to", buyer] => :sell(parse_portion(lot, weight), buyer)
     ["discard", lot, weight] => :discard(parse_portion(lot, weight))
     else => fail Expected { what: form_of(words.first() else "") }
   }
@@ -178,7 +179,7 @@ table form_of(verb: Str) -> Str {
   "test"       => "test LOT N% or test LOT N% made DATE"
   "split"      => "split LOT into LOT WEIGHT ..."
   "blend"      => "blend LOT from LOT WEIGHT LOT WEIGHT ..."
-  "sell"       => "sell LOT WEIGHT"
+  "sell"       => "sell LOT WEIGHT or sell LOT WEIGHT to BUYER"
   "discard"    => "discard LOT WEIGHT"
   else         => "field, other-crop, receive, plant, inspect, harvest, abandon, test, split, blend, sell or discard"
 }

@@ -23,6 +23,7 @@ const every_form = """
   2022-01-01 split A into B 5g C 0.006kg
   2022-01-01 blend M from B 1g C 2g
   2022-01-01 sell A 3g
+  2022-01-01 sell A 5g to Coop
   2022-01-01 discard A 4g
   """
 
@@ -51,7 +52,8 @@ test "every form of line is read" {
     :germination("A", 92, day("2019-12-31")),
     :split("A", [part("B", 5), part("C", 6)]),
     :blend("M", [part("B", 1), part("C", 2)]),
-    :sell(part("A", 3)),
+    :sell(part("A", 3), none),
+    :sell(part("A", 5), "Coop"),
     :discard(part("A", 4)),
   ]
   expect journal.entries.map(entry => entry.event.action) == expected
@@ -114,7 +116,7 @@ test "a book can be seen as it stood on an earlier day" {
   journal = parse(classes + every_form)
   expect journal.book_on(day("2019-12-31")).events.size == 0
   expect journal.book_on(day("2021-12-31")).stock.held == [1500]
-  expect journal.book_on(day("2022-01-01")).events.size == 16
+  expect journal.book_on(day("2022-01-01")).events.size == 17
 }
 
 test "a test is in the book from the day of its line, and not from the day that it was made" {
@@ -142,6 +144,8 @@ test "a mistake is reported with its line, even if it's after the day that was a
     == "line 3: expected test LOT N% or test LOT N% made DATE"
   expect complaint("{classes}2020-01-01 test A 90% made 2019-02-29").ends_with("found 2019-02-29")
   expect complaint("{classes}2020-01-01 sell A 1g") == "line 3: there's no lot A"
+  expect complaint("{classes}2020-01-01 sell A 1g to Hill Farm")
+    == "line 3: expected sell LOT WEIGHT or sell LOT WEIGHT to BUYER"
 }
 
 test "a refusal names what's at fault" {
@@ -168,11 +172,11 @@ test "a refusal names what's at fault" {
     ("sell G 1g", "G can't be sold: it's uncertified"),
     ("sell M 1g", "M can't be sold: it hasn't been tested"),
   ] {
-    expect complaint("{start}2022-01-01 {line}") == "line 20: {message}"
+    expect complaint("{start}2022-01-01 {line}") == "line 21: {message}"
   }
 
   expect complaint("{start}2021-12-31 abandon K")
-    == "line 20: the record has already reached 2022-01-01"
+    == "line 21: the record has already reached 2022-01-01"
 }
 
 test "a damaged journal is read or refused, and never panics" (position: u16, new_byte: u8?) {

@@ -28,7 +28,7 @@ test "a user can get each of the lists" {
 
 test "a user can log an event, and tell why one was refused" {
   var book = barley_book()
-  sale = Event { date: today, action: :sell(Portion { lot: "M1", weight: 1_000_000 }) }
+  sale = Event { date: today, action: :sell(Portion { lot: "M1", weight: 1_000_000 }, none) }
   book.record(sale)
   expect book.stock.held[book.id_of("M1")] == 500_000
   expect book.record(sale) fails :not_enough("M1", 500_000)

@@ -15,7 +15,7 @@ test "empty, growing and uncertified lots are on no list" {
   var book = farm()
   on = "2023-04-01"
   log(edit book, on, :germination("R", 90, none))
-  log(edit book, on, :sell(part("R", 1000)))
+  log(edit book, on, :sell(part("R", 1000), none))
   log(edit book, on, :plant("G", "North", part("B", 1000)))
   log(edit book, on, :receive(part("U", 10), "uncertified"))
   log(edit book, on, :germination("U", 100, none))

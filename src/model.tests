@@ -50,7 +50,7 @@ fn weight_of(lot: Str, portions: [Portion]) -> Int {
 fn Model.grams(self, lot: Str) -> Int {
   @log.sum(event => match event.action {
     :receive(portion, _) | :harvest(portion) => weight_of(lot, [portion])
-    :sell(portion) | :discard(portion) | :plant(_, _, portion) => -weight_of(lot, [portion])
+    :sell(portion, _) | :discard(portion) | :plant(_, _, portion) => -weight_of(lot, [portion])
     :split(from, pieces) => if from == lot {
       -pieces.sum(piece => Int(piece.weight))
     } else {
@@ -172,6 +172,12 @@ fn latest_test(log: [Event], lot: Str) -> (Date, Int)? {
   tests_of(log, lot).sorted_by(((made, _)) => made).last()
 }
 
+// The test that a sale of a lot on this day is judged by.
+fn test_by(log: [Event], lot: Str, sold: Date) -> (Date, Int) {
+  in_time = tests_of(log, lot).filter(((made, _)) => made <= sold)
+  in_time.sorted_by(((made, _)) => made).last() else panic("nothing is sold untested")
+}
+
 // Whether a lot's seed had been harvested or blended by this day, or else was received.
 fn Model.existed_on(self, lot: Str, date: Date) -> Bool {
   @log.any(event => match event.action {
@@ -211,7 +217,7 @@ fn Model.is_allowed(self, event: Event) -> Bool {
     :blend(_, parts) =>
       parts[0].lot != parts[1].lot and parts.all(each => each.weight <= @grams(each.lot))
     :discard(portion) => portion.weight <= @grams(portion.lot)
-    :sell(portion) => portion.weight <= @grams(portion.lot)
+    :sell(portion, _) => portion.weight <= @grams(portion.lot)
       and @is_fit(portion.lot, @ranks()[portion.lot], event.date)
     :other_crop(field) => @is_free(field)
     :plant(_, field, seed) => @is_free(field) and seed.weight <= @grams(seed.lot)
@@ -220,6 +226,11 @@ fn Model.is_allowed(self, event: Event) -> Bool {
     :germination(lot, _, made) =>
       (made else event.date) <= event.date and @existed_on(lot, made else event.date)
   }
+}
+
+fn any_buyer(edit rng: random.Rng) -> Text? {
+  buyers: List<Text?> = [none, "Coop", "coop"]
+  buyers[rng.below(buyers.size)]
 }
 
 // Makes up the next events. Most plantings come with their inspections and harvest, so that a run
@@ -237,8 +248,8 @@ fn next_actions(edit rng: random.Rng, model: Model, lots: [Text], today: Date) -
     1 => [:split(lot, [part(new, weight), part("{new}b", 1 + rng.below(40))])]
     2 | 3 => [:blend(new, [part(lot, weight), part(other, 1 + rng.below(40))])]
     4 => [:discard(part(lot, weight))]
-    5 => [:sell(part(other, weight))]
-    6 => [:germination(lot, 99, none), :split(lot, [part(new, weight)]), :sell(part(new, 1))]
+    5 => [:sell(part(other, weight), any_buyer(edit rng))]
+    6 => [:germination(lot, 99, none), :split(lot, [part(new, weight)]), :sell(part(new, 1), none)]
     7 => [:germination(other, [69, 70, 80, 84, 85, 99][rng.below(6)], none)]
     8 => [:other_crop(field)]
     9 => [:inspect(other, if weight < 10 { :failed } else { :no_better_than(class) })]
@@ -266,6 +277,7 @@ fn next_actions(edit rng: random.Rng, model: Model, lots: [Text], today: Date) -
 fn Model.check_book(self, book: Book, on: Date) {
   ranks = @ranks()
   @check_lots(book, ranks)
+  @check_sales(book)
   @check_lists(book, ranks, on)
   @check_downgrades(book, ranks)
 }
@@ -278,6 +290,26 @@ fn Model.check_lots(self, book: Book, ranks: Ranks) {
     expect lot.latest_test.map(test => (test.date, Int(test.percent)))
       == latest_test(@log, lot.name)
   }
+}
+
+// The model as it was just before this event.
+fn Model.before(self, at: Int) -> Model { Model { classes: @classes, log: copy @log[..at] } }
+
+fn Model.check_sales(self, book: Book) {
+  var id = 0
+  for at, event in @log {
+    :sell(portion, buyer) = event.action else continue
+    sale = book.ledger.sales[id]
+    expect sale.event == at and sale.date == event.date and sale.buyer == buyer
+    expect part(book.lots[sale.lot].name, sale.weight) == portion
+    expect sale.sold_as == @before(at).ranks()[portion.lot]
+
+    test = book.ledger.test_of(id)
+    expect (test.date, Int(test.percent)) == test_by(@log, portion.lot, event.date)
+    id += 1
+  }
+
+  expect book.ledger.sales.size == id
 }
 
 fn Model.check_lists(self, book: Book, ranks: Ranks, on: Date) {
@@ -435,7 +467,7 @@ fn next_in_store(edit rng: random.Rng, model: Model, lots: [Text], today: Date) 
       percent = [60, 80, 84, 85, 99, 100][rng.below(6)]
       :germination(lot, percent, if rng.below(3) == 0 { today } else { made })
     }
-    else => :sell(part(lot, 1 + rng.below(3)))
+    else => :sell(part(lot, 1 + rng.below(3)), any_buyer(edit rng))
   }
 }
 
@@ -456,6 +488,7 @@ test "a book agrees with the model on late tests of seed that's bagged and sold"
     book.record(event)
     model.log.push(event)
     model.check_lots(book, model.ranks())
+    model.check_sales(book)
   }
 }
 
@@ -585,7 +618,8 @@ fn action_text(action: Action) -> Text {
     :germination(lot, percent, some(made)) => "test {lot} {percent}% made {made}"
     :split(lot, pieces) => "split {lot} into {portions_text(pieces)}"
     :blend(lot, parts) => "blend {lot} from {portions_text(parts)}"
-    :sell(portion) => "sell {portions_text([portion])}"
+    :sell(portion, none) => "sell {portions_text([portion])}"
+    :sell(portion, some(buyer)) => "sell {portions_text([portion])} to {buyer}"
     :discard(portion) => "discard {portions_text([portion])}"
   }
 }
