@@ -48,10 +48,14 @@ pub type Totals = stock.Totals
 pub type Ledger = ledger.Ledger
 pub type Sale = ledger.Sale
 pub type SaleId = ledger.SaleId
+pub type Standing = ledger.Standing
 
 // What the lists give.
 pub type Prospect = lists.Prospect
 pub type Downgrade = downgrades.Downgrade
+pub type Recall = lists.Recall
+pub type Remedy = books.Remedy
+pub type Fault = books.Fault
 
 // The record as text.
 pub type Journal = journal.Journal
@@ -74,6 +78,9 @@ pub fn plantable(book: Book, on: Date, field: Str? = none) -> List<Prospect> fai
 
 // Every lot's downgrades, each with the event behind it.
 pub fn all_downgrades(book: Book) -> List<Downgrade> { downgrades.all(book.pedigree) }
+
+// The sales whose standing isn't what their buyer was last told, each with what to tell them.
+pub fn recalls(book: Book) -> List<Recall> { lists.recalls(book) }
 
 // Reads the text that README.md describes.
 pub fn parse_journal(text: Str) -> Journal fails JournalError { journal.parse(text) }

@@ -1,13 +1,13 @@
 // The record of one variety. It checks each event against what came before, and keeps every lot's
 // class and weight up to date.
-part admission, changes, crops, evidence, fieldwork, lineage, sales, seasons, weights
+part admission, changes, crops, evidence, fieldwork, lineage, recalls, sales, seasons, weights
 
 import time { Date }
 import ./calendar
 import ./events { Action, Event, Finding, Portion, Refusal }
 import ./germination { Test, Verdict }
 import ./ladder { Ladder, Percent, Rank, uncertified, uncertified_name }
-import ./ledger { Ledger, Sale }
+import ./ledger { Ledger, Sale, SaleId, Standing }
 import ./pedigree { Cause, EventId, Limit, LotId, Pedigree }
 import ./splits { Split, Splits }
 import ./stock { Draw, Stock, Totals }

@@ -1,4 +1,4 @@
-// Each sale as it went out, and the test that it's judged by.
+// Each sale as it went out, the test that it's judged by, and what its buyer was last told.
 import time { Date }
 import ./germination { Test }
 import ./ladder { Rank }
@@ -17,11 +17,14 @@ pub data Sale {
   sold_as: Rank,
 }
 
+pub type Standing = good_as(Rank) | withdrawn
+
 // A lot's sales on one day share a test, so a late result costs no more for a busy day.
 data SaleDay { date: Date, test: Test }
 
 pub type Ledger {
   pub readonly sales: List<Sale> = [],
+  pub readonly told: List<Standing> = [],   // for each sale
   days: Map<LotId, List<SaleDay>> = Map(),  // the days that each lot was sold on, oldest first
   day_of: List<Size> = [],                  // each sale's position among its lot's days
 }
@@ -47,6 +50,7 @@ internal fn Ledger.add(edit self, take sale: Sale, test: Test) {
   edit days = @days.get_or_insert(sale.lot, [])
   if days.last() != today { days.push(today) }
   @day_of.push(days.size - 1)
+  @told.push(:good_as(sale.sold_as))
   @sales.push(sale)
 }
 

@@ -34,3 +34,15 @@ test "a user can log an event, and tell why one was refused" {
   expect book.record(sale) fails :not_enough("M1", 500_000)
   expect seedlot.parse_journal("class") fails seedlot.JournalError { line_number: 1, .. }
 }
+
+test "a user can see which buyers must be told, and what" {
+  var book = barley_book()
+  expect seedlot.recalls(book).is_empty()
+  book.record(Event { date: today, action: :sell(Portion { lot: "R1", weight: 500 }, "Coop") })
+  book.record(Event { date: today, action: :inspect("R1", :no_better_than("Certified")) })
+
+  [recall] = seedlot.recalls(book) else panic("one sale is listed")
+  sale = book.ledger.sales[recall.sale]
+  expect sale.buyer == "Coop" and book.ladder.name_of(sale.sold_as) == "Registered"
+  expect recall.remedy is :relabel(rank) and book.ladder.name_of(rank) == "Certified"
+}

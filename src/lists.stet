@@ -1,8 +1,9 @@
-// What may be sold or replanted, and what needs testing. Lots come in the order they were logged.
-// A book can't look back, so each list refuses a date that's before its last event.
+// What may be sold or replanted, and what needs testing or recalling, in the order it was logged.
+// A book can't look back, so a list for a day refuses one that's before its last event.
 import time { Date }
-import ./book { Book }
+import ./book { Book, Remedy }
 import ./ladder { Rank, next_generation, uncertified }
+import ./ledger { SaleId }
 import ./pedigree { LotId }
 
 pub fn for_sale(book: Book, on: Date) -> List<LotId> {
@@ -63,6 +64,18 @@ pub fn plantable(book: Book, on: Date, field: Str? = none) -> List<Prospect> {
       produces: min(next_generation(book.pedigree.ranks[seed]), field_allows),
     })
     .filter(prospect => prospect.produces != uncertified)
+}
+
+pub data Recall { sale: SaleId, remedy: Remedy }
+
+// The sales whose standing isn't what their buyer was last told.
+pub fn recalls(book: Book) -> List<Recall> {
+  var found = List<Recall>()
+  for sale in 0..book.ledger.sales.size {
+    if book.remedy(sale) is some(remedy) { found.push(Recall { sale, remedy }) }
+  }
+
+  found
 }
 
 pub fn in_stock(book: Book) -> List<LotId> {

@@ -195,6 +195,25 @@ fn Model.is_fit(self, lot: Str, class: Int, on: Date) -> Bool {
     and months_between(date, on) < @class(class).test_months
 }
 
+// The model as it was just before this event.
+fn Model.before(self, at: Int) -> Model { Model { classes: @classes, log: copy @log[..at] } }
+
+// The rank that the sale at this position in the log stands as, or 0 if it's withdrawn.
+fn Model.standing(self, at: Int, ranks: Ranks) -> Int {
+  :sell(portion, _) = @log[at].action else panic("a sale")
+  rank = ranks[portion.lot]
+  (made, percent) = test_by(@log, portion.lot, @log[at].date)
+  is_good = rank > 0
+    and percent >= @class(rank).min_germination
+    and months_between(made, @log[at].date) < @class(rank).test_months
+  if is_good { rank } else { 0 }
+}
+
+fn Model.last_told(self, at: Int) -> Int {
+  :sell(portion, _) = @log[at].action else panic("a sale")
+  @before(at).ranks()[portion.lot]
+}
+
 fn Model.is_growing(self, lot: Str) -> Bool {
   @field_of(lot) is not none
     and not @is_harvested(lot)
@@ -278,6 +297,7 @@ fn Model.check_book(self, book: Book, on: Date) {
   ranks = @ranks()
   @check_lots(book, ranks)
   @check_sales(book)
+  @check_recalls(book, ranks)
   @check_lists(book, ranks, on)
   @check_downgrades(book, ranks)
 }
@@ -291,9 +311,6 @@ fn Model.check_lots(self, book: Book, ranks: Ranks) {
       == latest_test(@log, lot.name)
   }
 }
-
-// The model as it was just before this event.
-fn Model.before(self, at: Int) -> Model { Model { classes: @classes, log: copy @log[..at] } }
 
 fn Model.check_sales(self, book: Book) {
   var id = 0
@@ -310,6 +327,35 @@ fn Model.check_sales(self, book: Book) {
   }
 
   expect book.ledger.sales.size == id
+}
+
+fn Model.check_recalls(self, book: Book, ranks: Ranks) {
+  found = lists.recalls(book)
+  var count = 0
+  for at, event in @log {
+    :sell(portion, _) = event.action else continue
+    standing = @standing(at, ranks)
+    told = @last_told(at)
+    if standing == told { continue }
+
+    rank = ranks[portion.lot]
+    (made, percent) = test_by(@log, portion.lot, event.date)
+    expect book.ledger.sales[found[count].sale].event == at
+    expect match found[count].remedy {
+      :withdraw(:uncertified) => rank == 0
+      :withdraw(:too_low(test)) =>
+        percent < @class(rank).min_germination and test.date == made and test.percent == percent
+      :withdraw(:expired(on)) => standing == 0
+        and percent >= @class(rank).min_germination
+        and on == made.plus_months(@class(rank).test_months)
+      :release(class) => class == standing > 0 and told == 0
+      :relabel(class) => class == standing > 0 and told > 0
+    }
+
+    count += 1
+  }
+
+  expect found.size == count
 }
 
 fn Model.check_lists(self, book: Book, ranks: Ranks, on: Date) {
@@ -489,6 +535,7 @@ test "a book agrees with the model on late tests of seed that's bagged and sold"
     model.log.push(event)
     model.check_lots(book, model.ranks())
     model.check_sales(book)
+    model.check_recalls(book, model.ranks())
   }
 }
 
