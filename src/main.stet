@@ -19,6 +19,7 @@ type Command =
   | plantable(Plantable)  // list what may be replanted, and what it would produce
   | retest                // list what needs a germination test
   | downgrades            // list the event behind each downgrade
+  | recall                // list which buyers must be told, and what
 
 data Plantable {
   field: Text?,  // allow for this field's history
@@ -45,6 +46,7 @@ fn answer(text: Str, command: Command, on: Date) -> Text {
     :plantable(options) => reports.plantable(book, on, options.field)
     :retest => reports.retest(book, on)
     :downgrades => reports.downgrade_list(book, record.entries)
+    :recall => reports.recall(book, record.entries)
   }
 }
 

@@ -1,7 +1,7 @@
 // The tables that the command prints.
 import time { Date }
 import unicode
-import ./book { Book }
+import ./book { Book, Remedy }
 import ./downgrades { Downgrade }
 import ./journal { Entry, Kilograms }
 import ./lists
@@ -89,6 +89,37 @@ fn reason(book: Book, downgrade: Downgrade) -> Text {
 
   if downgrade.found_in == downgrade.lot { return what }
   "it comes from {book.lots[downgrade.found_in].name}, which was {what}"
+}
+
+pub fn recall(book: Book, entries: [Entry]) -> Text {
+  found = lists.recalls(book)
+  if found.is_empty() { return "Nothing needs recalling.\n" }
+
+  var rows: List<List<Text>> = [["LINE", "DATE", "BUYER", "LOT", "WEIGHT", "SOLD AS", "ACTION"]]
+  for each in found {
+    sale = book.ledger.sales[each.sale]
+    rows.push([
+      "{entries[sale.event].line_number}",
+      "{sale.date}",
+      sale.buyer else "-",
+      book.lots[sale.lot].name,
+      kilograms(sale.weight),
+      book.ladder.name_of(sale.sold_as),
+      remedy_text(book, each.remedy),
+    ])
+  }
+
+  unicode.format_table(rows, [:left, :left, :left, :left, :right])
+}
+
+fn remedy_text(book: Book, remedy: Remedy) -> Text {
+  match remedy {
+    :withdraw(:uncertified) => "withdraw: uncertified"
+    :withdraw(:too_low(test)) => "withdraw: tested {test.percent}% on {test.date}"
+    :withdraw(:expired(date)) => "withdraw: test expired on {date}"
+    :release(rank) => "release as {book.ladder.name_of(rank)}"
+    :relabel(rank) => "relabel as {book.ladder.name_of(rank)}"
+  }
 }
 
 fn kilograms(grams: Int) -> Text { "{Kilograms.units(grams).text()} kg" }
