@@ -23,6 +23,7 @@ pub spec fn Book.allows(self, event: Event) -> Bool {
       and (made else event.date) <= event.date
       and (if @first_test_day(lot) is some(first) { first <= (made else event.date) })
     :sell(portion, _) => @can_supply(portion, event.date)
+    :notice(lot, buyer) => any id in 0..@ledger.sales.size { @is_due_notice(id, lot, buyer) }
   }
 }
 

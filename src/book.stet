@@ -1,6 +1,16 @@
 // The record of one variety. It checks each event against what came before, and keeps every lot's
 // class and weight up to date.
-part admission, changes, crops, evidence, fieldwork, lineage, recalls, sales, seasons, weights
+part admission
+part changes
+part crops
+part evidence
+part fieldwork
+part lineage
+part recalls
+part sales
+part seasons
+part standings
+part weights
 
 import time { Date }
 import ./calendar
@@ -153,6 +163,7 @@ pub fn Book.record(edit self, event: Event) fails Refusal {
     :abandon(lot) => @abandon(lot, event.date)
     :germination(lot, percent, made) => @log_test(lot, percent, made, event.date)
     :sell(portion, buyer) => @sell(portion, buyer, event.date)
+    :notice(lot, buyer) => @log_notice(lot, buyer)
   }
 
   spec done = self

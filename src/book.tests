@@ -304,6 +304,19 @@ test "a sale is judged by the last test that was made by its day, whenever that'
   expect List.filled_by(4, id => Int(book.ledger.test_of(id).percent)) == [95, 60, 60, 90]
 }
 
+test "a sale needs no notice if its standing goes back to what its buyer was told" {
+  var book = stocked()
+  on = "2020-02-01"
+  log(edit book, on, :germination("R", 95, none))
+  log(edit book, on, :sell(part("R", 1), "Coop"))
+  log(edit book, on, :germination("R", 60, none))
+  expect book.remedy(0) == Remedy.withdraw(:too_low(Test { date: day(on), percent: 60 }))
+  expect log(edit book, on, :notice("R", "coop")) fails :nothing_to_tell("R", "coop")
+  expect log(edit book, on, :notice("R", none)) fails :nothing_to_tell("R", none)
+  log(edit book, on, :germination("R", 90, none))
+  expect log(edit book, on, :notice("R", "Coop")) fails :nothing_to_tell("R", "Coop")
+}
+
 test "a piece of a piece can't have been tested before its blend was made" {
   var book = stocked()
   on = "2020-03-01"

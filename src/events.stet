@@ -21,6 +21,7 @@ pub type Action =
   | abandon(lot: Text)                            // The crop ends with no harvest.
   | germination(lot: Text, Percent, made: Date?)  // With no day, it was made on the event's.
   | sell(Portion, buyer: Text?)
+  | notice(lot: Text, buyer: Text?)  // They were told how their sales of it stand.
 
 pub type Finding = passed | failed | no_better_than(class: Text)
 
@@ -44,6 +45,7 @@ pub type Refusal =
   | tested_too_early(lot: Text, earliest: Date)
   | uncertified(lot: Text)
   | needs_test(lot: Text, Verdict)
+  | nothing_to_tell(lot: Text, buyer: Text?)
 
 Refusal is Shown {
   fn text(self) -> Text {
@@ -68,6 +70,8 @@ Refusal is Shown {
         "{lot} can't have been tested before {earliest}, when its seed was harvested or blended"
       :uncertified(lot) => "{lot} can't be sold: it's uncertified"
       :needs_test(lot, verdict) => "{lot} can't be sold: {verdict.meaning}"
+      :nothing_to_tell(lot, some(buyer)) => "no sale of {lot} to {buyer} needs recalling"
+      :nothing_to_tell(lot, none) => "no sale of {lot} without a buyer needs recalling"
     }
   }
 }

@@ -163,6 +163,8 @@ fn parse_action(words: [Str]) -> Action {
     ["blend", lot, "from", ..] if words.size % 2 == 1 => :blend(lot, parse_portions(words[3..]))
     ["sell", lot, weight] => :sell(parse_portion(lot, weight), none)
     ["sell", lot, weight, "to", buyer] => :sell(parse_portion(lot, weight), buyer)
+    ["notice", lot] => :notice(lot, none)
+    ["notice", lot, "to", buyer] => :notice(lot, buyer)
     ["discard", lot, weight] => :discard(parse_portion(lot, weight))
     else => fail Expected { what: form_of(words.first() else "") }
   }
@@ -180,8 +182,9 @@ table form_of(verb: Str) -> Str {
   "split"      => "split LOT into LOT WEIGHT ..."
   "blend"      => "blend LOT from LOT WEIGHT LOT WEIGHT ..."
   "sell"       => "sell LOT WEIGHT or sell LOT WEIGHT to BUYER"
+  "notice"     => "notice LOT or notice LOT to BUYER"
   "discard"    => "discard LOT WEIGHT"
-  else         => "field, other-crop, receive, plant, inspect, harvest, abandon, test, split, blend, sell or discard"
+  else         => "field, other-crop, receive, plant, inspect, harvest, abandon, test, split, blend, sell, notice or discard"
 }
 
 fn parse_portions(words: [Str]) -> List<Portion> {

@@ -25,6 +25,9 @@ const every_form = """
   2022-01-01 sell A 3g
   2022-01-01 sell A 5g to Coop
   2022-01-01 discard A 4g
+  2022-01-01 inspect A as Low
+  2022-01-01 notice A
+  2022-01-01 notice A to Coop
   """
 
 fn complaint(text: Str) -> Text {
@@ -55,6 +58,9 @@ test "every form of line is read" {
     :sell(part("A", 3), none),
     :sell(part("A", 5), "Coop"),
     :discard(part("A", 4)),
+    :inspect("A", :no_better_than("Low")),
+    :notice("A", none),
+    :notice("A", "Coop"),
   ]
   expect journal.entries.map(entry => entry.event.action) == expected
 }
@@ -116,7 +122,7 @@ test "a book can be seen as it stood on an earlier day" {
   journal = parse(classes + every_form)
   expect journal.book_on(day("2019-12-31")).events.size == 0
   expect journal.book_on(day("2021-12-31")).stock.held == [1500]
-  expect journal.book_on(day("2022-01-01")).events.size == 17
+  expect journal.book_on(day("2022-01-01")).events.size == 20
 }
 
 test "a test is in the book from the day of its line, and not from the day that it was made" {
@@ -146,6 +152,8 @@ test "a mistake is reported with its line, even if it's after the day that was a
   expect complaint("{classes}2020-01-01 sell A 1g") == "line 3: there's no lot A"
   expect complaint("{classes}2020-01-01 sell A 1g to Hill Farm")
     == "line 3: expected sell LOT WEIGHT or sell LOT WEIGHT to BUYER"
+  expect complaint("{classes}2020-01-01 notice A to")
+    == "line 3: expected notice LOT or notice LOT to BUYER"
 }
 
 test "a refusal names what's at fault" {
@@ -171,12 +179,15 @@ test "a refusal names what's at fault" {
     ),
     ("sell G 1g", "G can't be sold: it's uncertified"),
     ("sell M 1g", "M can't be sold: it hasn't been tested"),
+    ("notice X", "there's no lot X"),
+    ("notice A", "no sale of A without a buyer needs recalling"),
+    ("notice A to Coop", "no sale of A to Coop needs recalling"),
   ] {
-    expect complaint("{start}2022-01-01 {line}") == "line 21: {message}"
+    expect complaint("{start}2022-01-01 {line}") == "line 24: {message}"
   }
 
   expect complaint("{start}2021-12-31 abandon K")
-    == "line 21: the record has already reached 2022-01-01"
+    == "line 24: the record has already reached 2022-01-01"
 }
 
 test "a damaged journal is read or refused, and never panics" (position: u16, new_byte: u8?) {

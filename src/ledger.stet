@@ -22,11 +22,14 @@ pub type Standing = good_as(Rank) | withdrawn
 // A lot's sales on one day share a test, so a late result costs no more for a busy day.
 data SaleDay { date: Date, test: Test }
 
+data Account { lot: LotId, buyer: Text? }
+
 pub type Ledger {
   pub readonly sales: List<Sale> = [],
   pub readonly told: List<Standing> = [],   // for each sale
   days: Map<LotId, List<SaleDay>> = Map(),  // the days that each lot was sold on, oldest first
   day_of: List<Size> = [],                  // each sale's position among its lot's days
+  accounts: Map<Account, List<SaleId>> = Map(),
 }
 
 internal fn Ledger.new() -> Ledger { Ledger {} }
@@ -36,6 +39,11 @@ pub fn Ledger.test_of(self, id: SaleId) -> Test {
   require id < @sales.size
 
   @days[@sales[id].lot][@day_of[id]].test
+}
+
+// The sales of this very lot to this buyer, or with none, those that have no buyer.
+pub fn Ledger.sales_to(self, lot: LotId, buyer: Text?) -> [SaleId] {
+  if @accounts.get(Account { lot, buyer }) is some(ids) { ids } else { [] }
 }
 
 // A lot's sales have to be added in date order. `test` is the one that the lot has on record.
@@ -51,6 +59,7 @@ internal fn Ledger.add(edit self, take sale: Sale, test: Test) {
   if days.last() != today { days.push(today) }
   @day_of.push(days.size - 1)
   @told.push(:good_as(sale.sold_as))
+  @accounts.get_or_insert(Account { lot: sale.lot, buyer: sale.buyer }, []).push(@sales.size)
   @sales.push(sale)
 }
 
@@ -62,3 +71,5 @@ internal fn Ledger.add_test(edit self, lot: LotId, test: Test) {
     if test.replaces(days[at].test) { days[at].test = test }
   }
 }
+
+internal fn Ledger.tell(edit self, id: SaleId, standing: Standing) { @told[id] = standing }

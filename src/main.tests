@@ -524,3 +524,58 @@ test "a test that's too low and had expired too is reported as too low" with sce
 
   expect_run(events, "recall --on 2026-04-01", expected)
 }
+
+test "a notice clears one buyer's sales of one lot, until their standing changes" with scenarios {
+  events = """
+    2026-03-01 receive A 100kg as Foundation
+    2026-03-01 receive B 100kg as Foundation
+    2026-03-01 receive C 100kg as Registered
+    2026-03-01 test A 95%
+    2026-03-01 test B 95%
+    2026-03-01 test C 95%
+    2026-03-02 split A into A1 30kg
+    2026-03-10 sell A 1kg to Coop
+    2026-03-10 sell A 2kg to Coop
+    2026-03-10 sell A 3kg to Mill
+    2026-03-10 sell A 4kg
+    2026-03-10 sell A1 5kg to Coop
+    2026-03-10 sell B 6kg to Coop
+    2026-03-10 sell C 7kg to Coop
+    2026-03-15 inspect A as Registered
+    2026-03-15 inspect B as Registered
+    2026-03-15 test C 60% made 2026-03-05
+    2026-03-16 notice A to Coop
+    2026-03-16 notice A
+    2026-03-16 notice B to Coop
+    2026-03-16 notice C to Coop
+    2026-03-20 inspect B as Certified
+    2026-03-20 test C 91% made 2026-03-06
+    """
+
+  expected = printed("""
+    As of 2026-04-01
+    LINE  DATE        BUYER  LOT    WEIGHT  SOLD AS     ACTION
+    13    2026-03-10  Mill   A    3.000 kg  Foundation  relabel as Registered
+    15    2026-03-10  Coop   A1   5.000 kg  Foundation  relabel as Registered
+    16    2026-03-10  Coop   B    6.000 kg  Foundation  relabel as Certified
+    17    2026-03-10  Coop   C    7.000 kg  Registered  release as Registered
+    """)
+
+  expect_run(events, "recall --on 2026-04-01", expected)
+}
+
+test "a new reason for withdrawing needs no new notice" with scenarios {
+  events = """
+    2026-03-01 receive A 100kg as Registered
+    2026-03-01 test A 95%
+    2026-03-10 sell A 10kg to Coop
+    2026-03-15 test A 60% made 2026-03-05
+    2026-03-16 notice A to Coop
+    2026-03-20 inspect A fail
+    2026-03-21 notice A to Coop
+    """
+
+  expected = refused("line 10: no sale of A to Coop needs recalling")
+
+  expect_run(events, "recall --on 2026-04-01", expected)
+}

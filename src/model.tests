@@ -209,9 +209,26 @@ fn Model.standing(self, at: Int, ranks: Ranks) -> Int {
   if is_good { rank } else { 0 }
 }
 
+// A notice of a sale that isn't listed tells its buyer what they already knew.
 fn Model.last_told(self, at: Int) -> Int {
-  :sell(portion, _) = @log[at].action else panic("a sale")
+  :sell(portion, buyer) = @log[at].action else panic("a sale")
+  if @log[at..].find_last_where(event => event.action == :notice(portion.lot, buyer))
+      is some(later) {
+    then = @before(at + later)
+    return then.standing(at, then.ranks())
+  }
+
   @before(at).ranks()[portion.lot]
+}
+
+fn Model.has_listed_sale(self, lot: Str, buyer: Text?) -> Bool {
+  for at, event in @log {
+    :sell(portion, sold_to) = event.action else continue
+    if portion.lot != lot or sold_to != buyer { continue }
+    if @standing(at, @ranks()) != @last_told(at) { return true }
+  }
+
+  false
 }
 
 fn Model.is_growing(self, lot: Str) -> Bool {
@@ -238,6 +255,7 @@ fn Model.is_allowed(self, event: Event) -> Bool {
     :discard(portion) => portion.weight <= @grams(portion.lot)
     :sell(portion, _) => portion.weight <= @grams(portion.lot)
       and @is_fit(portion.lot, @ranks()[portion.lot], event.date)
+    :notice(lot, buyer) => @has_listed_sale(lot, buyer)
     :other_crop(field) => @is_free(field)
     :plant(_, field, seed) => @is_free(field) and seed.weight <= @grams(seed.lot)
     :inspect(lot, _) => @ranks().has(lot)  // Its planting may have been refused.
@@ -271,7 +289,10 @@ fn next_actions(edit rng: random.Rng, model: Model, lots: [Text], today: Date) -
     6 => [:germination(lot, 99, none), :split(lot, [part(new, weight)]), :sell(part(new, 1), none)]
     7 => [:germination(other, [69, 70, 80, 84, 85, 99][rng.below(6)], none)]
     8 => [:other_crop(field)]
-    9 => [:inspect(other, if weight < 10 { :failed } else { :no_better_than(class) })]
+    9 => [
+      :inspect(other, if weight < 10 { :failed } else { :no_better_than(class) }),
+      :notice(other, any_buyer(edit rng)),
+    ]
     10 => [Action.plant(new, field, part(other, 1))]
       + List.filled(rng.below(2), Action.inspect(new, :passed))
     11 => lots.map(each => if weight < 10 {
@@ -502,7 +523,7 @@ fn next_in_store(edit rng: random.Rng, model: Model, lots: [Text], today: Date) 
 
   lot = lots[rng.below(lots.size)]
   third = 1 + model.grams(lot) / 3
-  match rng.below(16) {
+  match rng.below(20) {
     0 | 1 => :split(lot, [part(new, third)])
     2 => :split(lot, [part(new, third), part("{new}b", third)])
     3 => :blend(new, [part(lot, third), part(lots[rng.below(2)], third)])
@@ -513,16 +534,24 @@ fn next_in_store(edit rng: random.Rng, model: Model, lots: [Text], today: Date) 
       percent = [60, 80, 84, 85, 99, 100][rng.below(6)]
       :germination(lot, percent, if rng.below(3) == 0 { today } else { made })
     }
+    10..=13 => {
+      sales = model.log.filter(event => event.action is :sell(_, _))
+      if rng.choice(sales)?.action is some(:sell(portion, buyer)) {
+        :notice(portion.lot, buyer)
+      } else {
+        :notice(lot, none)
+      }
+    }
     else => :sell(part(lot, 1 + rng.below(3)), any_buyer(edit rng))
   }
 }
 
-test "a book agrees with the model on late tests of seed that's bagged and sold" (seed: Int) {
+test "a book agrees with the model on late tests, sales and notices" (seed: Int) {
   var rng = random.new(seed)
   classes = if rng.below(2) == 0 { usual_classes() } else { any_classes(edit rng) }
   var book = Book.new(Ladder.new(classes)), model = Model { classes }
   var date = day("2020-01-31")
-  for _ in 0..60 {
+  for _ in 0..100 {
     date = date.plus_days([0, 0, 0, 1, 1, 60][rng.below(6)]) else panic("a near date")
     action = next_in_store(edit rng, model, book.lots.map(lot => lot.name), date)
     event = Event { date, action }
@@ -667,6 +696,8 @@ fn action_text(action: Action) -> Text {
     :blend(lot, parts) => "blend {lot} from {portions_text(parts)}"
     :sell(portion, none) => "sell {portions_text([portion])}"
     :sell(portion, some(buyer)) => "sell {portions_text([portion])} to {buyer}"
+    :notice(lot, none) => "notice {lot}"
+    :notice(lot, some(buyer)) => "notice {lot} to {buyer}"
     :discard(portion) => "discard {portions_text([portion])}"
   }
 }

@@ -1,4 +1,4 @@
-// Judges each sale again, on all that has been logged since.
+// Judges each sale again, on all that has been logged since, and records who has been told.
 part of book
 
 // Why sold seed has to be withdrawn.
@@ -7,28 +7,24 @@ pub type Fault = uncertified | too_low(Test) | expired(on: Date)
 // What a sale's buyer must be told.
 pub type Remedy = withdraw(Fault) | release(Rank) | relabel(Rank)
 
-pub fn Remedy.standing(self) -> Standing {
-  match self {
-    :withdraw(_) => :withdrawn
-    :release(rank) | :relabel(rank) => :good_as(rank)
-  }
-}
-
 // Returns none if the buyer already knows the sale's standing.
 pub fn Book.remedy(self, id: SaleId) -> Remedy? {
   require id < @ledger.sales.size
 
-  told = @ledger.told[id]
-  rank = @pedigree.ranks[@ledger.sales[id].lot]
-  remedy: Remedy = if @fault(id) is some(fault) {
-    :withdraw(fault)
-  } else if told == :withdrawn {
-    :release(rank)
-  } else {
-    :relabel(rank)
-  }
+  standing = @standing(id)
+  if standing == @ledger.told[id] { return none }
 
-  if remedy.standing() == told { none } else { remedy }
+  match standing {
+    :withdrawn => Remedy.withdraw(@fault(id) else panic("a withdrawn sale has a fault"))
+    :good_as(rank) if @ledger.told[id] == :withdrawn => Remedy.release(rank)
+    :good_as(rank) => Remedy.relabel(rank)
+  }
+}
+
+pub fn Book.standing(self, id: SaleId) -> Standing {
+  require id < @ledger.sales.size
+
+  if @fault(id) is none { :good_as(@pedigree.ranks[@ledger.sales[id].lot]) } else { :withdrawn }
 }
 
 // A sale goes by the class that its lot holds now, but by its own test and its own day.
@@ -42,4 +38,15 @@ fn Book.fault(self, id: SaleId) -> Fault? {
     :expired => Fault.expired(test.expiry(class) else panic("it expired by the sale's day"))
     :untested => panic("every sale has a test")
   }
+}
+
+fn Book.log_notice(edit self, lot: Str, buyer: Text?) {
+  claim if succeeds {
+    every date: Date { @follows(old self, date, :notice(lot, buyer)) }
+  }
+
+  listed = @ledger.sales_to(@id_of(lot), buyer).filter(id => @standing(id) != @ledger.told[id])
+  if listed.is_empty() { fail Refusal.nothing_to_tell(lot, buyer) }
+
+  for id in listed { @ledger.tell(id, @standing(id)) }
 }

@@ -14,6 +14,7 @@ pub spec fn grams_gained(lot: Str, action: Action) -> Int {
     :split(source, pieces) => gained_by_split(lot, source, pieces)
     :blend(mixture, ingredients) => gained_by_blend(lot, mixture, ingredients)
     :open_field(_, _) | :other_crop(_) | :inspect(_, _) | :abandon(_) | :germination(_, _, _) => 0
+    :notice(_, _) => 0
   }
 }
 
