@@ -81,3 +81,57 @@ report saleable
 report downgrades
 [ "$(grep -c 'it comes from S0, which was lowered by an inspection$' downgrades)" = 100000 ]
 grep -q '^S100000  Registered to uncertified: lowered by an inspection$' downgrades
+
+ladder() {
+  echo "class Foundation rest-years 3 inspections 1 germination 80% test-months 12"
+  echo "class Registered rest-years 2 inspections 1 germination 85% test-months 9"
+}
+
+# 100,000 sales of one lot, each to its own buyer and each with a test. Half are then given notice.
+{ ladder; awk 'BEGIN {
+  print "2049-10-01 receive A 100000g as Foundation"
+  for (n = 1; n <= 100000; n++) {
+    print "2049-10-01 test A 90%"
+    print "2049-10-01 sell A 1g to B" n
+  }
+  print "2049-10-02 inspect A as Registered"
+  for (n = 1; n <= 100000; n += 2) print "2049-10-03 notice A to B" n
+}'; } > journal
+
+report recall
+[ "$(wc -l < recall)" -eq 50002 ]
+[ "$(grep -c ' B[0-9]*[02468] .* Foundation  relabel as Registered$' recall)" = 50000 ]
+
+# A sale from each of a chain of 100,000 pieces. One late result reaches them all.
+{ ladder; awk 'BEGIN {
+  print "2049-10-01 receive S0 100001g as Foundation"
+  print "2049-10-01 test S0 90% made 2049-09-01"
+  for (n = 1; n <= 100000; n++) {
+    print "2049-10-01 split S" n - 1 " into S" n " " 100001 - n "g"
+    print "2049-10-01 sell S" n " 1g to Coop"
+  }
+  print "2049-10-02 test S0 60% made 2049-09-30"
+}'; } > journal
+
+report recall
+[ "$(grep -c ' withdraw: tested 60% on 2049-09-30$' recall)" = 100000 ]
+
+# 50,000 lots, each sold with its bag, then withdrawn by a late result, noticed and released.
+{ ladder; awk 'BEGIN {
+  for (n = 1; n <= 50000; n++) {
+    print "2049-10-01 receive L" n " 2g as Foundation"
+    print "2049-10-01 test L" n " 90% made 2049-09-01"
+    print "2049-10-01 split L" n " into Bag" n " 1g"
+    print "2049-10-01 sell L" n " 1g to Coop"
+    print "2049-10-01 sell Bag" n " 1g"
+  }
+  for (n = 1; n <= 50000; n++) {
+    print "2049-10-02 test L" n " 60% made 2049-09-29"
+    print "2049-10-02 notice Bag" n
+    print "2049-10-02 test L" n " 95% made 2049-09-30"
+  }
+}'; } > journal
+
+report recall
+[ "$(wc -l < recall)" -eq 50002 ]
+[ "$(grep -c ' -  *Bag.* release as Foundation$' recall)" = 50000 ]
