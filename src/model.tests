@@ -516,43 +516,44 @@ test "a book agrees with the model on how far late findings reach" (seed: Int) {
   })
 }
 
-// Makes up an event in a store where seed is bagged and sold while the lab works.
+// Makes up an event in a store where seed is bagged and sold while the lab works. Many are about a
+// recent sale, so that its standing changes several times.
 fn next_in_store(edit rng: random.Rng, model: Model, lots: [Text], today: Date) -> Action {
   new = "L{lots.size}"
   if lots.size < 2 { return :receive(part(new, 1000), model.classes[0].name) }
 
   lot = lots[rng.below(lots.size)]
   third = 1 + model.grams(lot) / 3
-  match rng.below(20) {
-    0 | 1 => :split(lot, [part(new, third)])
-    2 => :split(lot, [part(new, third), part("{new}b", third)])
-    3 => :blend(new, [part(lot, third), part(lots[rng.below(2)], third)])
-    4 => :inspect(lot, :no_better_than(model.class_name(rng.below(model.classes.size + 1))))
-    5..=9 => {
-      near = model.log[rng.below(model.log.size)].date
-      made = near.plus_days(rng.between(-1, 1)) else panic("a near date")
-      percent = [60, 80, 84, 85, 99, 100][rng.below(6)]
-      :germination(lot, percent, if rng.below(3) == 0 { today } else { made })
-    }
-    10..=13 => {
-      sales = model.log.filter(event => event.action is :sell(_, _))
-      if rng.choice(sales)?.action is some(:sell(portion, buyer)) {
-        :notice(portion.lot, buyer)
-      } else {
-        :notice(lot, none)
-      }
-    }
-    else => :sell(part(lot, 1 + rng.below(3)), any_buyer(edit rng))
+  sale = Action.sell(part(lot, 1 + rng.below(3)), any_buyer(edit rng))
+  sales = model.log.filter(event => event.action is :sell(_, _))
+  recent = rng.choice(sales.last_items(3)) else Event { date: today, action: sale }
+  :sell(sold, buyer) = recent.action else panic("a sale")
+
+  near = if rng.below(2) == 0 { recent.date } else { model.log[rng.below(model.log.size)].date }
+  made = near.plus_days(rng.between(-1, 1)) else panic("a near date")
+  percent = [60, 80, 84, 85, 99, 100][rng.below(6)]
+  match rng.below(24) {
+    0 => :split(lot, [part(new, third)])
+    1 => :split(lot, [part(new, third), part("{new}b", third)])
+    2 => :blend(new, [part(lot, third), part(lots[rng.below(2)], third)])
+    3 => :inspect(sold.lot, :no_better_than(model.class_name(max(model.ranks()[sold.lot] - 1, 0))))
+    4 | 5 => :germination(lot, 100, none)
+    6..=8 => :germination(lot, percent, made)
+    9..=12 => :germination(sold.lot, percent, made)
+    13..=16 => :notice(sold.lot, buyer)
+    17 => :notice(lot, any_buyer(edit rng))
+    else => sale
   }
 }
 
 test "a book agrees with the model on late tests, sales and notices" (seed: Int) {
+  set_time_limit(120s)
   var rng = random.new(seed)
   classes = if rng.below(2) == 0 { usual_classes() } else { any_classes(edit rng) }
   var book = Book.new(Ladder.new(classes)), model = Model { classes }
   var date = day("2020-01-31")
-  for _ in 0..100 {
-    date = date.plus_days([0, 0, 0, 1, 1, 60][rng.below(6)]) else panic("a near date")
+  for _ in 0..150 {
+    date = date.plus_days([0, 0, 0, 1, 1, 91][rng.below(6)]) else panic("a near date")
     action = next_in_store(edit rng, model, book.lots.map(lot => lot.name), date)
     event = Event { date, action }
     if not model.is_allowed(event) {
