@@ -15,7 +15,7 @@ part weights
 import time { Date }
 import ./calendar
 import ./events { Action, Event, Finding, Portion, Refusal }
-import ./germination { Test, Verdict }
+import ./germination { Test, Verdict, made_last }
 import ./ladder { Ladder, Percent, Rank, uncertified, uncertified_name }
 import ./ledger { Ledger, Sale, SaleId, Standing }
 import ./pedigree { Cause, EventId, Limit, LotId, Pedigree }
@@ -57,6 +57,8 @@ pub type Book {
   claim every event in @events { @is_linked(event.action) }
   claim every rank in @pedigree.ranks { rank <= @ladder.lowest_first.size }
   claim every _, field in @fields { field.is_within(@lots.size) }
+  claim every piece, _ in @splits.origins { piece < @lots.size and @lots[piece].is_seed() }
+  claim every sale in @ledger.sales { sale.lot < @lots.size }
 
   // What was logged later never happened earlier.
   claim every later, event in @events {
@@ -82,6 +84,7 @@ pub type Book {
 
 pub fn Book.new(take ladder: Ladder) -> Book {
   claim result.ladder == old ladder and result.events.is_empty() and result.lots.is_empty()
+  claim result.ledger.sales.is_empty()
   claim result.is_shown_by(result.events)
 
   Book {
@@ -100,7 +103,7 @@ pub fn Book.record(edit self, event: Event) fails Refusal {
   claim if succeeds { @events == old @events + [event] }
   claim @ladder == old @ladder
 
-  // The weights, the tests, the crops and the fields change just as the event says.
+  // The weights, the tests, the crops, the fields and the sales change just as the event says.
   claim if succeeds { @follows(old self, event.date, event.action) }
 
   // No lot gets a class back.
@@ -132,6 +135,22 @@ pub fn Book.record(edit self, event: Event) fails Refusal {
   claim if event.action is not :sell(_, _) { @stock.totals.sold == old @stock.totals.sold }
   claim if event.action is :sell(portion, _) {
     succeeds == ((old self).is_in_order(event.date) and (old self).can_supply(portion, event.date))
+  }
+
+  // Nothing changes a sale's record, such as its lot or the class that it went out as.
+  claim (old @ledger.sales).is_prefix_of(@ledger.sales)
+  claim every id, lot in old @lots { @lots[id].name == lot.name }
+
+  // No seed goes out that would have to be recalled at once.
+  claim if succeeds and event.action is :sell(_, _) { not @needs_recall(old @ledger.sales.size) }
+
+  // A notice changes no lot's class, weight or test, and leaves its buyer nothing to hear of it.
+  claim if event.action is :notice(_, _) {
+    @lots == old @lots and identical(@pedigree, old @pedigree) and identical(@stock, old @stock)
+  }
+
+  claim if succeeds and event.action is :notice(lot, buyer) {
+    every id in 0..@ledger.sales.size { not @is_due_notice(id, lot, buyer) }
   }
 
   // Splitting and blending conserve weight.
@@ -315,6 +334,15 @@ fn Book.split(edit self, lot: Str, pieces: [Portion], date: Date) {
     }
 
     invariant every name: Text {
+      @split_of(name)
+        == if names(pieces[..at], name) {
+          Split { parent, date }
+        } else {
+          (old self).split_of(name)
+        }
+    }
+
+    invariant every name: Text {
       @stage_of(name) == if names(pieces[..at], name) { :stored } else { (old self).stage_of(name) }
     }
 
@@ -400,9 +428,29 @@ fn Book.log_test(edit self, lot: Str, percent: Percent, made: Date?, logged: Dat
     fail Refusal.tested_too_early(lot, earliest)
   }
 
-  for covered in @splits.covered_by(id, test.date) {
-    if test.replaces(@lots[covered].latest_test) { @lots[covered].latest_test = test }
-    @ledger.add_test(covered, test)
+  covered = @splits.covered_by(id, test.date)
+  for at, each in covered {
+    invariant @lots.size == old @lots.size and every other, was in old @lots {
+      @lots[other]
+        == if covered[..at].has(other) {
+          Lot { ..was, latest_test: made_last(was.latest_test, test) }
+        } else {
+          was
+        }
+    }
+
+    invariant @ledger.sales == old @ledger.sales and @ledger.told == old @ledger.told
+    invariant every sold, sale in @ledger.sales {
+      @ledger.test_of(sold)
+        == if covered[..at].has(sale.lot) and test.date <= sale.date {
+          made_last((old @ledger).test_of(sold), test)
+        } else {
+          (old @ledger).test_of(sold)
+        }
+    }
+
+    if test.replaces(@lots[each].latest_test) { @lots[each].latest_test = test }
+    @ledger.add_test(each, test)
   }
 }
 

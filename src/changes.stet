@@ -16,6 +16,9 @@ pub spec fn Book.follows(self, was: Book, date: Date, action: Action) -> Bool {
   // The test on record is the most recently made of those that cover the lot.
   has_tests = every lot: Text { @test_of(lot) == was.test_after(lot, event) }
 
+  // A piece keeps its parent and its day, which say what later tests cover it.
+  has_splits = every lot: Text { @split_of(lot) == was.split_after(lot, event) }
+
   // A lot's seed can be tested from the day that it was harvested or blended.
   has_days = every lot: Text { @first_test_day(lot) == was.first_test_day_after(lot, event) }
 
@@ -26,7 +29,14 @@ pub spec fn Book.follows(self, was: Book, date: Date, action: Action) -> Bool {
   // No limit is set without an event to show for it.
   has_evidence = if was.is_shown_by(was.events) { @is_shown_by(was.events + [event]) } else { true }
 
-  has_weights and has_tests and has_days and has_stages and has_fields and has_evidence
+  has_weights
+    and has_tests
+    and has_splits
+    and has_days
+    and has_stages
+    and has_fields
+    and has_evidence
+    and @has_sales_after(was, event)
 }
 
 proof fn logging_changes_nothing_else(was: Book, done: Book, logged: Book, event: Event) {
@@ -37,5 +47,6 @@ proof fn logging_changes_nothing_else(was: Book, done: Book, logged: Book, event
   require identical(logged.pedigree, done.pedigree),
     identical(logged.stock, done.stock),
     identical(logged.ladder, done.ladder)
+  require identical(logged.splits, done.splits), identical(logged.ledger, done.ledger)
   claim logged.follows(was, event.date, event.action)
 }

@@ -6,6 +6,11 @@ import ./ladder { Class, Percent }
 // `date` is the day that it was made, which may be before it was logged.
 pub data Test { date: Date, percent: Percent }
 
+// Of two tests that were made on one day, the one that was logged later counts.
+pub spec fn made_last(on_record: Test?, logged: Test) -> Test {
+  if on_record is some(test) and test.date > logged.date { test } else { logged }
+}
+
 // Whether this test counts in place of one that was logged before it.
 pub fn Test.replaces(self, earlier: Test?) -> Bool {
   if earlier is some(test) { test.date <= @date } else { true }

@@ -1,6 +1,6 @@
 // Each sale as it went out, the test that it's judged by, and what its buyer was last told.
 import time { Date }
-import ./germination { Test }
+import ./germination { Test, made_last }
 import ./ladder { Rank }
 import ./pedigree { EventId, LotId }
 import ./stock { Weight }
@@ -31,8 +31,37 @@ pub type Ledger {
   day_of: List<Size> = [],                  // each sale's position among its lot's days
   accounts: Map<Account, List<SaleId>> = Map(),
 }
+  claim @told.size == @sales.size and @day_of.size == @sales.size
+  claim every id, sale in @sales {
+    @days.get(sale.lot) is some(days)
+      and @day_of[id] < days.size
+      and days[@day_of[id]].date == sale.date
+  }
 
-internal fn Ledger.new() -> Ledger { Ledger {} }
+  claim every _, days in @days { are_in_order(days) }
+
+  // An account has all of its own sales, and no others.
+  claim every id, sale in @sales {
+    @accounts.get(Account { lot: sale.lot, buyer: sale.buyer }) is some(ids) and ids.has(id)
+  }
+
+  claim every account, ids in @accounts {
+    every id in ids {
+      id < @sales.size and @sales[id].lot == account.lot and @sales[id].buyer == account.buyer
+    }
+  }
+
+spec fn are_in_order(days: [SaleDay]) -> Bool {
+  every later, day in days {
+    every earlier in 0..later { days[earlier].date <= day.date }
+  }
+}
+
+internal fn Ledger.new() -> Ledger {
+  claim result.sales.is_empty()
+
+  Ledger {}
+}
 
 // Of the tests that cover a sale's lot and were made by its day, the one that counts.
 pub fn Ledger.test_of(self, id: SaleId) -> Test {
@@ -43,6 +72,10 @@ pub fn Ledger.test_of(self, id: SaleId) -> Test {
 
 // The sales of this very lot to this buyer, or with none, those that have no buyer.
 pub fn Ledger.sales_to(self, lot: LotId, buyer: Text?) -> [SaleId] {
+  claim every id: SaleId {
+    result.has(id) == (@sales.get(id) is some(sale) and sale.lot == lot and sale.buyer == buyer)
+  }
+
   if @accounts.get(Account { lot, buyer }) is some(ids) { ids } else { [] }
 }
 
@@ -53,6 +86,10 @@ internal fn Ledger.add(edit self, take sale: Sale, test: Test) {
   } else {
     true
   }
+
+  claim @sales == old @sales + [old sale] and @told == old @told + [:good_as(old sale.sold_as)]
+  claim @test_of(old @sales.size) == test
+  claim every id in 0..old @sales.size { @test_of(id) == (old self).test_of(id) }
 
   today = SaleDay { date: sale.date, test }
   edit days = @days.get_or_insert(sale.lot, [])
@@ -65,11 +102,33 @@ internal fn Ledger.add(edit self, take sale: Sale, test: Test) {
 
 // Call this when a test that covers the lot is logged.
 internal fn Ledger.add_test(edit self, lot: LotId, test: Test) {
+  claim @sales == old @sales and @told == old @told
+  claim every id, sale in @sales {
+    @test_of(id)
+      == if sale.lot == lot and test.date <= sale.date {
+        made_last((old self).test_of(id), test)
+      } else {
+        (old self).test_of(id)
+      }
+  }
+
   edit days = @days.get(lot) else return
+  spec before = days
   for at in reverse 0..days.size {
+    invariant days.size == before.size and every each, was in before {
+      days[each].date == was.date
+        and days[each].test
+          == if each >= at and test.date <= was.date { made_last(was.test, test) } else { was.test }
+    }
+
     if days[at].date < test.date { break }
     if test.replaces(days[at].test) { days[at].test = test }
   }
 }
 
-internal fn Ledger.tell(edit self, id: SaleId, standing: Standing) { @told[id] = standing }
+internal fn Ledger.tell(edit self, id: SaleId, standing: Standing) {
+  claim @sales == old @sales and @told == (old @told).with_item_at(id, standing)
+  claim every each in 0..@sales.size { @test_of(each) == (old self).test_of(each) }
+
+  @told[id] = standing
+}

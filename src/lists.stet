@@ -70,6 +70,19 @@ pub data Recall { sale: SaleId, remedy: Remedy }
 
 // The sales whose standing isn't what their buyer was last told.
 pub fn recalls(book: Book) -> List<Recall> {
+  claim every id in 0..book.ledger.sales.size {
+    result.any(recall => recall.sale == id) == book.needs_recall(id)
+  }
+
+  claim every recall in result {
+    recall.sale < book.ledger.sales.size and book.is_remedy(recall.sale, recall.remedy)
+  }
+
+  // They're in the order that they were logged, and none is there twice.
+  claim every later, recall in result {
+    every earlier in 0..later { result[earlier].sale < recall.sale }
+  }
+
   var found = List<Recall>()
   for sale in 0..book.ledger.sales.size {
     if book.remedy(sale) is some(remedy) { found.push(Recall { sale, remedy }) }

@@ -10,6 +10,8 @@ pub type Remedy = withdraw(Fault) | release(Rank) | relabel(Rank)
 // Returns none if the buyer already knows the sale's standing.
 pub fn Book.remedy(self, id: SaleId) -> Remedy? {
   require id < @ledger.sales.size
+  claim (result is not none) == @needs_recall(id)
+  claim if result is some(remedy) { @is_remedy(id, remedy) }
 
   standing = @standing(id)
   if standing == @ledger.told[id] { return none }
@@ -23,6 +25,7 @@ pub fn Book.remedy(self, id: SaleId) -> Remedy? {
 
 pub fn Book.standing(self, id: SaleId) -> Standing {
   require id < @ledger.sales.size
+  claim result == @standing_by_rule(id)
 
   if @fault(id) is none { :good_as(@pedigree.ranks[@ledger.sales[id].lot]) } else { :withdrawn }
 }
@@ -41,12 +44,32 @@ fn Book.fault(self, id: SaleId) -> Fault? {
 }
 
 fn Book.log_notice(edit self, lot: Str, buyer: Text?) {
+  claim succeeds == any id in 0..old @ledger.sales.size { (old self).is_due_notice(id, lot, buyer) }
+  claim if fails { identical(self, old self) }
   claim if succeeds {
     every date: Date { @follows(old self, date, :notice(lot, buyer)) }
   }
 
   listed = @ledger.sales_to(@id_of(lot), buyer).filter(id => @standing(id) != @ledger.told[id])
+  prove every id: SaleId { listed.has(id) == @is_due_notice(id, lot, buyer) }
   if listed.is_empty() { fail Refusal.nothing_to_tell(lot, buyer) }
 
-  for id in listed { @ledger.tell(id, @standing(id)) }
+  for at, id in listed {
+    invariant @ledger.sales == old @ledger.sales
+    invariant every each in 0..@ledger.sales.size {
+      @ledger.test_of(each) == (old @ledger).test_of(each)
+        and @ledger.told[each]
+          == if listed[..at].has(each) {
+            (old self).standing_by_rule(each)
+          } else {
+            (old @ledger.told)[each]
+          }
+    }
+
+    @ledger.tell(id, @standing(id))
+  }
+
+  prove every id in 0..@ledger.sales.size {
+    @ledger.told[id] == (old self).told_after(id, :notice(lot, buyer))
+  }
 }

@@ -45,11 +45,6 @@ spec fn Book.covers(self, tested: Str, made: Date, lot: Str) -> Bool {
     and @splits.covers(source, made, id)
 }
 
-// Of two tests that were made on one day, the one that was logged later counts.
-spec fn made_last(on_record: Test?, logged: Test) -> Test {
-  if on_record is some(test) and test.date > logged.date { test } else { logged }
-}
-
 // The earliest day that a lot's test can have been made. Received seed has none.
 pub spec fn Book.first_test_day(self, lot: Str) -> Date? {
   if @ids.get(lot) is some(id) { @lots[id].testable_since } else { none }
@@ -63,6 +58,22 @@ pub spec fn Book.first_test_day_after(self, lot: Str, event: Event) -> Date? {
     :split(source, pieces) if names(pieces, lot) => @first_test_day(source)
     :receive(portion, _) if lot == portion.lot => none
     else => @first_test_day(lot)
+  }
+}
+
+// The split that made a lot, or none if it isn't a piece.
+spec fn Book.split_of(self, lot: Str) -> Split? {
+  if @ids.get(lot) is some(id) { @splits.origins.get(id) } else { none }
+}
+
+// The same, once this event has been logged.
+spec fn Book.split_after(self, lot: Str, event: Event) -> Split? {
+  if event.action is :split(source, pieces)
+      and names(pieces, lot)
+      and @ids.get(source) is some(parent) {
+    Split { parent, date: event.date }
+  } else {
+    @split_of(lot)
   }
 }
 
