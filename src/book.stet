@@ -77,6 +77,23 @@ pub type Book {
     }
   }
 
+  // Nor does it hide one from a buyer, if the newer result was made by the day of their sale.
+  claim every event in @events {
+    if event.action is :germination(lot, _, made) {
+      every id, sale in @ledger.sales {
+        if @ids.get(lot) == sale.lot and (made else event.date) <= sale.date {
+          (made else event.date) <= @ledger.test_of(id).date
+        }
+      }
+    }
+  }
+
+  // No buyer is ever told of a better class than they bought.
+  claim every id, sale in @ledger.sales {
+    @pedigree.ranks[sale.lot] <= sale.sold_as
+      and (if @ledger.told[id] is :good_as(rank) { rank <= sale.sold_as })
+  }
+
   // A new book starts this way, so every limit on a class has a logged event to show for it.
   claim every pub method {
     if (old self).is_shown_by(old @events) { @is_shown_by(@events) }

@@ -3,7 +3,8 @@ import time { Date }
 import ./book { Book }
 import ./downgrades
 import ./events { Event, Portion }
-import ./ladder { uncertified }
+import ./ladder { Rank, uncertified }
+import ./ledger { SaleId }
 import ./lists
 
 // A lot that's listed for a field can be planted there, and its crop starts with the listed class.
@@ -34,5 +35,19 @@ pub proof fn each_downgrade_has_its_event(book: Book) {
 
   claim every downgrade in downgrades.all(book.pedigree) {
     book.is_evidence(downgrade.found_in, downgrade.limit, book.events)
+  }
+}
+
+// A buyer who hasn't been told to withdraw, and isn't on the list, holds no seed that's labeled
+// above a finding on its lot.
+pub proof fn no_finding_is_kept_from_a_buyer(book: Book, event: Event, id: SaleId, label: Rank) {
+  require book.events.has(event), id < book.ledger.sales.size
+  require book.ledger.told[id] == :good_as(label), not book.needs_recall(id)
+
+  spec sold = book.lots[book.ledger.sales[id].lot].name
+
+  claim event.action != :inspect(sold, :failed)
+  claim if event.action is :inspect(lot, :no_better_than(class)) and lot == sold {
+    book.ladder.rank_of(class) is some(best) and label <= best
   }
 }
