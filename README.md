@@ -1,6 +1,6 @@
 # Seed lot class standing
 
-A library, with a small command, that follows one variety's seed lots through plantings, inspections, harvests, splits, blends and germination tests. It says what class each lot still holds, what may be sold or replanted, what needs retesting, and which event is behind each downgrade.
+A library, with a small command, that follows one variety's seed lots through plantings, inspections, harvests, splits, blends and germination tests. It says what class each lot still holds, what may be sold or replanted, what needs retesting, which event is behind each downgrade, and which buyers must be told of a late finding or result.
 
 ## The command
 Build it with `stet build`, which writes tmp/main. It reads a journal that you keep as a text file, and never changes it.
@@ -11,11 +11,19 @@ Build it with `stet build`, which writes tmp/main. It reads a journal that you k
     tmp/main examples/barley.txt plantable --field Hill  # the same, given that field's history
     tmp/main examples/barley.txt retest --on 2027-07-01  # what will need a test by then
     tmp/main examples/barley.txt downgrades
+    tmp/main examples/barley.txt recall                  # which buyers must be told, and what
 
 A downgrade comes with the line that caused it:
 
     R2a  Registered to Certified: it comes from R2, which was lowered by an inspection
            line 28: 2025-11-03 inspect R2 as Certified # off-types in the grow-out
+
+`recall` judges each sale again, on all that's been logged since, and lists those whose buyer must be told, in journal order:
+
+    LINE  DATE        BUYER     LOT     WEIGHT  SOLD AS     ACTION
+    8     2026-03-10  Hillfarm  R1   50.000 kg  Registered  relabel as Certified
+
+The action is the first of these that fits: `withdraw: uncertified`, `withdraw: tested 60% on 2026-03-05`, `withdraw: test expired on 2026-03-01`, `release as CLASS` if the buyer was last told to withdraw, and `relabel as CLASS`. Once you've told them, log a `notice`.
 
 Reports are for today in UTC, unless you give `--on`. The exit code is 1 if a line of the journal or the `--field` is refused, 2 for a bad command line or a file that can't be read, and 3 if output was lost.
 
@@ -36,17 +44,18 @@ Events follow in date order. Each line starts with a date such as `2026-04-30`, 
 | `plant F1 in North from B1 12.5kg` | B1 was planted. Its crop is the new lot F1. |
 | `inspect F1 pass`, `inspect F1 fail`, `inspect F1 as Certified` | The lot keeps its class, is uncertified, or is at best that class. It can be any lot, even one that's used up. |
 | `harvest F1 410kg`, `abandon F1` | The crop left its field. |
-| `test F1 95%`, `test F1 95% made 2025-09-15` | A germination result. Its life runs from the day made, which is the line's own unless you give one. The test made last counts. |
+| `test F1 95%`, `test F1 95% made 2025-09-15` | A germination result. Its life runs from the day made, which is the line's own unless you give one. The test made last counts, for the lot and for pieces split off since. |
 | `split F1 into F1a 100kg F1b 250g` | The pieces are new lots, and the rest stays in F1. |
 | `blend M1 from F1a 10kg F2 20kg` | M1 is a new lot. |
-| `sell F1 50kg`, `discard F1 2kg` | Seed left the store. A sale is refused unless the lot may be sold that day. |
+| `sell F1 50kg to Hillfarm`, `sell F1 50kg`, `discard F1 2kg` | Seed left the store. A sale is refused unless the lot may be sold that day. |
+| `notice F1 to Hillfarm`, `notice F1` | That buyer was told what `recall` lists for their sales of F1. The second form is for the sales with no buyer. |
 
 A finding lowers its lot and all that came from it, before or after, but never the seed that the lot itself came from. To lower only what's left in a bin, split that off and inspect the piece.
 
 A name is one word, and a word that begins with `#` starts a comment. Lines end with LF or CR LF, and any other line break inside one is refused. [NOTES.md](NOTES.md) has the finer rules, and the questions that the spec leaves open.
 
 ## The library
-Add it to your own Stet project with `stet add THIS_FOLDER lab/seedlot`, where `lab` is any scope that you like. Make a `Book` from a `Ladder`, and `record` events in it. Then ask `for_sale`, `needing_tests`, `plantable` and `all_downgrades` about it. The last part of `:germination` is the day that the test was made, or `none` for the event's own. `parse_journal` reads the text form. [seedlot.stet](seedlot.stet) lists all that you can import.
+Add it to your own Stet project with `stet add THIS_FOLDER lab/seedlot`, where `lab` is any scope that you like. Make a `Book` from a `Ladder`, and `record` events in it. Then ask `for_sale`, `needing_tests`, `plantable`, `all_downgrades` and `recalls` about it. The last part of `:germination` is the day that the test was made, or `none` for the event's own. The last part of `:sell` and of `:notice` is the buyer, or `none`. A recall's `sale` is a position in `book.ledger.sales`. `parse_journal` reads the text form. [seedlot.stet](seedlot.stet) lists all that you can import.
 
 ```stet
 import lab/seedlot { Book, Class, Event, Ladder, Portion }
@@ -79,9 +88,17 @@ These are proved for every ladder, every book and every call that returns. `stet
 
 **Sales and weights**
 - A sale that's in date order goes through exactly when its lot holds enough seed, has a class, and has a test on record that meets the class's minimum and hasn't expired, counted from the day made.
-- The test on record is the lot's most recently made, and of two made on one day, the one logged later. A piece starts with the test that its lot had, and a received lot, a blend or a harvest with none.
+- The test on record is the most recently made of those that cover the lot, and of two made on one day, the one logged later. A piece starts with the test that its lot had, and a received lot, a blend or a harvest with none.
+- When a test is logged, it covers its lot, the pieces split from that on a later day than it was made, and their pieces, and no other lot.
 - A test is refused if it was made after the day that it's logged, or before its seed was harvested or blended.
 - An event moves just the grams that it names, out of and into just the lots that it names, and every other lot keeps its weight. So a split or a blend leaves the total unchanged. The stock always equals what was received or harvested, less what was planted, sold or discarded.
+
+**Recalls**
+- Each sale is recorded with its day, buyer, lot and weight, and the class that its lot held. Nothing changes that record.
+- A sale starts with its lot's test. That gives way just to a test that covers the lot and was made by the sale's day, and isn't older. So an older certificate never hides a newer result from a buyer.
+- A sale is on the recall list exactly when its standing differs from what its buyer was last told. The list is in journal order, has no sale twice, and gives each the first action that fits.
+- What a buyer was told starts as the class sold. Only a notice changes it, to the present standing, for just that buyer's listed sales of that very lot. A notice that's in date order is taken exactly when there's such a sale, and it changes no lot's class, weight or test.
+- No sale needs recalling as it goes out, and no buyer is told of a better class than they bought. A buyer who isn't listed was last told either to withdraw, or a class that's no higher than any finding on their lot.
 
 **Events**
 - An event is taken exactly when it's in date order and meets the conditions in src/admission.stet, so nobody takes more from a lot than it holds. A refused event changes nothing. Which reason is given for a refusal is only tested.
@@ -94,6 +111,6 @@ These are proved for every ladder, every book and every call that returns. `stet
 - A finding, or anything in its field, that took a lot below what its seed allowed stays listed, whatever is logged later.
 - Each listed downgrade is a real fall, and names the logged event that set a limit on that lot or on an ancestor. Which ancestor an inherited one names, as NOTES.md gives it, is only tested.
 
-**Only tested.** Besides what's named above, that's the order of the lists, that nothing is on one twice, reading the journal, and printing the reports. A slow model, which shares no code with the library, is compared with the book after every event of generated seasons, on generated ladders whose rules needn't get stricter toward the top. Those seasons are also written as journals and read back. Generated runs of late findings are compared with the model too, and for findings on stored seed, so is each downgrade and its place in the list. The reports are tested by examples, and on journals of 100,000 lots. The example above is run in a project of its own.
+**Only tested.** Besides what's named above, that's the order of the other lists, that nothing is on one of them twice, reading the journal, and printing the reports. A slow model, which shares no code with the library, is compared with the book after every event of generated seasons, on generated ladders whose rules needn't get stricter toward the top. Those seasons are also written as journals and read back. Generated runs of late findings are compared with the model too, and for findings on stored seed, so is each downgrade and its place in the list. So are runs of late tests, sales and notices, with each sale's test and action. The reports are tested by examples, and on journals of 100,000 lots or sales. The example above is run in a project of its own.
 
-**Checked at run time.** It isn't proved that a call never panics. Indexes and sums that the compiler can't prove are checked as the program runs, as is that no lot's weight goes below zero. So a lot's id that isn't in the book panics.
+**Checked at run time.** It isn't proved that a call never panics. Indexes and sums that the compiler can't prove are checked as the program runs, as is that no lot's weight goes below zero, and that a lot's pieces and sales are kept in date order. So a lot's or a sale's id that isn't in the book panics.
