@@ -48,6 +48,7 @@ pub type Totals = stock.Totals
 pub type Ledger = ledger.Ledger
 pub type Sale = ledger.Sale
 pub type SaleId = ledger.SaleId
+pub type Return = ledger.Return
 pub type Standing = ledger.Standing
 
 // What the lists give.

@@ -24,6 +24,10 @@ pub spec fn Book.allows(self, event: Event) -> Bool {
       and (if @first_test_day(lot) is some(first) { first <= (made else event.date) })
     :sell(portion, _) => @can_supply(portion, event.date)
     :notice(lot, buyer) => any id in 0..@ledger.sales.size { @is_due_notice(id, lot, buyer) }
+    :take_back(portion, buyer, into) => @is_new(into)
+      and @can_count(portion)
+      and @ids.get(portion.lot) is some(id)
+      and portion.weight <= @ledger.returnable(id, buyer)
   }
 }
 
@@ -50,7 +54,8 @@ spec fn Book.is_class(self, name: Str) -> Bool {
 }
 
 spec fn Book.can_count(self, portion: Portion) -> Bool {
-  @stock.totals.received + @stock.totals.harvested + portion.weight <= Int.max_value()
+  @stock.totals.received + @stock.totals.harvested + @stock.totals.returned + portion.weight
+    <= Int.max_value()
 }
 
 spec fn are_distinct(portions: [Portion]) -> Bool {

@@ -17,7 +17,7 @@ import ./calendar
 import ./events { Action, Event, Finding, Portion, Refusal }
 import ./germination { Test, Verdict, made_last }
 import ./ladder { Ladder, Percent, Rank, uncertified, uncertified_name }
-import ./ledger { Ledger, Sale, SaleId, Standing }
+import ./ledger { Ledger, Return, Sale, SaleId, Standing }
 import ./pedigree { Cause, EventId, Limit, LotId, Pedigree }
 import ./splits { Split, Splits }
 import ./stock { Draw, Stock, Totals }
@@ -26,11 +26,11 @@ pub data Lot {
   name: Text,
   stage: Stage = :stored,
   latest_test: Test? = none,     // of those that cover it, the one that was made last
-  testable_since: Date? = none,  // when its seed was harvested or blended, unless it was received
+  testable_since: Date? = none,  // when its seed was last harvested, blended or returned, if ever
 }
 
 pub type Stage =
-  | stored  // It was received, split or blended.
+  | stored  // It was received, split, blended or returned.
   | growing(field: Text, inspections: Size)
   | harvested
   | abandoned
@@ -200,6 +200,7 @@ pub fn Book.record(edit self, event: Event) fails Refusal {
     :germination(lot, percent, made) => @log_test(lot, percent, made, event.date)
     :sell(portion, buyer) => @sell(portion, buyer, event.date)
     :notice(lot, buyer) => @log_notice(lot, buyer)
+    :take_back(portion, buyer, into) => @take_back(portion, buyer, into, event.date)
   }
 
   spec done = self
@@ -442,6 +443,7 @@ fn Book.log_test(edit self, lot: Str, percent: Percent, made: Date?, logged: Dat
   test = Test { date: made else logged, percent }
   if test.date > logged { fail Refusal.not_yet_tested(lot) }
   if @lots[id].testable_since is some(earliest) and test.date < earliest {
+    if @is_returned_seed(id) { fail Refusal.tested_before_return(lot, earliest) }
     fail Refusal.tested_too_early(lot, earliest)
   }
 
@@ -471,6 +473,13 @@ fn Book.log_test(edit self, lot: Str, percent: Percent, made: Date?, logged: Dat
   }
 }
 
+// Whether a lot was returned, or is a piece of one that was, however often it has been split.
+fn Book.is_returned_seed(self, id: LotId) -> Bool {
+  var whole = id
+  while @splits.origins.get(whole) is some(split) { whole = split.parent }
+  @pedigree.limits[whole][0].cause is :returned_from(_)
+}
+
 fn Book.sell(edit self, portion: Portion, buyer: Text?, date: Date) {
   claim if succeeds { @follows(old self, date, :sell(portion, buyer)) }
 
@@ -483,4 +492,21 @@ fn Book.sell(edit self, portion: Portion, buyer: Text?, date: Date) {
   sale = Sale { event: @events.size, date, buyer, lot: draw.lot, weight: draw.weight, sold_as }
   @ledger.add(sale, test)
   @stock.take_out(draw, :sold)
+}
+
+// The new lot holds the class of the one that it was sold from. That's the class on its labels,
+// unless that lot has been lowered since. Nobody knows how it was stored, so it has no test.
+fn Book.take_back(edit self, portion: Portion, buyer: Text?, into: Str, date: Date) {
+  source = @id_of(portion.lot)
+  @check_is_new(into)
+  returnable = @ledger.returnable(source, buyer)
+  if portion.weight > returnable {
+    fail Refusal.more_than_bought(portion.lot, buyer, returnable)
+  }
+
+  if not @stock.has_room_for(portion.weight) { fail Refusal.too_heavy }
+
+  id = @add_lot(Lot { name: into, testable_since: date }, [@limit(:returned_from(source))], [])
+  @stock.put_in(id, portion.weight, :returned)
+  @ledger.add_return(Return { buyer, lot: source, weight: portion.weight })
 }

@@ -372,3 +372,109 @@ test "a test doesn't cover a day before it was made, and a later crop doesn't sp
   expect book.test_verdict(book.id_of("R"), last) == :current
   expect book.best_in_field("North", last) == uncertified
 }
+
+// Coop has bought 100 g of the Breeder seed, B.
+fn after_a_sale() -> Book {
+  var book = farm()
+  log(edit book, "2020-02-01", :germination("B", 95, none))
+  log(edit book, "2020-02-01", :sell(part("B", 100), "Coop"))
+  book
+}
+
+test "returned seed is a new lot, with the class that it was sold as and no test" {
+  var book = after_a_sale()
+  on = "2020-06-01"
+  log(edit book, on, :take_back(part("B", 40), "Coop", "Back"))
+  expect book.stock.held == [900, 1000, 40] and book.class_of("Back") == "Breeder"
+  expect book.stock.totals == Totals { received: 2000, sold: 100, returned: 40 }
+  expect log(edit book, on, :sell(part("Back", 1), none)) fails :needs_test("Back", :untested)
+}
+
+test "a buyer returns no more than they bought, into a lot whose name is unused" {
+  var book = after_a_sale()
+  on = "2020-06-01"
+  expect log(edit book, on, :take_back(part("b", 1), "Coop", "X")) fails :unknown_lot("b")
+  expect log(edit book, on, :take_back(part("B", 1), "Coop", "B")) fails :lot_exists("B")
+  expect log(edit book, on, :take_back(part("R", 1), "Coop", "X")) fails :more_than_bought(
+    "R",
+    "Coop",
+    0,
+  )
+  expect log(edit book, on, :take_back(part("B", 1), "coop", "X")) fails :more_than_bought(
+    "B",
+    "coop",
+    0,
+  )
+  expect log(edit book, on, :take_back(part("B", 1), none, "X")) fails :more_than_bought(
+    "B",
+    none,
+    0,
+  )
+
+  log(edit book, on, :take_back(part("B", 40), "Coop", "X"))
+  log(edit book, on, :sell(part("B", 5), "Coop"))
+  expect log(edit book, on, :take_back(part("B", 66), "Coop", "Y")) fails :more_than_bought(
+    "B",
+    "Coop",
+    65,
+  )
+  log(edit book, on, :take_back(part("B", 65), "Coop", "Y"))
+}
+
+test "returned seed follows a finding on its lot, before or after, and passes none back" {
+  var book = after_a_sale()
+  on = "2020-06-01"
+  log(edit book, on, :take_back(part("B", 10), "Coop", "Before"))
+  log(edit book, on, :take_back(part("B", 10), "Coop", "Wet"))
+  log(edit book, on, :inspect("Wet", :failed))
+  expect book.class_of("B") == "Breeder" and book.remedy(0) is none
+
+  log(edit book, on, :inspect("B", :no_better_than("Foundation")))
+  log(edit book, on, :take_back(part("B", 10), "Coop", "After"))
+  grow(edit book, 2023, "G", "After")
+  expect ["B", "Before", "Wet", "After", "G"].map(lot => book.class_of(lot)).join(" ")
+    == "Foundation Foundation uncertified Foundation Registered"
+}
+
+test "no test passes between returned seed and the lot that it was sold from" {
+  var book = after_a_sale()
+  on = "2020-02-01"
+  log(edit book, on, :take_back(part("B", 10), "Coop", "Tested"))
+  log(edit book, on, :germination("Tested", 40, none))
+  expect book.ledger.test_of(0).percent == 95
+
+  log(edit book, "2020-06-01", :take_back(part("B", 10), "Coop", "Untested"))
+  log(edit book, "2020-06-01", :germination("B", 99, day("2020-05-01")))
+  expect book.lots.map(lot => lot.latest_test?.percent else 0) == [99, 0, 40, 0]
+}
+
+test "returned seed can't have been tested before it came back, however it's split or blended" {
+  var book = after_a_sale()
+  on = "2020-07-01"
+  (eve, returned) = (day("2020-05-31"), day("2020-06-01"))
+  log(edit book, "{returned}", :take_back(part("B", 40), "Coop", "Back"))
+  log(edit book, on, :split("Back", [part("Bag", 20)]))
+  log(edit book, on, :split("Bag", [part("Packet", 10)]))
+  for lot in ["Back", "Packet"] {
+    expect log(edit book, on, :germination(lot, 99, eve)) fails :tested_before_return(lot, returned)
+    log(edit book, on, :germination(lot, 99, returned))
+  }
+
+  log(edit book, on, :blend("M", [part("B", 10), part("Bag", 1)]))
+  expect log(edit book, on, :germination("M", 99, eve)) fails :tested_too_early("M", day(on))
+}
+
+test "seed that goes out and comes back can't make a total too large to count" {
+  var book = Book.new(Ladder.new(usual_classes()))
+  on = "2020-01-01"
+  half = Int.max_value() / 2
+  log(edit book, on, :receive(part("A", half), "Breeder"))
+  log(edit book, on, :germination("A", 99, none))
+  log(edit book, on, :sell(part("A", half), none))
+  log(edit book, on, :take_back(part("A", half), none, "B"))
+  log(edit book, on, :germination("B", 99, none))
+  log(edit book, on, :sell(part("B", half), none))
+  expect log(edit book, on, :take_back(part("B", 2), none, "C")) fails :too_heavy
+  expect log(edit book, on, :receive(part("C", 2), "Breeder")) fails :too_heavy
+  log(edit book, on, :take_back(part("B", 1), none, "C"))
+}

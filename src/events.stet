@@ -21,7 +21,8 @@ pub type Action =
   | abandon(lot: Text)                            // The crop ends with no harvest.
   | germination(lot: Text, Percent, made: Date?)  // With no day, it was made on the event's.
   | sell(Portion, buyer: Text?)
-  | notice(lot: Text, buyer: Text?)  // They were told how their sales of it stand.
+  | notice(lot: Text, buyer: Text?)               // They were told how their sales of it stand.
+  | take_back(Portion, buyer: Text?, into: Text)  // They returned it, and it's a new lot.
 
 pub type Finding = passed | failed | no_better_than(class: Text)
 
@@ -43,9 +44,11 @@ pub type Refusal =
   | not_harvested(lot: Text)
   | not_yet_tested(lot: Text)
   | tested_too_early(lot: Text, earliest: Date)
+  | tested_before_return(lot: Text, returned: Date)
   | uncertified(lot: Text)
   | needs_test(lot: Text, Verdict)
   | nothing_to_tell(lot: Text, buyer: Text?)
+  | more_than_bought(lot: Text, buyer: Text?, returnable: Grams)
 
 Refusal is Shown {
   fn text(self) -> Text {
@@ -68,10 +71,15 @@ Refusal is Shown {
       :not_yet_tested(lot) => "{lot} can't have been tested on a date that's still to come"
       :tested_too_early(lot, earliest) =>
         "{lot} can't have been tested before {earliest}, when its seed was harvested or blended"
+      :tested_before_return(lot, returned) =>
+        "{lot} can't have been tested before {returned}, when its seed was returned"
       :uncertified(lot) => "{lot} can't be sold: it's uncertified"
       :needs_test(lot, verdict) => "{lot} can't be sold: {verdict.meaning}"
       :nothing_to_tell(lot, some(buyer)) => "no sale of {lot} to {buyer} needs recalling"
       :nothing_to_tell(lot, none) => "no sale of {lot} without a buyer needs recalling"
+      :more_than_bought(lot, some(buyer), grams) => "{buyer} has only {grams} g of {lot} to return"
+      :more_than_bought(lot, none, grams) =>
+        "the sales without a buyer have only {grams} g of {lot} to return"
     }
   }
 }

@@ -22,6 +22,7 @@ pub spec fn Book.is_evidence(self, id: LotId, limit: Limit, log: [Event]) -> Boo
   @lots.get(id) is some(lot) and log.get(limit.event) is some(event) and match limit.cause {
     :received_as(_) => event.action is :receive(portion, _) and portion.lot == lot.name
     :split_from(_) => event.action is :split(_, pieces) and names(pieces, lot.name)
+    :returned_from(_) => event.action is :take_back(_, _, into) and into == lot.name
     :ingredient(_) => event.action is :blend(mixture, _) and mixture == lot.name
     :grown_from(_) => event.action is :plant(crop, _, _) and crop == lot.name
     :inspection(rank) =>

@@ -1,9 +1,10 @@
-// Each sale as it went out, the test that it's judged by, and what its buyer was last told.
+// Each sale as it went out, the test that it's judged by, what its buyer was last told, and what
+// has come back.
 import time { Date }
 import ./germination { Test, made_last }
 import ./ladder { Rank }
 import ./pedigree { EventId, LotId }
-import ./stock { Weight }
+import ./stock { Grams, Weight }
 
 // Sales are numbered from 0, in the order that they were logged.
 pub type SaleId = Size
@@ -17,6 +18,9 @@ pub data Sale {
   sold_as: Rank,
 }
 
+// `lot` is the one that the seed was sold from.
+pub data Return { buyer: Text?, lot: LotId, weight: Weight }
+
 pub type Standing = good_as(Rank) | withdrawn
 
 // A lot's sales on one day share a test, so a late result costs no more for a busy day.
@@ -24,12 +28,15 @@ data SaleDay { date: Date, test: Test }
 
 data Account { lot: LotId, buyer: Text? }
 
+data Dealings { sales: List<SaleId> = [], returnable: Grams = 0 }
+
 pub type Ledger {
   pub readonly sales: List<Sale> = [],
-  pub readonly told: List<Standing> = [],   // for each sale
+  pub readonly told: List<Standing> = [],  // for each sale
+  pub readonly returns: List<Return> = [],
   days: Map<LotId, List<SaleDay>> = Map(),  // the days that each lot was sold on, oldest first
   day_of: List<Size> = [],                  // each sale's position among its lot's days
-  accounts: Map<Account, List<SaleId>> = Map(),
+  accounts: Map<Account, Dealings> = Map(),
 }
   claim @told.size == @sales.size and @day_of.size == @sales.size
   claim every id, sale in @sales {
@@ -42,11 +49,12 @@ pub type Ledger {
 
   // An account has all of its own sales, and no others.
   claim every id, sale in @sales {
-    @accounts.get(Account { lot: sale.lot, buyer: sale.buyer }) is some(ids) and ids.has(id)
+    @accounts.get(Account { lot: sale.lot, buyer: sale.buyer }) is some(dealings)
+      and dealings.sales.has(id)
   }
 
-  claim every account, ids in @accounts {
-    every id in ids {
+  claim every account, dealings in @accounts {
+    every id in dealings.sales {
       id < @sales.size and @sales[id].lot == account.lot and @sales[id].buyer == account.buyer
     }
   }
@@ -76,7 +84,12 @@ pub fn Ledger.sales_to(self, lot: LotId, buyer: Text?) -> [SaleId] {
     result.has(id) == (@sales.get(id) is some(sale) and sale.lot == lot and sale.buyer == buyer)
   }
 
-  if @accounts.get(Account { lot, buyer }) is some(ids) { ids } else { [] }
+  if @accounts.get(Account { lot, buyer }) is some(dealings) { dealings.sales } else { [] }
+}
+
+// What those sales weigh, less what has come back of them.
+pub fn Ledger.returnable(self, lot: LotId, buyer: Text?) -> Grams {
+  if @accounts.get(Account { lot, buyer }) is some(dealings) { dealings.returnable } else { 0 }
 }
 
 // A lot's sales have to be added in date order. `test` is the one that the lot has on record.
@@ -96,8 +109,18 @@ internal fn Ledger.add(edit self, take sale: Sale, test: Test) {
   if days.last() != today { days.push(today) }
   @day_of.push(days.size - 1)
   @told.push(:good_as(sale.sold_as))
-  @accounts.get_or_insert(Account { lot: sale.lot, buyer: sale.buyer }, []).push(@sales.size)
+
+  edit dealings = @accounts.get_or_insert(Account { lot: sale.lot, buyer: sale.buyer }, Dealings {})
+  dealings.sales.push(@sales.size)
+  dealings.returnable += sale.weight
   @sales.push(sale)
+}
+
+internal fn Ledger.add_return(edit self, take back: Return) {
+  require back.weight <= @returnable(back.lot, back.buyer)
+
+  @accounts[Account { lot: back.lot, buyer: back.buyer }].returnable -= back.weight
+  @returns.push(back)
 }
 
 // Call this when a test that covers the lot is logged.

@@ -231,6 +231,15 @@ fn Model.has_listed_sale(self, lot: Str, buyer: Text?) -> Bool {
   false
 }
 
+// What a buyer has bought of this very lot, and hasn't returned.
+fn Model.still_out(self, lot: Str, buyer: Text?) -> Int {
+  @log.sum(event => match event.action {
+    :sell(portion, sold_to) if sold_to == buyer => weight_of(lot, [portion])
+    :take_back(portion, from, _) if from == buyer => -weight_of(lot, [portion])
+    else => 0
+  })
+}
+
 fn Model.is_growing(self, lot: Str) -> Bool {
   @field_of(lot) is not none
     and not @is_harvested(lot)
@@ -256,6 +265,7 @@ fn Model.is_allowed(self, event: Event) -> Bool {
     :sell(portion, _) => portion.weight <= @grams(portion.lot)
       and @is_fit(portion.lot, @ranks()[portion.lot], event.date)
     :notice(lot, buyer) => @has_listed_sale(lot, buyer)
+    :take_back(portion, buyer, _) => portion.weight <= @still_out(portion.lot, buyer)
     :other_crop(field) => @is_free(field)
     :plant(_, field, seed) => @is_free(field) and seed.weight <= @grams(seed.lot)
     :inspect(lot, _) => @ranks().has(lot)  // Its planting may have been refused.
@@ -699,6 +709,9 @@ fn action_text(action: Action) -> Text {
     :sell(portion, some(buyer)) => "sell {portions_text([portion])} to {buyer}"
     :notice(lot, none) => "notice {lot}"
     :notice(lot, some(buyer)) => "notice {lot} to {buyer}"
+    :take_back(portion, none, into) => "return {portions_text([portion])} into {into}"
+    :take_back(portion, some(buyer), into) =>
+      "return {portions_text([portion])} from {buyer} into {into}"
     :discard(portion) => "discard {portions_text([portion])}"
   }
 }

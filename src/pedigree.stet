@@ -9,6 +9,7 @@ pub type EventId = Size
 pub type Cause =
   | received_as(Rank)
   | split_from(LotId)
+  | returned_from(LotId)  // It was sold from that lot.
   | ingredient(LotId)
   | grown_from(LotId)
   | earlier_crop(lot: LotId, rested: List<Bool>)  // It grew in the same field.
@@ -21,17 +22,23 @@ pub data Limit { cause: Cause, event: EventId }
 // The other lot whose class this depends on.
 pub fn Cause.source(self) -> LotId? {
   match self {
-    :split_from(lot) | :ingredient(lot) | :grown_from(lot) | :earlier_crop(lot, _) => lot
+    :split_from(lot) | :returned_from(lot) | :ingredient(lot) | :grown_from(lot) => lot
+    :earlier_crop(lot, _) => lot
     :received_as(_) | :other_crop(_) | :inspection(_) | :few_inspections(_) => none
   }
 }
 
 // Whether this says where a lot's seed came from, and not what happened to it since.
 pub fn Cause.is_origin(self) -> Bool {
-  claim result == (self is :received_as(_) | :split_from(_) | :ingredient(_) | :grown_from(_))
+  claim result
+    == (self is :received_as(_)
+      | :split_from(_)
+      | :returned_from(_)
+      | :ingredient(_)
+      | :grown_from(_))
 
   match self {
-    :received_as(_) | :split_from(_) | :ingredient(_) | :grown_from(_) => true
+    :received_as(_) | :split_from(_) | :returned_from(_) | :ingredient(_) | :grown_from(_) => true
     :earlier_crop(_, _) | :other_crop(_) | :inspection(_) | :few_inspections(_) => false
   }
 }
@@ -46,7 +53,7 @@ pub fn Cause.ceiling(self, ranks: [Rank]) -> Rank {
   require @precedes(ranks.size)
 
   match self {
-    :split_from(lot) | :ingredient(lot) => ranks[lot]
+    :split_from(lot) | :returned_from(lot) | :ingredient(lot) => ranks[lot]
     :grown_from(seed) => next_generation(ranks[seed])
     :earlier_crop(lot, rested) => best_after_crop(ranks[lot], rested)
     :received_as(rank) | :other_crop(rank) | :inspection(rank) | :few_inspections(rank) => rank

@@ -84,7 +84,8 @@ fn reason(book: Book, downgrade: Downgrade) -> Text {
     :other_crop(_) => "planted before the field had rested"
     :inspection(_) => "lowered by an inspection"
     :few_inspections(_) => "harvested with too few inspections"
-    :received_as(_) | :split_from(_) | :grown_from(_) => panic("a lot's only origin can't lower it")
+    :received_as(_) | :split_from(_) | :returned_from(_) | :grown_from(_) =>
+      panic("a lot's only origin can't lower it")
   }
 
   if downgrade.found_in == downgrade.lot { return what }

@@ -8,7 +8,7 @@ pub type Weight = Int where it >= 1
 
 pub data Draw { lot: LotId, weight: Weight }
 
-pub type Source = received | harvested
+pub type Source = received | harvested | returned
 pub type Destination = planted | sold | discarded
 
 pub data Totals {
@@ -16,13 +16,14 @@ pub data Totals {
   harvested: Grams = 0,
   planted: Grams = 0,
   sold: Grams = 0,
+  returned: Grams = 0,
   discarded: Grams = 0,
 }
 
 pub type Stock { pub readonly held: List<Grams> = [], pub readonly totals: Totals = Totals {} }
   // Every gram that came in is in a lot, or is known to have left.
   claim @held.sum() + @totals.planted + @totals.sold + @totals.discarded
-    == @totals.received + @totals.harvested
+    == @totals.received + @totals.harvested + @totals.returned
 
 internal fn Stock.new() -> Stock {
   claim result.held.is_empty()
@@ -32,7 +33,7 @@ internal fn Stock.new() -> Stock {
 
 // Whether this much more can still be counted. Every other sum is at most what came in.
 internal fn Stock.has_room_for(self, weight: Weight) -> Bool {
-  @totals.received + @totals.harvested <= Int.max_value() - weight
+  @totals.received + @totals.harvested + @totals.returned <= Int.max_value() - weight
 }
 
 internal fn Stock.put_in(edit self, lot: LotId, weight: Weight, source: Source) {
@@ -46,6 +47,7 @@ internal fn Stock.put_in(edit self, lot: LotId, weight: Weight, source: Source) 
   match source {
     :received => @totals.received += weight
     :harvested => @totals.harvested += weight
+    :returned => @totals.returned += weight
   }
 }
 

@@ -11,6 +11,7 @@ pub spec fn grams_gained(lot: Str, action: Action) -> Int {
   match action {
     :receive(portion, _) | :harvest(portion) => share_of(lot, portion)
     :sell(portion, _) | :discard(portion) | :plant(_, _, portion) => -share_of(lot, portion)
+    :take_back(portion, _, into) => if lot == into { portion.weight } else { 0 }
     :split(source, pieces) => gained_by_split(lot, source, pieces)
     :blend(mixture, ingredients) => gained_by_blend(lot, mixture, ingredients)
     :open_field(_, _) | :other_crop(_) | :inspect(_, _) | :abandon(_) | :germination(_, _, _) => 0
@@ -33,6 +34,8 @@ pub spec fn is_counted(action: Action, was: Totals, now: Totals) -> Bool {
       == (if action is :harvest(portion) { portion.weight } else { 0 })
     and now.planted - was.planted == (if action is :plant(_, _, seed) { seed.weight } else { 0 })
     and now.sold - was.sold == (if action is :sell(portion, _) { portion.weight } else { 0 })
+    and now.returned - was.returned
+      == (if action is :take_back(portion, _, _) { portion.weight } else { 0 })
     and now.discarded - was.discarded
       == (if action is :discard(portion) { portion.weight } else { 0 })
 }
