@@ -165,6 +165,9 @@ fn parse_action(words: [Str]) -> Action {
     ["sell", lot, weight, "to", buyer] => :sell(parse_portion(lot, weight), buyer)
     ["notice", lot] => :notice(lot, none)
     ["notice", lot, "to", buyer] => :notice(lot, buyer)
+    ["return", lot, weight, "into", new] => :take_back(parse_portion(lot, weight), none, new)
+    ["return", lot, weight, "from", buyer, "into", new] =>
+      :take_back(parse_portion(lot, weight), buyer, new)
     ["discard", lot, weight] => :discard(parse_portion(lot, weight))
     else => fail Expected { what: form_of(words.first() else "") }
   }
@@ -183,8 +186,9 @@ table form_of(verb: Str) -> Str {
   "blend"      => "blend LOT from LOT WEIGHT LOT WEIGHT ..."
   "sell"       => "sell LOT WEIGHT or sell LOT WEIGHT to BUYER"
   "notice"     => "notice LOT or notice LOT to BUYER"
+  "return"     => "return LOT WEIGHT into LOT or return LOT WEIGHT from BUYER into LOT"
   "discard"    => "discard LOT WEIGHT"
-  else         => "field, other-crop, receive, plant, inspect, harvest, abandon, test, split, blend, sell, notice or discard"
+  else         => "field, other-crop, receive, plant, inspect, harvest, abandon, test, split, blend, sell, notice, return or discard"
 }
 
 fn parse_portions(words: [Str]) -> List<Portion> {

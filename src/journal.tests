@@ -28,6 +28,8 @@ const every_form = """
   2022-01-01 inspect A as Low
   2022-01-01 notice A
   2022-01-01 notice A to Coop
+  2022-01-01 return A 1g into D
+  2022-01-01 return A 2g from Coop into E
   """
 
 fn complaint(text: Str) -> Text {
@@ -61,6 +63,8 @@ test "every form of line is read" {
     :inspect("A", :no_better_than("Low")),
     :notice("A", none),
     :notice("A", "Coop"),
+    :take_back(part("A", 1), none, "D"),
+    :take_back(part("A", 2), "Coop", "E"),
   ]
   expect journal.entries.map(entry => entry.event.action) == expected
 }
@@ -122,7 +126,7 @@ test "a book can be seen as it stood on an earlier day" {
   journal = parse(classes + every_form)
   expect journal.book_on(day("2019-12-31")).events.size == 0
   expect journal.book_on(day("2021-12-31")).stock.held == [1500]
-  expect journal.book_on(day("2022-01-01")).events.size == 20
+  expect journal.book_on(day("2022-01-01")).events.size == 22
 }
 
 test "a test is in the book from the day of its line, and not from the day that it was made" {
@@ -154,6 +158,8 @@ test "a mistake is reported with its line, even if it's after the day that was a
     == "line 3: expected sell LOT WEIGHT or sell LOT WEIGHT to BUYER"
   expect complaint("{classes}2020-01-01 notice A to")
     == "line 3: expected notice LOT or notice LOT to BUYER"
+  expect complaint("{classes}2020-01-01 return A 1g from Coop")
+    == "line 3: expected return LOT WEIGHT into LOT or return LOT WEIGHT from BUYER into LOT"
 }
 
 test "a refusal names what's at fault" {
@@ -182,12 +188,14 @@ test "a refusal names what's at fault" {
     ("notice X", "there's no lot X"),
     ("notice A", "no sale of A without a buyer needs recalling"),
     ("notice A to Coop", "no sale of A to Coop needs recalling"),
+    ("return A 3g into X", "the sales without a buyer have only 2 g of A to return"),
+    ("return A 4g from Coop into X", "Coop has only 3 g of A to return"),
   ] {
-    expect complaint("{start}2022-01-01 {line}") == "line 24: {message}"
+    expect complaint("{start}2022-01-01 {line}") == "line 26: {message}"
   }
 
   expect complaint("{start}2021-12-31 abandon K")
-    == "line 24: the record has already reached 2022-01-01"
+    == "line 26: the record has already reached 2022-01-01"
 }
 
 test "a damaged journal is read or refused, and never panics" (position: u16, new_byte: u8?) {

@@ -21,14 +21,16 @@ pub fn lots(book: Book) -> Text {
   }
 
   totals = book.stock.totals
-  balance: List<List<Text>> = [
+  var balance: List<List<Text>> = [
     ["received", kilograms(totals.received)],
     ["harvested", kilograms(totals.harvested)],
     ["planted", kilograms(-totals.planted)],
     ["sold", kilograms(-totals.sold)],
-    ["discarded", kilograms(-totals.discarded)],
-    ["in stock", kilograms(book.stock.held.sum())],
   ]
+
+  if totals.returned > 0 { balance.push(["returned", kilograms(totals.returned)]) }
+  balance.push(["discarded", kilograms(-totals.discarded)])
+  balance.push(["in stock", kilograms(book.stock.held.sum())])
 
   lot_table(["STATE"], rows, "There are no lots.")
     + "\n"
