@@ -51,6 +51,7 @@ fn Model.grams(self, lot: Str) -> Int {
   @log.sum(event => match event.action {
     :receive(portion, _) | :harvest(portion) => weight_of(lot, [portion])
     :sell(portion, _) | :discard(portion) | :plant(_, _, portion) => -weight_of(lot, [portion])
+    :take_back(portion, _, into) if into == lot => portion.weight
     :split(from, pieces) => if from == lot {
       -pieces.sum(piece => Int(piece.weight))
     } else {
@@ -90,6 +91,7 @@ fn Model.new_lots(self, action: Action, ranks: Ranks) -> List<(Text, Int)> {
     :blend(lot, parts) => [
       (lot, parts.map(each => ranks[each.lot]).min() else panic("an ingredient")),
     ]
+    :take_back(portion, _, into) => [(into, ranks[portion.lot])]
     :plant(lot, _, seed) => [(lot, max(ranks[seed.lot] - 1, 0))]
     else => []
   }
@@ -178,11 +180,12 @@ fn test_by(log: [Event], lot: Str, sold: Date) -> (Date, Int) {
   in_time.sorted_by(((made, _)) => made).last() else panic("nothing is sold untested")
 }
 
-// Whether a lot's seed had been harvested or blended by this day, or else was received.
+// Whether a lot's seed had been harvested, blended or returned by this day, or else was received.
 fn Model.existed_on(self, lot: Str, date: Date) -> Bool {
   @log.any(event => match event.action {
     :receive(portion, _) => portion.lot == lot
-    :harvest(Portion { lot: name, .. }) | :blend(name, _) => name == lot and event.date <= date
+    :harvest(Portion { lot: name, .. }) | :blend(name, _) | :take_back(_, _, name) =>
+      name == lot and event.date <= date
     :split(from, pieces) => weight_of(lot, pieces) > 0 and @existed_on(from, date)
     else => false
   })
@@ -290,7 +293,7 @@ fn next_actions(edit rng: random.Rng, model: Model, lots: [Text], today: Date) -
   class = model.class_name(rng.below(model.classes.size + 1))
   weight = 1 + rng.below(40)
 
-  match rng.below(18) {
+  match rng.below(19) {
     0 => [:receive(part(new, 100), class)]
     1 => [:split(lot, [part(new, weight), part("{new}b", 1 + rng.below(40))])]
     2 | 3 => [:blend(new, [part(lot, weight), part(other, 1 + rng.below(40))])]
@@ -315,6 +318,11 @@ fn next_actions(edit rng: random.Rng, model: Model, lots: [Text], today: Date) -
       made = near.plus_days(rng.between(-1, 1)) else panic("a near date")
       Action.germination(lot, 60 + rng.below(41), made)
     })
+    14 => [
+      :germination(other, 100, none),
+      :sell(part(other, weight), "Coop"),
+      :take_back(part(other, 1 + rng.below(weight + 1)), "Coop", new),
+    ]
     else => [
       :plant(new, field, part(other, 1)),
       :inspect(new, :passed),
@@ -341,6 +349,9 @@ fn Model.check_lots(self, book: Book, ranks: Ranks) {
     expect lot.latest_test.map(test => (test.date, Int(test.percent)))
       == latest_test(@log, lot.name)
   }
+
+  expect book.stock.totals.returned
+    == @log.sum(event => if event.action is :take_back(back, _, _) { Int(back.weight) } else { 0 })
 }
 
 fn Model.check_sales(self, book: Book) {
@@ -542,7 +553,7 @@ fn next_in_store(edit rng: random.Rng, model: Model, lots: [Text], today: Date) 
   near = if rng.below(2) == 0 { recent.date } else { model.log[rng.below(model.log.size)].date }
   made = near.plus_days(rng.between(-1, 1)) else panic("a near date")
   percent = [60, 80, 84, 85, 99, 100][rng.below(6)]
-  match rng.below(24) {
+  match rng.below(26) {
     0 => :split(lot, [part(new, third)])
     1 => :split(lot, [part(new, third), part("{new}b", third)])
     2 => :blend(new, [part(lot, third), part(lots[rng.below(2)], third)])
@@ -552,11 +563,17 @@ fn next_in_store(edit rng: random.Rng, model: Model, lots: [Text], today: Date) 
     9..=12 => :germination(sold.lot, percent, made)
     13..=16 => :notice(sold.lot, buyer)
     17 => :notice(lot, any_buyer(edit rng))
+    18 => :take_back(sold, any_buyer(edit rng), new)
+    19 => :take_back(
+      part(sold.lot, max(model.still_out(sold.lot, buyer) + rng.below(2), 1)),
+      buyer,
+      new,
+    )
     else => sale
   }
 }
 
-test "a book agrees with the model on late tests, sales and notices" (seed: Int) {
+test "a book agrees with the model on late tests, sales, notices and returns" (seed: Int) {
   set_time_limit(120s)
   var rng = random.new(seed)
   classes = if rng.below(2) == 0 { usual_classes() } else { any_classes(edit rng) }
@@ -613,7 +630,7 @@ fn Model.downgrades_in_store(self, history: [Ranks]) -> List<Line> {
   var lines = List<Line>(), reasons = Map<Text, Line>()
   for at, event in @log {
     sources: List<Text> = match event.action {
-      :split(from, _) => [from]
+      :split(from, _) | :take_back(Portion { lot: from, .. }, _, _) => [from]
       :blend(_, parts) => parts.map(each => each.lot)
       else => []
     }
@@ -649,22 +666,28 @@ test "a book agrees with the model on each downgrade of stored seed" (seed: Int)
   for _ in 0..24 {
     count = book.lots.size
     new = "L{count}"
-    action: Action = match if count < 2 { 0 } else { rng.below(8) } {
-      0 => :receive(part(new, 100), model.class_name(classes.size - rng.below(2)))
-      1 | 2 => :split("L{rng.below(count)}", [part(new, 10)])
-      3 => :blend(new, [part("L{rng.below(count)}", 5), part("L{rng.below(count)}", 5)])
-      else => :inspect(
-        "L{rng.below(count)}",
-        :no_better_than(model.class_name(rng.below(classes.size + 1))),
-      )
+    lot = "L{rng.below(max(count, 1))}"
+    actions: List<Action> = match if count < 2 { 0 } else { rng.below(9) } {
+      0 => [:receive(part(new, 100), model.class_name(classes.size - rng.below(2)))]
+      1 | 2 => [:split(lot, [part(new, 10)])]
+      3 => [:blend(new, [part(lot, 5), part("L{rng.below(count)}", 5)])]
+      4 => [
+        :germination(lot, 100, none),
+        :sell(part(lot, 10), none),
+        :take_back(part(lot, 10), none, new),
+      ]
+      else => [:inspect(lot, :no_better_than(model.class_name(rng.below(classes.size + 1))))]
     }
 
-    event = Event { date: day("2020-01-01"), action }
-    if not model.is_allowed(event) { continue }
+    for action in actions {
+      event = Event { date: day("2020-01-01"), action }
+      if not model.is_allowed(event) { continue }
 
-    book.record(event)
-    model.log.push(event)
-    history.push(model.ranks())
+      book.record(event)
+      model.log.push(event)
+      history.push(model.ranks())
+    }
+
     model.check_lots(book, model.ranks())
     found = downgrades.all(book.pedigree).map(each => Line {
       lot: book.lots[each.lot].name,
