@@ -135,3 +135,34 @@ report recall
 report recall
 [ "$(wc -l < recall)" -eq 50002 ]
 [ "$(grep -c ' -  *Bag.* release as Foundation$' recall)" = 50000 ]
+
+# One buyer takes a lot in 100,000 sales, and sends each of them back.
+{ ladder; awk 'BEGIN {
+  print "2049-10-01 receive A 100000g as Foundation"
+  print "2049-10-01 test A 90%"
+  for (n = 1; n <= 100000; n++) print "2049-10-01 sell A 1g to Coop"
+  for (n = 1; n <= 100000; n++) print "2049-10-02 return A 1g from Coop into R" n
+}'; } > journal
+
+report lots
+grep -q '^returned  *100.000 kg$' lots
+
+report retest
+[ "$(grep -c "^R.* it hasn't been tested$" retest)" = 100000 ]
+
+# One bag goes out and comes back 100,000 times. A finding on its first lot reaches every sale.
+{ ladder; awk 'BEGIN {
+  print "2049-10-01 receive R0 1kg as Foundation"
+  for (n = 1; n <= 100000; n++) {
+    print "2049-10-01 test R" n - 1 " 90%"
+    print "2049-10-01 sell R" n - 1 " 1kg"
+    print "2049-10-01 return R" n - 1 " 1kg into R" n
+  }
+  print "2049-10-02 inspect R0 as Registered"
+}'; } > journal
+
+report recall
+[ "$(grep -c ' Foundation  relabel as Registered$' recall)" = 100000 ]
+
+report downgrades
+[ "$(grep -c 'it comes from R0, which was lowered by an inspection$' downgrades)" = 100000 ]
