@@ -19,15 +19,10 @@ pub spec fn Book.allows(self, event: Event) -> Bool {
       not @is_new(lot) and (if finding is :no_better_than(class) { @is_class(class) })
     :harvest(portion) => @stage_of(portion.lot) is some(:growing(_, _)) and @can_count(portion)
     :abandon(lot) => @stage_of(lot) is some(:growing(_, _))
-    :germination(lot, _, made) => @stage_of(lot) is some(:stored | :harvested)
-      and (made else event.date) <= event.date
-      and (if @first_test_day(lot) is some(first) { first <= (made else event.date) })
+    :germination(lot, _, made) => @can_test(lot, made else event.date, event.date)
     :sell(portion, _) => @can_supply(portion, event.date)
     :notice(lot, buyer) => any id in 0..@ledger.sales.size { @is_due_notice(id, lot, buyer) }
-    :take_back(portion, buyer, into) => @is_new(into)
-      and @can_count(portion)
-      and @ids.get(portion.lot) is some(id)
-      and portion.weight <= @ledger.returnable(id, buyer)
+    :take_back(portion, buyer, into) => @can_take_back(portion, buyer, into)
   }
 }
 
@@ -43,6 +38,19 @@ spec fn Book.can_blend(self, lot: Str, ingredients: [Portion]) -> Bool {
     and ingredients.size >= 2
     and are_distinct(ingredients)
     and (every portion in ingredients { @holds(portion) })
+}
+
+spec fn Book.can_test(self, lot: Str, made: Date, logged: Date) -> Bool {
+  @stage_of(lot) is some(:stored | :harvested)
+    and made <= logged
+    and (if @first_test_day(lot) is some(first) { first <= made })
+}
+
+spec fn Book.can_take_back(self, portion: Portion, buyer: Text?, into: Str) -> Bool {
+  @is_new(into)
+    and @can_count(portion)
+    and @ids.get(portion.lot) is some(id)
+    and portion.weight <= @ledger.still_out(id, buyer)
 }
 
 pub spec fn Book.is_new(self, lot: Str) -> Bool { not @ids.has(lot) }

@@ -7,6 +7,7 @@ part evidence
 part fieldwork
 part lineage
 part recalls
+part returns
 part sales
 part seasons
 part standings
@@ -101,7 +102,7 @@ pub type Book {
 
 pub fn Book.new(take ladder: Ladder) -> Book {
   claim result.ladder == old ladder and result.events.is_empty() and result.lots.is_empty()
-  claim result.ledger.sales.is_empty()
+  claim result.ledger.sales.is_empty() and result.ledger.returns.is_empty()
   claim result.is_shown_by(result.events)
 
   Book {
@@ -120,7 +121,8 @@ pub fn Book.record(edit self, event: Event) fails Refusal {
   claim if succeeds { @events == old @events + [event] }
   claim @ladder == old @ladder
 
-  // The weights, the tests, the crops, the fields and the sales change just as the event says.
+  // The weights, the tests, the crops, the fields, the sales and the returns change just as the
+  // event says.
   claim if succeeds { @follows(old self, event.date, event.action) }
 
   // No lot gets a class back.
@@ -437,7 +439,20 @@ fn Book.discard(edit self, portion: Portion) {
 }
 
 fn Book.log_test(edit self, lot: Str, percent: Percent, made: Date?, logged: Date) {
+  claim succeeds == (old self).can_test(lot, made else logged, logged)
+  claim if fails { identical(self, old self) }
   claim if succeeds { @follows(old self, logged, :germination(lot, percent, made)) }
+  claim if succeeds {
+    @test_of(lot) is some(kept) and (made else logged) <= kept.date
+  }
+
+  claim if succeeds {
+    every sold, sale in @ledger.sales {
+      if @ids.get(lot) == sale.lot and (made else logged) <= sale.date {
+        (made else logged) <= @ledger.test_of(sold).date
+      }
+    }
+  }
 
   id = @id_of_seed(lot)
   test = Test { date: made else logged, percent }
@@ -459,6 +474,7 @@ fn Book.log_test(edit self, lot: Str, percent: Percent, made: Date?, logged: Dat
     }
 
     invariant @ledger.sales == old @ledger.sales and @ledger.told == old @ledger.told
+    invariant @ledger.returns == old @ledger.returns
     invariant every sold, sale in @ledger.sales {
       @ledger.test_of(sold)
         == if covered[..at].has(sale.lot) and test.date <= sale.date {
@@ -497,6 +513,13 @@ fn Book.sell(edit self, portion: Portion, buyer: Text?, date: Date) {
 // The new lot holds the class of the one that it was sold from. That's the class on its labels,
 // unless that lot has been lowered since. Nobody knows how it was stored, so it has no test.
 fn Book.take_back(edit self, portion: Portion, buyer: Text?, into: Str, date: Date) {
+  claim succeeds == (old self).can_take_back(portion, buyer, into)
+  claim if fails { identical(self, old self) }
+  claim every id, rank in old @pedigree.ranks { @pedigree.ranks[id] == rank }
+  claim @pedigree.keeps_falls_of(old @pedigree)
+  claim if succeeds { @is_returned(into, portion.lot) }
+  claim if succeeds { @follows(old self, date, :take_back(portion, buyer, into)) }
+
   source = @id_of(portion.lot)
   @check_is_new(into)
   returnable = @ledger.returnable(source, buyer)
@@ -509,4 +532,13 @@ fn Book.take_back(edit self, portion: Portion, buyer: Text?, into: Str, date: Da
   id = @add_lot(Lot { name: into, testable_since: date }, [@limit(:returned_from(source))], [])
   @stock.put_in(id, portion.weight, :returned)
   @ledger.add_return(Return { buyer, lot: source, weight: portion.weight })
+
+  spec event = Event { date, action: :take_back(portion, buyer, into) }
+  prove is_counted(event.action, old @stock.totals, @stock.totals)
+  prove every name: Text {
+    @grams_in(name) == (old self).grams_in(name) + grams_gained(name, event.action)
+  }
+
+  proof evidence_lasts(old self, self, event)
+  prove if (old self).is_shown_by(@events) { @is_shown_by(@events + [event]) }
 }

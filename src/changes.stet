@@ -19,7 +19,7 @@ pub spec fn Book.follows(self, was: Book, date: Date, action: Action) -> Bool {
   // A piece keeps its parent and its day, which say what later tests cover it.
   has_splits = every lot: Text { @split_of(lot) == was.split_after(lot, event) }
 
-  // A lot's seed can be tested from the day that it was harvested or blended.
+  // A lot's seed can be tested from the day that it was harvested, blended or returned.
   has_days = every lot: Text { @first_test_day(lot) == was.first_test_day_after(lot, event) }
 
   // A crop is judged by a true count of its inspections, and by all that has come off its field.
@@ -37,6 +37,7 @@ pub spec fn Book.follows(self, was: Book, date: Date, action: Action) -> Bool {
     and has_fields
     and has_evidence
     and @has_sales_after(was, event)
+    and @has_returns_after(was, action)
 }
 
 proof fn logging_changes_nothing_else(was: Book, done: Book, logged: Book, event: Event) {

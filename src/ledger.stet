@@ -59,6 +59,30 @@ pub type Ledger {
     }
   }
 
+  // Its balance is never out of date.
+  claim every account: Account {
+    @still_out(account.lot, account.buyer)
+      == if @accounts.get(account) is some(dealings) { dealings.returnable } else { 0 }
+  }
+
+  // No buyer returns more of a lot than they bought of it.
+  claim every back in @returns {
+    returned_by(@returns, back.lot, back.buyer) <= sold_to(@sales, back.lot, back.buyer)
+  }
+
+spec fn sold_to(sales: [Sale], lot: LotId, buyer: Text?) -> Int {
+  sales.sum(sale => if sale.lot == lot and sale.buyer == buyer { sale.weight } else { 0 })
+}
+
+spec fn returned_by(returns: [Return], lot: LotId, buyer: Text?) -> Int {
+  returns.sum(back => if back.lot == lot and back.buyer == buyer { back.weight } else { 0 })
+}
+
+// What a buyer has bought of this very lot, less what they've returned of it.
+pub spec fn Ledger.still_out(self, lot: LotId, buyer: Text?) -> Int {
+  sold_to(@sales, lot, buyer) - returned_by(@returns, lot, buyer)
+}
+
 spec fn are_in_order(days: [SaleDay]) -> Bool {
   every later, day in days {
     every earlier in 0..later { days[earlier].date <= day.date }
@@ -66,7 +90,7 @@ spec fn are_in_order(days: [SaleDay]) -> Bool {
 }
 
 internal fn Ledger.new() -> Ledger {
-  claim result.sales.is_empty()
+  claim result.sales.is_empty() and result.returns.is_empty()
 
   Ledger {}
 }
@@ -89,6 +113,8 @@ pub fn Ledger.sales_to(self, lot: LotId, buyer: Text?) -> [SaleId] {
 
 // What those sales weigh, less what has come back of them.
 pub fn Ledger.returnable(self, lot: LotId, buyer: Text?) -> Grams {
+  claim result == @still_out(lot, buyer)
+
   if @accounts.get(Account { lot, buyer }) is some(dealings) { dealings.returnable } else { 0 }
 }
 
@@ -118,6 +144,8 @@ internal fn Ledger.add(edit self, take sale: Sale, test: Test) {
 
 internal fn Ledger.add_return(edit self, take back: Return) {
   require back.weight <= @returnable(back.lot, back.buyer)
+  claim @returns == old @returns + [old back] and @sales == old @sales and @told == old @told
+  claim every id in 0..@sales.size { @test_of(id) == (old self).test_of(id) }
 
   @accounts[Account { lot: back.lot, buyer: back.buyer }].returnable -= back.weight
   @returns.push(back)

@@ -7,6 +7,7 @@ spec fn Book.is_linked(self, action: Action) -> Bool {
     :receive(portion, class) => @is_received(portion.lot, class)
     :blend(lot, ingredients) => @is_blend(lot, ingredients)
     :split(lot, pieces) => @is_split(lot, pieces)
+    :take_back(portion, _, into) => @is_returned(into, portion.lot)
     :plant(lot, _, seed) => @is_crop(lot, seed.lot)
     :inspect(lot, finding) => @heeds(lot, finding)
     else => true
@@ -35,6 +36,13 @@ spec fn Book.is_split(self, lot: Str, pieces: [Portion]) -> Bool {
       and @pedigree.limits[id][0].cause is :split_from(source)
       and @ids.get(lot) == source
   }
+}
+
+spec fn Book.is_returned(self, lot: Str, sold: Str) -> Bool {
+  @ids.get(lot) is some(id)
+    and @is_stored(id, 1)
+    and @pedigree.limits[id][0].cause is :returned_from(source)
+    and @ids.get(sold) == source
 }
 
 spec fn Book.is_crop(self, lot: Str, seed: Str) -> Bool {
@@ -99,6 +107,7 @@ pub proof fn no_lot_outranks_its_seed(book: Book, event: Event) {
   }
 
   claim if event.action is :plant(lot, _, seed) { book.ranks_at_most(lot, seed.lot, 1) }
+  claim if event.action is :take_back(portion, _, into) { book.ranks_at_most(into, portion.lot, 0) }
 }
 
 pub proof fn no_lot_outranks_a_finding(book: Book, event: Event) {
@@ -127,5 +136,9 @@ pub proof fn stored_seed_holds_its_class(book: Book, event: Event) {
     every piece in pieces {
       book.rank_held(piece.lot) == book.rank_held(lot) or book.is_as_found(piece.lot)
     }
+  }
+
+  claim if event.action is :take_back(portion, _, into) {
+    book.rank_held(into) == book.rank_held(portion.lot) or book.is_as_found(into)
   }
 }

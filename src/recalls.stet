@@ -55,7 +55,7 @@ fn Book.log_notice(edit self, lot: Str, buyer: Text?) {
   if listed.is_empty() { fail Refusal.nothing_to_tell(lot, buyer) }
 
   for at, id in listed {
-    invariant @ledger.sales == old @ledger.sales
+    invariant @ledger.sales == old @ledger.sales and @ledger.returns == old @ledger.returns
     invariant every each in 0..@ledger.sales.size {
       @ledger.test_of(each) == (old @ledger).test_of(each)
         and @ledger.told[each]

@@ -32,7 +32,7 @@ pub spec fn Book.test_after(self, lot: Str, event: Event) -> Test? {
     :germination(tested, percent, made) if @covers(tested, made else event.date, lot) =>
       made_last(@test_of(lot), Test { date: made else event.date, percent })
     :split(source, pieces) if names(pieces, lot) => @test_of(source)
-    :blend(mixture, _) if lot == mixture => none
+    :blend(new, _) | :take_back(_, _, new) if lot == new => none
     :receive(portion, _) | :harvest(portion) if lot == portion.lot => none
     else => @test_of(lot)
   }
@@ -54,7 +54,7 @@ pub spec fn Book.first_test_day(self, lot: Str) -> Date? {
 pub spec fn Book.first_test_day_after(self, lot: Str, event: Event) -> Date? {
   match event.action {
     :harvest(portion) if lot == portion.lot => event.date
-    :blend(mixture, _) if lot == mixture => event.date
+    :blend(new, _) | :take_back(_, _, new) if lot == new => event.date
     :split(source, pieces) if names(pieces, lot) => @first_test_day(source)
     :receive(portion, _) if lot == portion.lot => none
     else => @first_test_day(lot)

@@ -12,6 +12,7 @@ pub spec fn Book.is_next_stage(self, lot: Str, action: Action, next: Stage?) -> 
     :receive(portion, _) if lot == portion.lot => next is some(:stored)
     :split(_, pieces) if names(pieces, lot) => next is some(:stored)
     :blend(mixture, _) if lot == mixture => next is some(:stored)
+    :take_back(_, _, into) if lot == into => next is some(:stored)
     :plant(crop, field, _) if lot == crop => next is some(:growing(name, 0)) and name == field
     :inspect(crop, _) if lot == crop and @stage_of(lot) is some(:growing(field, count)) =>
       next is some(:growing(name, new_count)) and name == field and new_count == count + 1
