@@ -89,6 +89,23 @@ pub type Book {
     }
   }
 
+  // No lot or sale goes by a test that's older than its seed's harvest, blend or return.
+  claim every lot in @lots {
+    if lot.latest_test is some(test) { lot.is_testable_on(test.date) }
+  }
+  claim every id, sale in @ledger.sales {
+    @lots[sale.lot].is_seed() and @lots[sale.lot].is_testable_on(@ledger.test_of(id).date)
+  }
+
+  claim every piece, split in @splits.origins {
+    @lots[split.parent].is_seed()
+      and @lots[piece].testable_since == @lots[split.parent].testable_since
+  }
+
+  claim every event in @events {
+    if event.action is :take_back(_, _, into) { @first_test_day(into) == event.date }
+  }
+
   // No buyer is ever told of a better class than they bought.
   claim every id, sale in @ledger.sales {
     @pedigree.ranks[sale.lot] <= sale.sold_as
@@ -273,6 +290,7 @@ fn Book.limit(self, cause: Cause) -> Limit { Limit { cause, event: @events.size 
 fn Book.add_lot(edit self, take lot: Lot, take limits: List<Limit>, draws: [Draw]) -> LotId {
   require not @ids.has(lot.name)
   proved require lot.is_seed() or (draws.is_empty() and lot.latest_test is none)
+  proved require if lot.latest_test is some(test) { lot.is_testable_on(test.date) }
   proved require limits.size > 0
     and limits[0].cause.precedes(@lots.size)
     and limits[0].cause.ceiling(@pedigree.ranks) <= @ladder.lowest_first.size
@@ -383,9 +401,21 @@ fn Book.split(edit self, lot: Str, pieces: [Portion], date: Date) {
 
     spec held = @stock.held
     new_id = @add_lot(new, [@limit(:split_from(parent))], [draw])
-    @splits.add(new_id, Split { parent, date })
+    @mark_as_piece(new_id, Split { parent, date })
     prove @stock.held == held.with_item_at(parent, held[parent] - piece.weight) + [piece.weight]
   }
+}
+
+fn Book.mark_as_piece(edit self, piece: LotId, split: Split) {
+  proved require split.parent < piece < @lots.size
+    and @lots[piece].is_seed()
+    and @lots[split.parent].is_seed()
+    and @lots[piece].testable_since == @lots[split.parent].testable_since
+  claim every lot: LotId {
+    @splits.origins.get(lot) == if lot == piece { split } else { (old @splits.origins).get(lot) }
+  }
+
+  @splits.add(piece, split)
 }
 
 // No ingredient's test says how the mixture germinates, so a blend starts with none.
@@ -463,6 +493,10 @@ fn Book.log_test(edit self, lot: Str, percent: Percent, made: Date?, logged: Dat
   }
 
   covered = @splits.covered_by(id, test.date)
+  prove every each in covered { @lots[each].testable_since == @lots[id].testable_since } by {
+    pieces_share_a_first_day(self, id, test.date, each)
+  }
+
   for at, each in covered {
     invariant @lots.size == old @lots.size and every other, was in old @lots {
       @lots[other]
@@ -517,7 +551,10 @@ fn Book.take_back(edit self, portion: Portion, buyer: Text?, into: Str, date: Da
   claim if fails { identical(self, old self) }
   claim every id, rank in old @pedigree.ranks { @pedigree.ranks[id] == rank }
   claim @pedigree.keeps_falls_of(old @pedigree)
-  claim if succeeds { @is_returned(into, portion.lot) }
+  claim if succeeds {
+    @is_returned(into, portion.lot) and @first_test_day(into) == date
+  }
+
   claim if succeeds { @follows(old self, date, :take_back(portion, buyer, into)) }
 
   source = @id_of(portion.lot)

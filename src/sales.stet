@@ -45,6 +45,20 @@ spec fn Book.covers(self, tested: Str, made: Date, lot: Str) -> Bool {
     and @splits.covers(source, made, id)
 }
 
+spec fn Lot.is_testable_on(self, day: Date) -> Bool {
+  if @testable_since is some(first) { first <= day } else { true }
+}
+
+proof fn pieces_share_a_first_day(book: Book, tested: LotId, made: Date, id: LotId) {
+  require id < book.lots.size, book.splits.covers(tested, made, id)
+  decreases id
+  claim tested <= id and book.lots[id].testable_since == book.lots[tested].testable_since
+
+  if id != tested {
+    pieces_share_a_first_day(book, tested, made, book.splits.origins[id].parent)
+  }
+}
+
 // The earliest day that a lot's test can have been made. Received seed has none.
 pub spec fn Book.first_test_day(self, lot: Str) -> Date? {
   if @ids.get(lot) is some(id) { @lots[id].testable_since } else { none }
