@@ -1,6 +1,6 @@
 # Seed lot class standing
 
-A library, with a small command, that follows one variety's seed lots through plantings, inspections, harvests, splits, blends and germination tests. It says what class each lot still holds, what may be sold or replanted, what needs retesting, which event is behind each downgrade, and which buyers must be told of a late finding or result.
+A library, with a small command, that follows one variety's seed lots through plantings, inspections, harvests, splits, blends, germination tests, sales and returns. It says what class each lot still holds, what may be sold or replanted, what needs retesting, which event is behind each downgrade, and which buyers must be told of a late finding or result.
 
 ## The command
 Build it with `stet build`, which writes tmp/main. It reads a journal that you keep as a text file, and never changes it.
@@ -49,13 +49,16 @@ Events follow in date order. Each line starts with a date such as `2026-04-30`, 
 | `blend M1 from F1a 10kg F2 20kg` | M1 is a new lot. |
 | `sell F1 50kg to Hillfarm`, `sell F1 50kg`, `discard F1 2kg` | Seed left the store. A sale is refused unless the lot may be sold that day. |
 | `notice F1 to Hillfarm`, `notice F1` | That buyer was told what `recall` lists for their sales of F1. The second form is for the sales with no buyer. |
+| `return F1 20kg from Hillfarm into F1r`, `return F1 20kg into F1r` | That buyer sent back some of what they bought of F1, and it's kept as the new lot F1r. The second form is for the sales with no buyer. |
 
 A finding lowers its lot and all that came from it, before or after, but never the seed that the lot itself came from. To lower only what's left in a bin, split that off and inspect the piece.
+
+Returned seed takes the class that it was sold as, unless the lot that it was sold from is lowered after the sale, and then it follows that lot. It can't be sold until it passes a test made on or after the day of the return. Once anything has come back, the totals under `lots` have a row `returned`. `sold` stays as it was, and `recall` shows each sale at its full weight.
 
 A name is one word, and a word that begins with `#` starts a comment. Lines end with LF or CR LF, and any other line break inside one is refused. [NOTES.md](NOTES.md) has the finer rules, and the questions that the spec leaves open.
 
 ## The library
-Add it to your own Stet project with `stet add THIS_FOLDER lab/seedlot`, where `lab` is any scope that you like. Make a `Book` from a `Ladder`, and `record` events in it. Then ask `for_sale`, `needing_tests`, `plantable`, `all_downgrades` and `recalls` about it. The last part of `:germination` is the day that the test was made, or `none` for the event's own. The last part of `:sell` and of `:notice` is the buyer, or `none`. A recall's `sale` is a position in `book.ledger.sales`. `parse_journal` reads the text form. [seedlot.stet](seedlot.stet) lists all that you can import.
+Add it to your own Stet project with `stet add THIS_FOLDER lab/seedlot`, where `lab` is any scope that you like. Make a `Book` from a `Ladder`, and `record` events in it. Then ask `for_sale`, `needing_tests`, `plantable`, `all_downgrades` and `recalls` about it. The last part of `:germination` is the day that the test was made, or `none` for the event's own. The last part of `:sell` and of `:notice` is the buyer, or `none`. A return is `:take_back(portion, buyer, new_lot)`, and `book.ledger.returnable` says how much a buyer can still send back. A recall's `sale` is a position in `book.ledger.sales`. `parse_journal` reads the text form. [seedlot.stet](seedlot.stet) lists all that you can import.
 
 ```stet
 import lab/seedlot { Book, Class, Event, Ladder, Portion }
@@ -81,17 +84,17 @@ fn main() {
 These are proved for every ladder, every book and every call that returns. `stet prove --list-claims` lists the claims themselves.
 
 **Classes**
-- A received lot holds just the class that it came with, a piece just that of the lot that it was split from, and a blend just that of its lowest ingredient, unless a finding on that very lot puts it lower. A crop is at least a step below its planted seed, or else uncertified. No lot ranks above a finding on it. All of that stays true whatever is logged later.
+- A received lot holds just the class that it came with, a piece just that of the lot that it was split from, a returned lot just that of the lot that it was sold from, and a blend just that of its lowest ingredient, unless a finding on that very lot puts it lower. A crop is at least a step below its planted seed, or else uncertified. No lot ranks above a finding on it. All of that stays true whatever is logged later.
 - A crop starts exactly a step below its seed, unless its field's past allows less, and then it starts with the best class that the field allows. That past is all that was logged as coming off the field.
 - An inspection lowers its lot just as far as it found, and a harvest just as far as the inspections of the standing crop fall short. No other lot falls, unless its seed or an earlier crop in its field falls too. Just how far such a late finding lowers the crops that were planted afterward is only tested.
 - A lot never gets a class back. Only an inspection or a harvest changes the class of an existing lot, so a test never does.
 
 **Sales and weights**
 - A sale that's in date order goes through exactly when its lot holds enough seed, has a class, and has a test on record that meets the class's minimum and hasn't expired, counted from the day made.
-- The test on record is the most recently made of those that cover the lot, and of two made on one day, the one logged later. A piece starts with the test that its lot had, and a received lot, a blend or a harvest with none.
+- The test on record is the most recently made of those that cover the lot, and of two made on one day, the one logged later. A piece starts with the test that its lot had, and a received or returned lot, a blend or a harvest with none.
 - When a test is logged, it covers its lot, the pieces split from that on a later day than it was made, and their pieces, and no other lot.
-- A test is refused if it was made after the day that it's logged, or before its seed was harvested or blended.
-- An event moves just the grams that it names, out of and into just the lots that it names, and every other lot keeps its weight. So a split or a blend leaves the total unchanged. The stock always equals what was received or harvested, less what was planted, sold or discarded.
+- A test is refused if it was made after the day that it's logged, or before its seed was harvested, blended or returned.
+- An event moves just the grams that it names, out of and into just the lots that it names, and every other lot keeps its weight. So a split or a blend leaves the total unchanged. The stock always equals what was received, harvested or returned, less what was planted, sold or discarded.
 
 **Recalls**
 - Each sale is recorded with its day, buyer, lot and weight, and the class that its lot held. Nothing changes that record.
@@ -99,6 +102,12 @@ These are proved for every ladder, every book and every call that returns. `stet
 - A sale is on the recall list exactly when its standing differs from what its buyer was last told. The list is in journal order, has no sale twice, and gives each the first action that fits.
 - What a buyer was told starts as the class sold. Only a notice changes it, to the present standing, for just that buyer's listed sales of that very lot. A notice that's in date order is taken exactly when there's such a sale, and it changes no lot's class, weight or test.
 - No sale needs recalling as it goes out, and no buyer is told of a better class than they bought. A buyer who isn't listed was last told either to withdraw, or a class that's no higher than any finding on their lot.
+
+**Returns**
+- Each return is recorded with its buyer, lot and weight. No buyer returns more of a lot than they bought of that very lot, and the sales with no buyer count as one buyer's.
+- A return that's in date order is taken exactly when it's within what the buyer has left to return, its new lot's name is unused, and its grams can still be counted. It changes no sale, and no other lot's class, weight or test.
+- A returned lot, or any piece of it, is fit for sale only by a test that was made on or after the day of the return, and none of its sales is ever judged by an older one. A blend of it needs a test made since the blend, as any blend does.
+- A returned lot never holds a better class than any sale of its lot went out as.
 
 **Events**
 - An event is taken exactly when it's in date order and meets the conditions in src/admission.stet, so nobody takes more from a lot than it holds. A refused event changes nothing. Which reason is given for a refusal is only tested.
@@ -111,6 +120,6 @@ These are proved for every ladder, every book and every call that returns. `stet
 - A finding, or anything in its field, that took a lot below what its seed allowed stays listed, whatever is logged later.
 - Each listed downgrade is a real fall, and names the logged event that set a limit on that lot or on an ancestor. Which ancestor an inherited one names, as NOTES.md gives it, is only tested.
 
-**Only tested.** Besides what's named above, that's the order of the other lists, that nothing is on one of them twice, reading the journal, and printing the reports. A slow model, which shares no code with the library, is compared with the book after every event of generated seasons, on generated ladders whose rules needn't get stricter toward the top. Those seasons are also written as journals and read back. Generated runs of late findings are compared with the model too, and for findings on stored seed, so is each downgrade and its place in the list. So are runs of late tests, sales and notices, with each sale's test and action. The reports are tested by examples, and on journals of 100,000 lots or sales. The example above is run in a project of its own.
+**Only tested.** Besides what's named above, that's the order of the other lists, that nothing is on one of them twice, reading the journal, and printing the reports. A slow model, which shares no code with the library, is compared with the book after every event of generated seasons, on generated ladders whose rules needn't get stricter toward the top. Those seasons are also written as journals and read back. Generated runs of late findings are compared with the model too, and for findings on stored seed, so is each downgrade and its place in the list. So are runs of late tests, sales, notices and returns, with each sale's test and action. The reports are tested by examples, and on journals of 100,000 lots, sales or returns. The example above is run in a project of its own.
 
 **Checked at run time.** It isn't proved that a call never panics. Indexes and sums that the compiler can't prove are checked as the program runs, as is that no lot's weight goes below zero, and that a lot's pieces and sales are kept in date order. So a lot's or a sale's id that isn't in the book panics.
