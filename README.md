@@ -81,33 +81,38 @@ fn main() {
 ```
 
 ## What's proved, and what's tested
-These are proved for every ladder, every book and every call that returns. `stet prove --list-claims` lists the claims themselves.
+These are proved of the library, for every ladder, every book and every call that returns. The command's reading of your journal, and its printing of the reports, are only tested. `stet prove --list-claims` lists the claims themselves.
 
 **Classes**
-- A received lot holds just the class that it came with, a piece just that of the lot that it was split from, a returned lot just that of the lot that it was sold from, and a blend just that of its lowest ingredient, unless a finding on that very lot puts it lower. A crop is at least a step below its planted seed, or else uncertified. No lot ranks above a finding on it. All of that stays true whatever is logged later.
+- No lot ranks above a finding on it. A finding is the result of an inspection.
+- Unless a finding on that very lot puts it lower, a received lot holds the class that it came with, a piece or a returned lot holds the present class of the lot that it came from, and a blend that of its lowest ingredient.
+- A crop is always at least a step below its planted seed, or else uncertified.
 - A crop starts exactly a step below its seed, unless its field's past allows less, and then it starts with the best class that the field allows. That past is all that was logged as coming off the field.
-- An inspection lowers its lot just as far as it found, and a harvest just as far as the inspections of the standing crop fall short. No other lot falls, unless its seed or an earlier crop in its field falls too. Just how far such a late finding lowers the crops that were planted afterward is only tested.
+- An inspection lowers its lot to the class found, and no further. A harvest lowers a crop only if it had too few inspections, to the best class that it had enough for.
+- When a lot is lowered, another falls only if its seed, or an earlier crop in its field, has fallen. For a crop that's already planted, two things are only tested: that it does fall when an earlier crop in its field is lowered, and that it falls no further than it must.
 - A lot never gets a class back. Only an inspection or a harvest changes the class of an existing lot, so a test never does.
 
 **Sales and weights**
 - A sale that's in date order goes through exactly when its lot holds enough seed, has a class, and has a test on record that meets the class's minimum and hasn't expired, counted from the day made.
-- The test on record is the most recently made of those that cover the lot, and of two made on one day, the one logged later. A piece starts with the test that its lot had, and a received or returned lot, a blend or a harvest with none.
-- When a test is logged, it covers its lot, the pieces split from that on a later day than it was made, and their pieces, and no other lot.
+- A piece starts with the test that its lot had. Any other new lot starts with none.
+- When a test is logged, it covers just its lot, the pieces split from that on a later day than the test was made, and their pieces.
+- The test on record is the most recently made of those that cover the lot, and of two made on one day, the one logged later.
 - A test is refused if it was made after the day that it's logged, or before its seed was harvested, blended or returned.
 - An event moves just the grams that it names, out of and into just the lots that it names, and every other lot keeps its weight. So a split or a blend leaves the total unchanged. The stock always equals what was received, harvested or returned, less what was planted, sold or discarded.
 
 **Recalls**
 - Each sale is recorded with its day, buyer, lot and weight, and the class that its lot held. Nothing changes that record.
-- A sale starts with its lot's test. That gives way just to a test that covers the lot and was made by the sale's day, and isn't older. So an older certificate never hides a newer result from a buyer.
+- A sale is judged by the most recently made test that covers its lot and was made by the sale's day, even one that's logged later. A test made after that day never affects the sale, however poor it is.
+- A sale's standing is the class that its lot holds now, if the sale's test meets that class's minimum and hadn't expired on the sale's day. Otherwise it's withdrawn.
 - A sale is on the recall list exactly when its standing differs from what its buyer was last told. The list is in journal order, has no sale twice, and gives each the first action that fits.
 - What a buyer was told starts as the class sold. Only a notice changes it, to the present standing, for just that buyer's listed sales of that very lot. A notice that's in date order is taken exactly when there's such a sale, and it changes no lot's class, weight or test.
-- No sale needs recalling as it goes out, and no buyer is told of a better class than they bought. A buyer who isn't listed was last told either to withdraw, or a class that's no higher than any finding on their lot.
+- No sale needs recalling as it goes out, and no buyer is told of a better class than they bought. If a sale isn't listed, its buyer was last told either to withdraw it, or a class that's no higher than any finding on the lot that they bought.
 
 **Returns**
 - Each return is recorded with its buyer, lot and weight. No buyer returns more of a lot than they bought of that very lot, and the sales with no buyer count as one buyer's.
-- A return that's in date order is taken exactly when it's within what the buyer has left to return, its new lot's name is unused, and its grams can still be counted. It changes no sale, and no other lot's class, weight or test.
+- A return that's in date order is taken exactly when it's within what the buyer has left to return, its new lot's name is unused, and the book stays within its limit of 2^63 - 1 g. It changes no sale, and no other lot's class, weight or test.
 - A returned lot, or any piece of it, is fit for sale only by a test that was made on or after the day of the return, and none of its sales is ever judged by an older one. A blend of it needs a test made since the blend, as any blend does.
-- A returned lot never holds a better class than any sale of its lot went out as.
+- A returned lot never holds a better class than the seed was sold as. It may hold a lower one, as the rules for classes say.
 
 **Events**
 - An event is taken exactly when it's in date order and meets the conditions in src/admission.stet, so nobody takes more from a lot than it holds. A refused event changes nothing. Which reason is given for a refusal is only tested.
@@ -116,10 +121,10 @@ These are proved for every ladder, every book and every call that returns. `stet
 **Lists**
 - The lists for sale and for retesting have just the lots that the sale rule puts there.
 - The plantable list has just the lots in stock whose crop would start with a class. A lot that's listed for a field can be planted there that day, and its crop starts with the listed class.
-- A lot that holds less than it would if nothing had gone wrong in a field, or been found by an inspection, has a downgrade that ends at the class it holds. Everything on a lot's own record that allows less than its seed does is listed, and so is each ingredient that's below a blend's best one.
-- A finding, or anything in its field, that took a lot below what its seed allowed stays listed, whatever is logged later.
-- Each listed downgrade is a real fall, and names the logged event that set a limit on that lot or on an ancestor. Which ancestor an inherited one names, as NOTES.md gives it, is only tested.
+- A lot that has lost a class, by a finding, too little rest or too few inspections, has a downgrade that ends at the class it holds. So does a lot that inherits such a loss. Each ingredient that's below a blend's best one is listed too.
+- Whatever took a lot below what its seed allowed stays listed, whatever is logged later. A second setback that would have done so, such as a milder finding after a `fail`, is listed too, but that's only tested.
+- Each listed downgrade is a real fall, and names the logged event behind it, on that lot or on an ancestor. Which ancestor an inherited one names is only tested.
 
-**Only tested.** Besides what's named above, that's the order of the other lists, that nothing is on one of them twice, reading the journal, and printing the reports. A slow model, which shares no code with the library, is compared with the book after every event of generated seasons, on generated ladders whose rules needn't get stricter toward the top. Those seasons are also written as journals and read back. Generated runs of late findings are compared with the model too, and for findings on stored seed, so is each downgrade and its place in the list. So are runs of late tests, sales, notices and returns, with each sale's test and action. The reports are tested by examples, and on journals of 100,000 lots, sales or returns. The example above is run in a project of its own.
+**Only tested.** Besides what's named above, that's the order of every list but the recalls, and that nothing is on one of them twice. A slow model, which shares no code with the library, is compared with the book after every event of generated seasons, on generated ladders whose rules needn't get stricter toward the top. Those seasons are also written as journals and read back. Generated runs of late findings are compared with the model too, and for findings on stored seed, so is each downgrade and its place in the list. So are runs of late tests, sales, notices and returns, with each sale's test and action. The reports are tested by examples, and on journals of 100,000 lots, sales or returns. The example above is run in a project of its own.
 
 **Checked at run time.** It isn't proved that a call never panics. Indexes and sums that the compiler can't prove are checked as the program runs, as is that no lot's weight goes below zero, and that a lot's pieces and sales are kept in date order. So a lot's or a sale's id that isn't in the book panics.
