@@ -799,3 +799,35 @@ test "a finding on a lot reaches the buyers of its returned seed" with scenarios
 
   expect_run(events, "recall --on 2026-07-01", expected)
 }
+
+test "a blend or a split that names a lot as #3 is refused, and doesn't lose it" with scenarios {
+  events = """
+    2026-01-05 receive A 100kg as Registered
+    2026-01-05 receive B 100kg as Registered
+    2026-01-05 receive 3 100kg as Certified
+    2026-02-01 {each("blend M from A 10kg B 10kg #3 10kg", "split A into X 1g #3 1g")}
+    """
+
+  expected =
+    refused("line 7: expected a # with a space on each side to start a comment, but found #3")
+
+  expect_run(events, "lots --on 2026-04-01", expected)
+}
+
+test "a name may have a # inside it, and a comment may have any word" with scenarios {
+  events = """
+    #bins in the east shed
+    2026-01-05 receive Bin#3 100kg as Registered # bin #3, door\u{a0}2
+    2026-01-10\ttest Bin#3 95% #
+    2026-03-10 sell Bin#3 50kg to Müller\r
+    2026-04-01 inspect Bin#3 as Certified
+    """
+
+  expected = printed("""
+    As of 2026-05-01
+    LINE  DATE        BUYER   LOT       WEIGHT  SOLD AS     ACTION
+    7     2026-03-10  Müller  Bin#3  50.000 kg  Registered  relabel as Certified
+    """)
+
+  expect_run(events, "recall --on 2026-05-01", expected)
+}
