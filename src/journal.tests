@@ -75,6 +75,51 @@ test "comments, blank lines and a Windows editor's marks are passed over" {
     == [(5, Action.receive(part("Bin#4", 1), "Top"))]
 }
 
+type Addition = portion | marked_portion | lone_mark | marked_word | double_mark
+
+fn Addition.words(self, name: Str) -> Text {
+  match self {
+    :portion => "{name} 1g"
+    :marked_portion => "#{name} 1g"
+    :lone_mark => "#"
+    :marked_word => "#note"
+    :double_mark => "##"
+  }
+}
+
+test "no word is passed over unless it follows a lone #" (additions: List<Addition>) {
+  var text = "", uncommented = "", is_in_comment = false
+  for at, addition in additions {
+    text.add(" {addition.words("L#{at}")}")
+    if addition == :lone_mark { is_in_comment = true }
+    if not is_in_comment { uncommented = text }
+  }
+
+  verb = each("blend M from", "split M into")
+  line = "2020-01-01 {verb} A 1g{text}"
+  if uncommented.contains(" #") {
+    expect parse(classes + line) fails Error { line_number: 3, .. }
+    return
+  }
+
+  action = parse(classes + line).entries[0].event.action
+  (:blend(_, portions) | :split(_, portions)) = action else panic("a blend or a split")
+  expect portions.map(portion => "{portion.lot} 1g").join(" ") == "A 1g{uncommented}"
+}
+
+test "a word that begins with # makes a comment of a whole line, and of no part of one" {
+  mark = each("#3", "#note", "##")
+  for line in (classes + every_form).lines() {
+    words = line.words().list()
+    expect parse("{classes} \t{mark} {line}").entries.is_empty()
+    for at in 1..=words.size {
+      marked = "{words[..at].join(" ")}\t{mark} {words[at..].join(" ")}"
+      expect complaint(classes + marked)
+        == "line 3: expected a # with a space on each side to start a comment, but found {mark}"
+    }
+  }
+}
+
 test "a comment that ends with a lone CR doesn't hide the event after it" {
   expect complaint("{classes}2020-01-01 receive A 1g as Top # new\r2020-01-02 discard A 1g\n")
     == "line 3: expected LF or CR LF to end each line, but found another kind of line break"
