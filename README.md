@@ -55,7 +55,9 @@ A finding lowers its lot and all that came from it, before or after, but never t
 
 Returned seed takes the class that it was sold as, unless the lot that it was sold from is lowered after the sale, and then it follows that lot. It can't be sold until it passes a test made on or after the day of the return. Once anything has come back, the totals under `lots` have a row `returned`. `sold` stays as it was, and `recall` shows each sale at its full weight.
 
-A name is one word, and a word that begins with `#` starts a comment. Lines end with LF or CR LF, and any other line break inside one is refused. [NOTES.md](NOTES.md) has the finer rules, and the questions that the spec leaves open.
+A name is one word. After a class or an event, a comment starts with a `#` that's a word by itself, and the line is refused if any other word before that begins with `#`. So `Bin#3` is a name, and `#3` can't be. A line whose first word begins with `#` is all comment.
+
+Lines end with LF or CR LF, and any other line break inside one is refused. [NOTES.md](NOTES.md) has the finer rules, and the questions that the spec leaves open.
 
 ## The library
 Add it to your own Stet project with `stet add THIS_FOLDER lab/seedlot`, where `lab` is any scope that you like. Make a `Book` from a `Ladder`, and `record` events in it. Then ask `for_sale`, `needing_tests`, `plantable`, `all_downgrades` and `recalls` about it. The last part of `:germination` is the day that the test was made, or `none` for the event's own. The last part of `:sell` and of `:notice` is the buyer, or `none`. A return is `:take_back(portion, buyer, new_lot)`, and `book.ledger.returnable` says how much a buyer can still send back. A recall's `sale` is a position in `book.ledger.sales`. `parse_journal` reads the text form. [seedlot.stet](seedlot.stet) lists all that you can import.

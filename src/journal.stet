@@ -36,9 +36,9 @@ pub fn parse(text: Str) -> Journal fails Error {
       }
     }
 
-    words = words_of(line)
-    first = words.first() else continue
     {
+      words = words_of(line[..comment_start(line)])
+      first = words.first() else continue
       if first != "class" {
         entries.push(Entry { line_number, text: line.trim(), event: parse_event(words) })
       } else if entries.is_empty() {
@@ -108,10 +108,29 @@ fn has_line_break(line: Str) -> Bool {
     .any(char => char is '\r' | '\u{b}' | '\u{c}' | '\u{85}' | '\u{2028}' | '\u{2029}')
 }
 
-// A comment starts with a word that begins with #, so a name such as Bin#4 can have one inside it.
-fn words_of(line: Str) -> List<Str> {
-  var words = line.words().list()
-  if words.find_where(word => word.starts_with("#")) is some(comment) { words.truncate(comment) }
+const blank = ascii_set(" \t")
+
+// A comment starts at a # that's a word by itself, or that begins the line's first word. With no
+// comment, this is the end of the line.
+fn comment_start(line: Str) -> Size {
+  if line.trim_start().starts_with("#") { return line.find_or_end('#') }
+
+  var at = 0
+  for word in line.split_in(blank) {
+    if word == "#" { return at }
+    at += word.size + 1
+  }
+
+  line.size
+}
+
+// A word such as #3 could be meant as a name or as a comment, so it's refused. Bin#3 is a name.
+fn words_of(uncommented: Str) -> List<Str> {
+  words = uncommented.words().list()
+  if words.first_where(word => word.starts_with("#")) is some(word) {
+    fail Expected { what: "a # with a space on each side to start a comment, but found {word}" }
+  }
+
   words
 }
 
