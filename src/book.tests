@@ -143,6 +143,17 @@ test "only inspections of the standing crop count" {
   expect book.class_of("G") == "Registered"
 }
 
+test "a day's inspections count as one, even on the day of the planting or the harvest" {
+  for (second, class) in [("2023-04-01", "Registered"), ("2023-09-01", "Foundation")] {
+    var book = farm()
+    log(edit book, "2023-04-01", :plant("G", "North", part("B", 10)))
+    log(edit book, "2023-04-01", :inspect("G", :passed))
+    log(edit book, second, :inspect("G", :no_better_than("Foundation")))
+    log(edit book, "2023-09-01", :harvest(part("G", 500)))
+    expect book.class_of("G") == class
+  }
+}
+
 test "a finding after the harvest reaches the lots that came from it" {
   var book = farm()
   grow(edit book, 2023, "G1", "B")

@@ -831,3 +831,41 @@ test "a name may have a # inside it, and a comment may have any word" with scena
 
   expect_run(events, "recall --on 2026-05-01", expected)
 }
+
+test "an inspection that's pasted twice doesn't earn a class that needs two" with scenarios {
+  with_tool(() => {
+    write_file(
+      "journal",
+      """
+        class Foundation rest-years 3 inspections 1 germination 80% test-months 12
+        class Registered rest-years 2 inspections 2 germination 85% test-months 9
+        class Certified rest-years 1 inspections 1 germination 85% test-months 9
+        2026-03-01 field North clear-since 2019-09-01
+        2026-03-01 field Creek clear-since 2019-09-01
+        2026-03-01 field Hill clear-since 2019-09-01
+        2026-03-01 receive F 100kg as Foundation
+        2026-04-10 plant X in North from F 10kg
+        2026-04-10 plant Y in Creek from F 10kg
+        2026-04-10 plant Z in Hill from F 10kg
+        2026-06-01 inspect X pass
+        2026-06-01 inspect Y pass
+        2026-06-01 inspect Z pass
+        2026-06-01 inspect X pass
+        2026-06-02 inspect Y pass
+        2026-06-02 inspect Z pass
+        2026-06-02 inspect Z fail
+        2026-08-20 harvest X 300kg
+        2026-08-20 harvest Y 300kg
+        2026-08-20 harvest Z 300kg
+        """,
+    )
+
+    expect run_command("journal downgrades --on 2026-09-01") == printed("""
+      As of 2026-09-01
+      X  Registered to Certified: harvested with too few inspections
+           line 18: 2026-08-20 harvest X 300kg
+      Z  Registered to uncertified: lowered by an inspection
+           line 17: 2026-06-02 inspect Z fail
+      """)
+  })
+}
