@@ -167,6 +167,11 @@ pub fn Book.record(edit self, event: Event) fails Refusal {
       and @pedigree.only_spreads_from(id, old @pedigree)
   }
 
+  // One visit never counts as two inspections, however often it's logged.
+  claim if event.action is :inspect(lot, _) and (old self).was_inspected(lot, event.date) {
+    @stage_of(lot) == (old self).stage_of(lot)
+  }
+
   // Seed is sold only by a sale, which goes through just when its lot is fit and holds enough.
   claim if event.action is not :sell(_, _) { @stock.totals.sold == old @stock.totals.sold }
   claim if event.action is :sell(portion, _) {

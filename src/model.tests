@@ -127,16 +127,16 @@ fn Model.field_of(self, lot: Str) -> Text? {
 }
 
 fn Model.inspections_allow(self, lot: Str) -> Int {
-  var best = @classes.size, count = 0
+  var best = @classes.size, days = Set<Date>()
   for event in @log {
     if event.action is :inspect(name, finding) and name == lot {
-      count += 1
+      days.add(event.date)
       if finding is :failed { best = 0 }
       if finding is :no_better_than(class) { best = min(best, @rank_named(class)) }
     }
 
     if event.action is :harvest(portion) and portion.lot == lot {
-      best = min(best, @climb(class => count >= @class(class).inspections))
+      best = min(best, @climb(class => days.size >= @class(class).inspections))
     }
   }
 
@@ -323,12 +323,9 @@ fn next_actions(edit rng: random.Rng, model: Model, lots: [Text], today: Date) -
       :sell(part(other, weight), "Coop"),
       :take_back(part(other, 1 + rng.below(weight + 1)), "Coop", new),
     ]
-    else => [
-      :plant(new, field, part(other, 1)),
-      :inspect(new, :passed),
-      :inspect(new, :passed),
-      :harvest(part(new, 100)),
-    ]
+    else => [Action.plant(new, field, part(other, 1))]
+      + List.filled(2 + rng.below(3), Action.inspect(new, :passed))
+      + [Action.harvest(part(new, 100))]
   }
 }
 
@@ -490,6 +487,10 @@ fn run_seasons(edit rng: random.Rng, classes: List<Class>, check: fn(Model, Book
   for _ in 0..40 {
     date = date.plus_days([0, 1, 91, 182, 365][rng.below(5)]) else panic("a near date")
     for action in next_actions(edit rng, model, book.lots.map(lot => lot.name), date) {
+      if action is :inspect(_, _) and rng.below(3) > 0 {
+        date = date.plus_days(1) else panic("a near date")
+      }
+
       event = Event { date, action }
       if not model.is_allowed(event) {
         expect book.record(event) fails _

@@ -22,6 +22,10 @@ pub spec fn Book.is_next_stage(self, lot: Str, action: Action, next: Stage?) -> 
   }
 }
 
+pub spec fn Book.was_inspected(self, lot: Str, on: Date) -> Bool {
+  any event in @events { event.date == on and event.action is :inspect(name, _) and name == lot }
+}
+
 pub spec fn Book.is_free(self, field: Str) -> Bool {
   @fields.get(field) is some(found) and found.growing is none
 }
