@@ -15,6 +15,7 @@
 9. No buyer returns more of a lot than they bought of it.
 10. The stock equals what was received, harvested or returned, less what was planted, sold or discarded.
 11. Returned seed isn't sold until it passes a test made on or after the day that it came back.
+12. A crop's inspections count toward its class once for each day.
 
 ## Other rules
 - A book is about one variety. Names are case-sensitive, and a lot's name can't be used again.
@@ -28,7 +29,7 @@
 - A field needs no rest for a class after a crop of this variety that held that class or a higher one.
 - Rest runs from the day that the earlier crop left the field to the day of planting. An abandoned crop counts too, with the class that it held while it stood.
 - A crop that breaks a field rule, or has too few inspections, isn't refused. It takes the best class whose rules it meets.
-- The worst inspection stands. Every inspection of the standing crop counts toward the number required, whatever it found.
+- The worst inspection stands. Each day that the standing crop was inspected counts toward the number required, whatever was found. A second inspection that day is still taken, and so is its finding.
 - A finding can be logged on any lot, even one that's used up. One on a harvested crop, a received or returned lot, a piece or a blend never counts toward that number, but can still lower the class. A pass, or a higher class, changes nothing.
 - When a lot is lowered, every lot that came from it follows, whether made before or after the finding, and so may later crops in those lots' fields.
 - A finding doesn't pass back through the seed: a piece's parent and the other pieces, a blend's ingredients, or the lot that returned seed was sold from, keep their class.

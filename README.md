@@ -32,7 +32,7 @@ The classes come first, highest first. Below the last one, seed is `uncertified`
 
     class Foundation  rest-years 3  inspections 2  germination 80%  test-months 12
 
-To grow this class, a field must have gone 3 years without another variety or a lower class of this one, and the crop must be inspected twice while it stands. To be sold, a lot needs a test of at least 80% that's less than 12 months old.
+To grow this class, a field must have gone 3 years without another variety or a lower class of this one, and the crop must be inspected on two different days while it stands. To be sold, a lot needs a test of at least 80% that's less than 12 months old.
 
 Events follow in date order. Each line starts with a date such as `2026-04-30`, and goes on with one of these:
 
@@ -91,6 +91,7 @@ These are proved of the library, for every ladder, every book and every call tha
 - A crop is always at least a step below its planted seed, or else uncertified.
 - A crop starts exactly a step below its seed, unless its field's past allows less, and then it starts with the best class that the field allows. That past is all that was logged as coming off the field.
 - An inspection lowers its lot to the class found, and no further. A harvest lowers a crop only if it had too few inspections, to the best class that it had enough for.
+- A standing crop's inspections count once for each day that it was inspected.
 - When a lot is lowered, another falls only if its seed, or an earlier crop in its field, has fallen. For a crop that's already planted, two things are only tested: that it does fall when an earlier crop in its field is lowered, and that it falls no further than it must.
 - A lot never gets a class back. Only an inspection or a harvest changes the class of an existing lot, so a test never does.
 

@@ -28,11 +28,12 @@ pub data Lot {
   stage: Stage = :stored,
   latest_test: Test? = none,     // of those that cover it, the one that was made last
   testable_since: Date? = none,  // when its seed was last harvested, blended or returned, if ever
+  last_inspected: Date? = none,
 }
 
 pub type Stage =
-  | stored  // It was received, split, blended or returned.
-  | growing(field: Text, inspections: Size)
+  | stored                                   // It was received, split, blended or returned.
+  | growing(field: Text, inspections: Size)  // A day's inspections count as one.
   | harvested
   | abandoned
 
@@ -69,6 +70,13 @@ pub type Book {
   // A crop has no seed, and so no test, until it's harvested.
   claim every id, lot in @lots {
     lot.is_seed() or (@stock.held[id] == 0 and lot.latest_test is none)
+  }
+
+  // A lot's last inspection is no older than any that was logged for it.
+  claim every event in @events {
+    if event.action is :inspect(lot, _) {
+      @last_inspection_day(lot) is some(last) and event.date <= last
+    }
   }
 
   // An older certificate never hides a newer result, whichever was logged first.
@@ -218,7 +226,7 @@ pub fn Book.record(edit self, event: Event) fails Refusal {
     :open_field(field, clear_since) => @open_field(field, clear_since, event.date)
     :other_crop(field) => @log_other_crop(field, event.date)
     :plant(lot, field, seed) => @plant(lot, field, seed, event.date)
-    :inspect(lot, finding) => @inspect(lot, finding)
+    :inspect(lot, finding) => @inspect(lot, finding, event.date)
     :harvest(portion) => @harvest(portion, event.date)
     :abandon(lot) => @abandon(lot, event.date)
     :germination(lot, percent, made) => @log_test(lot, percent, made, event.date)
@@ -377,6 +385,10 @@ fn Book.split(edit self, lot: Str, pieces: [Portion], date: Date) {
     }
 
     invariant every name: Text {
+      @last_inspection_day(name) == (old self).last_inspection_day(name)
+    }
+
+    invariant every name: Text {
       @split_of(name)
         == if names(pieces[..at], name) {
           Split { parent, date }
@@ -457,9 +469,7 @@ fn Book.blend(edit self, lot: Str, ingredients: [Portion], date: Date) {
     @first_test_day(name) == (old self).first_test_day_after(name, event)
   }
 
-  prove every name: Text {
-    (old self).is_next_stage(name, event.action, @stage_of(name))
-  }
+  prove every name: Text { (old self).is_next_stage(name, event, @stage_of(name)) }
 
   proof evidence_lasts(old self, self, event)
   prove if (old self).is_shown_by(@events) { @is_shown_by(log) }

@@ -23,7 +23,16 @@ pub spec fn Book.follows(self, was: Book, date: Date, action: Action) -> Bool {
   has_days = every lot: Text { @first_test_day(lot) == was.first_test_day_after(lot, event) }
 
   // A crop is judged by a true count of its inspections, and by all that has come off its field.
-  has_stages = every lot: Text { was.is_next_stage(lot, action, @stage_of(lot)) }
+  has_stages = every lot: Text { was.is_next_stage(lot, event, @stage_of(lot)) }
+  has_visits = every lot: Text {
+    @last_inspection_day(lot)
+      == if action is :inspect(name, _) and name == lot {
+        date
+      } else {
+        was.last_inspection_day(lot)
+      }
+  }
+
   has_fields = every field: Text { was.is_next_field(field, event, @fields.get(field)) }
 
   // No limit is set without an event to show for it.
@@ -34,6 +43,7 @@ pub spec fn Book.follows(self, was: Book, date: Date, action: Action) -> Bool {
     and has_splits
     and has_days
     and has_stages
+    and has_visits
     and has_fields
     and has_evidence
     and @has_sales_after(was, event)

@@ -98,12 +98,10 @@ fn Book.plant(edit self, lot: Str, field: Str, seed: Portion, date: Date) {
 }
 
 // A finding lowers the class of any lot, but only one on a standing crop counts toward the
-// inspections that the class asks for.
-fn Book.inspect(edit self, lot: Str, finding: Finding) {
-  claim if succeeds {
-    every date: Date { @follows(old self, date, :inspect(lot, finding)) }
-  }
-
+// inspections that the class asks for, and only once for each day.
+fn Book.inspect(edit self, lot: Str, finding: Finding, date: Date) {
+  proved require @is_in_order(date)
+  claim if succeeds { @follows(old self, date, :inspect(lot, finding)) }
   claim if succeeds {
     (old @ids).get(lot) is some(id)
       and @pedigree.ranks[id] == (old self).rank_after_finding(old @pedigree.ranks[id], finding)
@@ -117,7 +115,9 @@ fn Book.inspect(edit self, lot: Str, finding: Finding) {
     :no_better_than(class) => @rank_named(class)
   }
 
-  if edit @lots[id].stage is :growing(_, inspections) { inspections += 1 }
+  is_new_day = if @lots[id].last_inspected is some(last) { last < date } else { true }
+  if is_new_day and edit @lots[id].stage is :growing(_, inspections) { inspections += 1 }
+  @lots[id].last_inspected = date
   if allowed is some(rank) { @pedigree.add_limit(id, @limit(:inspection(rank))) }
 }
 
@@ -147,8 +147,8 @@ fn Book.abandon(edit self, lot: Str, date: Date) {
   _ = @end_crop(@id_of(lot), date, :abandoned)
 }
 
-// Returns how often the crop was inspected. Even an abandoned one stays in its field's history,
-// since it may leave volunteers.
+// Returns on how many days the crop was inspected. Even an abandoned one stays in its field's
+// history, since it may leave volunteers.
 fn Book.end_crop(edit self, id: LotId, date: Date, stage: Stage) -> Size {
   :growing(name, inspections) = @lots[id].stage else fail Refusal.not_growing(@lots[id].name)
 

@@ -17,7 +17,7 @@ pub type Months = Int where 1 <= it <= 120_000
 pub data Class {
   name: Text,
   rest_years: Years,         // how long a field must be free of other or lower seed of the crop
-  inspections: Size,         // how often the crop must be inspected while it stands
+  inspections: Size,         // on how many days the crop must be inspected while it stands
   min_germination: Percent,  // the least that may be sold
   test_months: Months,       // how long a germination test lasts
 }
@@ -124,7 +124,8 @@ pub fn best_after_crop(earlier: Rank, rested: [Bool]) -> Rank {
   best
 }
 
-// The best class for a crop that was inspected this often. It too meets the rules of those below.
+// The best class for a crop that was inspected on this many days. It too meets the rules of those
+// below.
 pub fn Ladder.best_after_inspections(self, count: Size) -> Rank {
   claim result <= @lowest_first.size
   claim every class in @lowest_first[..result] { class.inspections <= count }

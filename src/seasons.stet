@@ -6,24 +6,32 @@ pub spec fn Book.stage_of(self, lot: Str) -> Stage? {
   if @ids.get(lot) is some(id) { @lots[id].stage } else { none }
 }
 
-// Whether this is a lot's stage once the action has been logged.
-pub spec fn Book.is_next_stage(self, lot: Str, action: Action, next: Stage?) -> Bool {
-  match action {
+// Whether this is a lot's stage once the event has been logged.
+pub spec fn Book.is_next_stage(self, lot: Str, event: Event, next: Stage?) -> Bool {
+  match event.action {
     :receive(portion, _) if lot == portion.lot => next is some(:stored)
     :split(_, pieces) if names(pieces, lot) => next is some(:stored)
     :blend(mixture, _) if lot == mixture => next is some(:stored)
     :take_back(_, _, into) if lot == into => next is some(:stored)
     :plant(crop, field, _) if lot == crop => next is some(:growing(name, 0)) and name == field
-    :inspect(crop, _) if lot == crop and @stage_of(lot) is some(:growing(field, count)) =>
-      next is some(:growing(name, new_count)) and name == field and new_count == count + 1
+    :inspect(crop, _) if lot == crop and @stage_of(lot) is some(:growing(field, count)) => {
+      added = if @last_inspection_day(lot) is some(last) and last >= event.date { 0 } else { 1 }
+      next is some(:growing(name, new_count)) and name == field and new_count == count + added
+    }
     :harvest(portion) if lot == portion.lot => next is some(:harvested)
     :abandon(crop) if lot == crop => next is some(:abandoned)
     else => next == @stage_of(lot)
   }
 }
 
+pub spec fn Book.last_inspection_day(self, lot: Str) -> Date? {
+  if @ids.get(lot) is some(id) { @lots[id].last_inspected } else { none }
+}
+
 pub spec fn Book.was_inspected(self, lot: Str, on: Date) -> Bool {
-  any event in @events { event.date == on and event.action is :inspect(name, _) and name == lot }
+  any event in @events {
+    event.date == on and event.action is :inspect(name, _) and name == lot
+  }
 }
 
 pub spec fn Book.is_free(self, field: Str) -> Bool {
