@@ -869,3 +869,33 @@ test "an inspection that's pasted twice doesn't earn a class that needs two" wit
       """)
   })
 }
+
+test "an unseen character after a buyer's name is refused by its code" with scenarios {
+  code = each("2028", "2029", "0085", "000B", "00A0", "200B", "200E")
+  char = Char.of(u32(code.parse_digits(16) else panic("a code"))) else panic("a character")
+  events = """
+    2026-01-05 receive R1 100kg as Registered
+    2026-01-10 test R1 95%
+    2026-03-10 sell R1 50kg to Hillfarm{char}
+    2026-06-01 return R1 20kg from Hillfarm into R1r
+    """
+
+  expected = refused("line 6: expected a visible character, a space or a tab, but found U+{code}")
+
+  expect_run(events, "lots --on 2026-07-01", expected)
+}
+
+test "a notice doesn't pass over a sale whose buyer ends in a no-break space" with scenarios {
+  events = """
+    2026-01-05 receive R1 100kg as Registered
+    2026-01-10 test R1 95%
+    2026-03-10 sell R1 20kg to Hillfarm
+    2026-03-11 sell R1 30kg to Hillfarm\u{a0}
+    2026-04-01 inspect R1 fail
+    2026-04-02 notice R1 to Hillfarm
+    """
+
+  expected = refused("line 7: expected a visible character, a space or a tab, but found U+00A0")
+
+  expect_run(events, "recall --on 2026-05-01", expected)
+}
