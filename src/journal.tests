@@ -159,6 +159,63 @@ test "however a commented line ends, the journal is read whole or is refused" {
   }
 }
 
+// Unicode's control, format and separator characters, but for the space, the tab and LF.
+fn unseen_chars() -> List<Char> {
+  var chars = List<Char>()
+  for label in ["Cc", "Cf", "Z"] {
+    for range in (unicode.category_ranges(label) else panic("a category")).chunks(2) {
+      for code in range[0]..=range[1] { chars.push(Char.of(u32(code)) else panic("a character")) }
+    }
+  }
+
+  chars.filter(char => char is not ' ' | '\t' | '\n')
+}
+
+// Puts a character at each place in a line that comes before its comment.
+fn expect_refused_anywhere(char: Char, line: Str, comment: Str) {
+  message = "expected a visible character, a space or a tab, but found"
+  code = Int(char).hex(4).upper_ascii()
+  for at in 0..=line.size {
+    expect complaint("\n{line[..at]}{char}{line[at..]}{comment}\r\n")
+      == "line 2: {message} U+{code}"
+  }
+}
+
+test "each unseen character is refused by its code, anywhere outside a comment" {
+  for char in unseen_chars() {
+    expect_refused_anywhere(char, "2020-01-01 notice A to Coop", "")
+    expect_refused_anywhere(char, "2020-01-01 abandon A #", " note")
+    expect_refused_anywhere(char, " ", "#note")
+    expect_refused_anywhere(char, "", "")
+  }
+}
+
+test "no form of line takes an unseen character" (choice: u16) {
+  chars = unseen_chars()
+  for line in (classes + every_form).lines() {
+    expect_refused_anywhere(chars[Int(choice) % chars.size], line, "")
+  }
+}
+
+test "a name may hold any other character, and a comment any but a line break" {
+  unseen = Set.of(unseen_chars())
+  breaks = Set.of(line_breaks())
+  var name = "", comment = ""
+  for code in 0..=0x10ffff {
+    char = Char.of(u32(code)) else continue
+    if not unseen.has(char) and char is not ' ' | '\t' | '\n' { name.push_char(char) }
+    if unseen.has(char) and not breaks.has(char) { comment.push_char(char) }
+  }
+
+  journal = parse("{classes}#{comment}\n2020-01-01 abandon {name} # {comment}")
+  expect journal.entries.map(entry => entry.event.action) == [Action.abandon(name)]
+}
+
+test "only the file's first byte order mark, and a CR before an LF, are passed over" {
+  expect complaint("\u{feff}\u{feff}{classes}").ends_with("U+FEFF")
+  expect complaint("{classes}2020-01-01 abandon A\r").ends_with("U+000D")
+}
+
 test "a weight is exact, or it's refused" (grams: Weight) {
   expect parse_weight("{grams}g") == grams
   expect parse_weight("{grams / 1000}.{(grams % 1000).zero_pad(3)}kg") == grams
