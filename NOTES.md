@@ -16,9 +16,11 @@
 10. The stock equals what was received, harvested or returned, less what was planted, sold or discarded.
 11. Returned seed isn't sold until it passes a test made on or after the day that it came back.
 12. A crop's inspections count toward its class once for each day.
+13. No name in a journal holds a control, format or separator character.
 
 ## Other rules
 - A book is about one variety. Names are case-sensitive, and a lot's name can't be used again.
+- A line break that has only white space after it, at the very end of a comment, hides nothing and is passed over.
 - One ladder judges the whole record, past sales included.
 - Events on the same day count in the order they were logged. A report for an earlier day leaves out later events and says so, but a mistake in them is still an error.
 - In the library, a book answers no question about a day before its last event. Ask the journal for that day's book.

@@ -57,7 +57,11 @@ Returned seed takes the class that it was sold as, unless the lot that it was so
 
 A name is one word. After a class or an event, a comment starts with a `#` that's a word by itself, and the line is refused if any other word before that begins with `#`. So `Bin#3` is a name, and `#3` can't be. A line whose first word begins with `#` is all comment.
 
-Lines end with LF or CR LF, and any other line break inside one is refused. [NOTES.md](NOTES.md) has the finer rules, and the questions that the spec leaves open.
+Lines end with LF or CR LF, and the file may begin with a byte order mark. A line is refused if it has any other line break within its comment, or any Unicode control, format or separator character outside it, apart from a plain space or a tab. The message gives that character's code, such as `U+00A0` for a no-break space.
+
+Names are otherwise compared exactly, so **two spellings of an accent make two names**. `Müller` with `ü` as one character, and with `u` and a combining mark, are two buyers who look the same.
+
+[NOTES.md](NOTES.md) has the finer rules, and the questions that the spec leaves open.
 
 ## The library
 Add it to your own Stet project with `stet add THIS_FOLDER lab/seedlot`, where `lab` is any scope that you like. Make a `Book` from a `Ladder`, and `record` events in it. Then ask `for_sale`, `needing_tests`, `plantable`, `all_downgrades` and `recalls` about it. The last part of `:germination` is the day that the test was made, or `none` for the event's own. The last part of `:sell` and of `:notice` is the buyer, or `none`. A return is `:take_back(portion, buyer, new_lot)`, and `book.ledger.returnable` says how much a buyer can still send back. A recall's `sale` is a position in `book.ledger.sales`. `parse_journal` reads the text form. [seedlot.stet](seedlot.stet) lists all that you can import.

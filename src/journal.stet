@@ -27,17 +27,10 @@ data Expected { what: Text }
 
 pub fn parse(text: Str) -> Journal fails Error {
   var classes = List<Class>(), entries = List<Entry>()
-  for index, line in text.trim_prefix("\u{feff}").lines() {
+  for index, line in text.lines() {
     line_number = index + 1
-    if has_line_break(line) {
-      fail Error {
-        line_number,
-        message: "expected LF or CR LF to end each line, but found another kind of line break",
-      }
-    }
-
     {
-      words = words_of(line[..comment_start(line)])
+      words = words_of(line)
       first = words.first() else continue
       if first != "class" {
         entries.push(Entry { line_number, text: line.trim(), event: parse_event(words) })
@@ -101,11 +94,25 @@ pub fn Journal.book_on(self, on: Date) -> Book fails Error {
   as_it_stood else book
 }
 
-// An editor may show any of these as a new line, and then a comment would hide what looks like an
-// event. Editors don't agree on them, so they're refused, and not taken for line endings.
-fn has_line_break(line: Str) -> Bool {
-  unicode.trim(line).chars
-    .any(char => char is '\r' | '\u{b}' | '\u{c}' | '\u{85}' | '\u{2028}' | '\u{2029}')
+// The words before a line's comment. The line is refused if a reader could see other words in it.
+fn words_of(line: Str) -> List<Str> {
+  end = comment_start(line)
+  if line[..end].chars.first_where(char => is_unseen(char)) is some(char) {
+    code = Int(char).hex(4).upper_ascii()
+    fail Expected { what: "a visible character, a space or a tab, but found U+{code}" }
+  }
+
+  if has_line_break(line[end..]) {
+    fail Expected { what: "LF or CR LF to end each line, but found another kind of line break" }
+  }
+
+  // A word such as #3 could be meant as a name or as a comment. Bin#3 is a name.
+  words = line[..end].words().list()
+  if words.first_where(word => word.starts_with("#")) is some(word) {
+    fail Expected { what: "a # with a space on each side to start a comment, but found {word}" }
+  }
+
+  words
 }
 
 const blank = ascii_set(" \t")
@@ -124,14 +131,18 @@ fn comment_start(line: Str) -> Size {
   line.size
 }
 
-// A word such as #3 could be meant as a name or as a comment, so it's refused. Bin#3 is a name.
-fn words_of(uncommented: Str) -> List<Str> {
-  words = uncommented.words().list()
-  if words.first_where(word => word.starts_with("#")) is some(word) {
-    fail Expected { what: "a # with a space on each side to start a comment, but found {word}" }
-  }
+// Any of these could make two names differ that look the same.
+fn is_unseen(char: Char) -> Bool {
+  char is not ' ' | '\t'
+    and unicode.category(char) is :control | :format | :space_separator | :line_separator
+      | :paragraph_separator
+}
 
-  words
+// An editor may show any of these as a new line, and then a comment would hide what looks like an
+// event. Editors don't agree on them, so they're refused, and not taken for line endings.
+fn has_line_break(comment: Str) -> Bool {
+  unicode.trim(comment).chars
+    .any(char => char is '\r' | '\u{b}' | '\u{c}' | '\u{85}' | '\u{2028}' | '\u{2029}')
 }
 
 fn parse_class(words: [Str]) -> Class {
