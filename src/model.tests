@@ -8,6 +8,7 @@ import ./events { Action, Event, Finding, Portion }
 import ./journal
 import ./ladder { Class, Ladder }
 import ./lists
+import ./reports
 import ./samples { day, part, run_late_findings, usual_classes }
 
 // The classes are highest first, as the seed manager gives them.
@@ -700,6 +701,31 @@ test "a book agrees with the model on each downgrade of stored seed" (seed: Int)
 
     expect found == model.downgrades_in_store(history)
   }
+}
+
+// Each row of a report shows the test on record for its lot, under LAST TEST.
+fn Model.check_last_tests(self, report: Str) {
+  lines = report.lines()
+  if lines.size == 1 { return }  // It says that there's nothing to list.
+
+  expect lines[0].contains("LAST TEST")
+  column = lines[0].cut_text("LAST TEST").0.size
+  for row in lines[1..] {
+    shown = row[column..].cut_text("  ").0
+    expect shown
+      == (latest_test(@log, row.cut(' ').0).map(((made, percent)) => "{percent}% on {made}")
+        else "-")
+  }
+}
+
+test "no report offers a lot without showing its test on record" (seed: Int) {
+  var rng = random.new(seed)
+  _ = run_seasons(edit rng, usual_classes(), (model, book, on) => {
+    model.check_last_tests(reports.saleable(book, on))
+    model.check_last_tests(reports.retest(book, on))
+    model.check_last_tests(reports.plantable(book, on, none))
+    if model.is_free("F2") { model.check_last_tests(reports.plantable(book, on, "F2")) }
+  })
 }
 
 fn Model.journal_text(self) -> Text {
