@@ -7,11 +7,13 @@ Build it with `stet build`, which writes tmp/main. It reads a journal that you k
 
     tmp/main examples/barley.txt lots                    # every lot's class and weight
     tmp/main examples/barley.txt saleable --on 2027-01-07
-    tmp/main examples/barley.txt plantable               # what each lot would produce
+    tmp/main examples/barley.txt plantable               # what each lot would produce, and its last test
     tmp/main examples/barley.txt plantable --field Hill  # the same, given that field's history
     tmp/main examples/barley.txt retest --on 2027-07-01  # what will need a test by then
     tmp/main examples/barley.txt downgrades
     tmp/main examples/barley.txt recall                  # which buyers must be told, and what
+
+`plantable` lists a lot whatever its germination, so read its `LAST TEST` before you sow. That's the test on record, expired or not, or `-` if there's none.
 
 A downgrade comes with the line that caused it:
 

@@ -53,10 +53,10 @@ test "the example's report for plantable" with scenarios {
   expect_report(
     "plantable",
     """
-      LOT  CLASS            WEIGHT  PRODUCES
-      B1   Breeder        7.500 kg  Foundation
-      F1   Foundation   170.000 kg  Registered
-      R1   Registered  2700.000 kg  Certified
+      LOT  CLASS            WEIGHT  PRODUCES    LAST TEST
+      B1   Breeder        7.500 kg  Foundation  97% on 2024-03-05
+      F1   Foundation   170.000 kg  Registered  95% on 2024-09-10
+      R1   Registered  2700.000 kg  Certified   93% on 2026-09-15
       """,
   )
 }
@@ -65,10 +65,10 @@ test "the example's report for plantable --field Hill" with scenarios {
   expect_report(
     "plantable --field Hill",
     """
-      LOT  CLASS            WEIGHT  PRODUCES
-      B1   Breeder        7.500 kg  Certified
-      F1   Foundation   170.000 kg  Certified
-      R1   Registered  2700.000 kg  Certified
+      LOT  CLASS            WEIGHT  PRODUCES   LAST TEST
+      B1   Breeder        7.500 kg  Certified  97% on 2024-03-05
+      F1   Foundation   170.000 kg  Certified  95% on 2024-09-10
+      R1   Registered  2700.000 kg  Certified  93% on 2026-09-15
       """,
   )
 }

@@ -52,9 +52,11 @@ pub fn retest(book: Book, on: Date) -> Text {
 }
 
 pub fn plantable(book: Book, on: Date, field: Str?) -> Text {
-  rows = lists.plantable(book, on, field)
-    .map(each => lot_cells(book, each.seed) + [book.ladder.name_of(each.produces)])
-  lot_table(["PRODUCES"], rows, "Nothing would produce certified seed.")
+  rows = lists.plantable(book, on, field).map(each => {
+    lot_cells(book, each.seed) + [book.ladder.name_of(each.produces), last_test(book, each.seed)]
+  })
+
+  lot_table(["PRODUCES", "LAST TEST"], rows, "Nothing would produce certified seed.")
 }
 
 // Each downgrade takes two lines: what happened, and the journal's line that's behind it. A
@@ -131,11 +133,15 @@ fn lot_cells(book: Book, id: LotId) -> List<Text> {
   [book.lots[id].name, book.class_name(id), kilograms(book.stock.held[id])]
 }
 
+fn last_test(book: Book, id: LotId) -> Text {
+  if book.lots[id].latest_test is some(test) { "{test.percent}% on {test.date}" } else { "-" }
+}
+
 fn test_cells(book: Book, id: LotId) -> List<Text> {
   test = book.lots[id].latest_test else return ["-", "-"]
   class = book.ladder.class(book.pedigree.ranks[id]) else panic("only a lot with a class is listed")
   expiry = if test.expiry(class) is some(date) { "{date}" } else { "after 9999" }
-  ["{test.percent}% on {test.date}", expiry]
+  [last_test(book, id), expiry]
 }
 
 // Each row starts with `lot_cells`, and `headings` are for the cells after those.
