@@ -90,6 +90,29 @@ test "what lowered a crop is still listed once its seed has fallen as far" {
   ]
 }
 
+test "a piece still names its crop's missed inspections after the crop before that fails" {
+  var book = farm()
+  grow(edit book, 2023, "X", "B")
+  log(edit book, "2024-04-01", :plant("C", "North", part("B", 10)))
+  log(edit book, "2024-09-01", :harvest(part("C", 500)))
+  log(edit book, "2024-10-01", :split("C", [part("S", 100)]))
+  log(edit book, "2024-11-01", :inspect("X", :failed))
+  expect summary(book).last() == "S: Foundation to uncertified, 2024-09-01 in C"
+}
+
+test "a finding that lowers a crop by its seed and its field at once is inherited from the seed" {
+  var book = farm()
+  log(edit book, "2020-02-01", :split("B", [part("Low", 100)]))
+  log(edit book, "2020-02-01", :inspect("Low", :no_better_than("Foundation")))
+  grow(edit book, 2023, "X", "Low")
+  grow(edit book, 2024, "C", "B")
+  log(edit book, "2024-10-01", :split("C", [part("S", 100)]))
+  expect summary(book).last() == "S: Foundation to Registered, 2023-09-01 in C"
+
+  log(edit book, "2024-11-01", :inspect("B", :failed))
+  expect summary(book).last() == "S: Foundation to uncertified, 2024-11-01 in B"
+}
+
 test "a finding on a piece falls from what its parent allows, and outlasts the parent's fall" {
   var book = farm()
   log(edit book, "2020-02-01", :split("B", [part("S", 100)]))

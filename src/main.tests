@@ -922,3 +922,65 @@ test "plantable shows each lot's last test, even one that's dead or has expired"
 
   expect_run(events, "plantable --on 2026-04-01", expected)
 }
+
+test "a bag still names its crop's inspection after the crop before that fails" with scenarios {
+  events = """
+    2025-03-01 field North clear-since 2019-09-01
+    2025-03-01 receive F 100kg as Foundation
+    2025-04-10 plant X in North from F 10kg
+    2025-07-10 inspect X pass
+    2025-08-20 harvest X 300kg
+    2026-04-10 plant C in North from F 10kg
+    2026-07-10 inspect C fail
+    2026-08-20 harvest C 300kg
+    2026-09-01 split C into Bag 25kg
+    2026-11-01 inspect X fail
+    """
+
+  expected = printed("""
+    As of 2026-12-01
+    X    Registered to uncertified: lowered by an inspection
+           line 13: 2026-11-01 inspect X fail
+    C    Registered to uncertified: planted too soon after X, which is uncertified
+           line 8: 2025-08-20 harvest X 300kg
+    C    Registered to uncertified: lowered by an inspection
+           line 10: 2026-07-10 inspect C fail
+    Bag  Registered to uncertified: it comes from C, which was lowered by an inspection
+           line 10: 2026-07-10 inspect C fail
+    """)
+
+  expect_run(events, "downgrades --on 2026-12-01", expected)
+}
+
+test "a bag still names its seed's inspection after the crop before its own fails" with scenarios {
+  events = """
+    2025-03-01 field North clear-since 2019-09-01
+    2025-03-01 receive F 100kg as Foundation
+    2025-03-01 receive R 100kg as Registered
+    2025-04-10 plant X in North from R 10kg
+    2025-07-10 inspect X pass
+    2025-08-20 harvest X 300kg
+    2026-04-10 plant C in North from F 10kg
+    2026-07-10 inspect C pass
+    2026-08-20 harvest C 300kg
+    2026-09-01 split C into Bag 25kg
+    2026-10-01 inspect F fail
+    2026-11-01 inspect X fail
+    """
+
+  expected = printed("""
+    As of 2026-12-01
+    F    Foundation to uncertified: lowered by an inspection
+           line 14: 2026-10-01 inspect F fail
+    X    Certified to uncertified: lowered by an inspection
+           line 15: 2026-11-01 inspect X fail
+    C    Registered to uncertified: it comes from F, which was lowered by an inspection
+           line 14: 2026-10-01 inspect F fail
+    C    Registered to uncertified: planted too soon after X, which is uncertified
+           line 9: 2025-08-20 harvest X 300kg
+    Bag  Registered to uncertified: it comes from F, which was lowered by an inspection
+           line 14: 2026-10-01 inspect F fail
+    """)
+
+  expect_run(events, "downgrades --on 2026-12-01", expected)
+}
