@@ -631,12 +631,7 @@ fn Model.downgrades_in_store(self, history: [Ranks]) -> List<Line> {
   lucky = @ranks(is_lucky: true)
   var lines = List<Line>(), reasons = Map<Text, Line>()
   for at, event in @log {
-    sources: List<Text> = match event.action {
-      :split(from, _) | :take_back(Portion { lot: from, .. }, _, _) => [from]
-      :blend(_, parts) => parts.map(each => each.lot)
-      else => []
-    }
-
+    sources = sources_of(event.action)
     for (lot, allowed) in @new_lots(event.action, ranks) {
       if allowed < lucky[lot] {
         lowest = sources.first_where(source => ranks[source] == allowed) else panic("a source")
@@ -725,6 +720,139 @@ test "no report offers a lot without showing its test on record" (seed: Int) {
     model.check_last_tests(reports.retest(book, on))
     model.check_last_tests(reports.plantable(book, on, none))
     if model.is_free("F2") { model.check_last_tests(reports.plantable(book, on, "F2")) }
+  })
+}
+
+// The lots whose seed went into the lots that this action makes.
+fn sources_of(action: Action) -> List<Text> {
+  match action {
+    :split(from, _)
+      | :take_back(Portion { lot: from, .. }, _, _)
+      | :plant(_, _, Portion { lot: from, .. }) => [from]
+    :blend(_, parts) => parts.map(each => each.lot)
+    else => []
+  }
+}
+
+// The position of the event that made a lot. `history` is as for `findings`.
+fn made_at(lot: Str, history: [Ranks]) -> Int {
+  (history.find_where(ranks => ranks.has(lot)) else panic("a lot")) - 1
+}
+
+// The ancestor, and the position of the event, that a lot's inherited downgrade names.
+fn Model.inherited_cause(self, lot: Str, history: [Ranks]) -> (Text, Int) {
+  ranks = history[@log.size]
+  source = sources_of(@log[made_at(lot, history)].action).min_by(each => ranks[each])
+    else panic("a source")
+
+  // This event first brought the source down to the class that it holds.
+  at = (history.find_where(then => then.get(source) == ranks[source]) else panic("a lot")) - 1
+  made = @log[made_at(source, history)]
+  if @origin_allows(source, made.action, history[at + 1]) == ranks[source] {
+    return @inherited_cause(source, history)
+  }
+
+  if @log[at].action is :inspect(name, _) | :harvest(Portion { lot: name, .. }) and name == source {
+    return (source, at)
+  }
+
+  :plant(_, field, _) = made.action else panic("only its field is left to blame")
+  for past in 0..at {
+    if @field_allows(past + 1, field, made.date, history[at + 1]) == ranks[source] {
+      return (source, past)
+    }
+  }
+
+  panic("something in the field")
+}
+
+// A lot, and all the seed that it came from.
+fn Model.with_ancestors(self, lot: Str, history: [Ranks]) -> List<Text> {
+  var lots: List<Text> = [lot]
+  for source in sources_of(@log[made_at(lot, history)].action) {
+    lots.append(@with_ancestors(source, history))
+  }
+
+  lots
+}
+
+// For each lot that has an inherited downgrade, the ancestor and the event that it names.
+fn inherited_causes(book: Book) -> Map<Text, (Text, Int)> {
+  Map.of(
+    downgrades.all(book.pedigree).filter(each => each.found_in != each.lot),
+    each => (book.lots[each.lot].name, (book.lots[each.found_in].name, Int(each.limit.event))),
+  )
+}
+
+// Makes up events on a farm whose crops follow each other closely, and whose findings come late.
+fn next_on_farm(edit rng: random.Rng, model: Model, lots: [Text]) -> List<Action> {
+  new = "L{lots.size}"
+  if lots.size < 3 { return [:receive(part(new, 1000), model.classes[0].name)] }
+
+  lot = lots[rng.below(lots.size)]
+  match rng.below(8) {
+    0 => [:blend(new, [part(lot, 1), part(lots[rng.below(lots.size)], 1)])]
+    1..=3 => [Action.plant(new, "F{rng.below(2)}", part(lot, 1))]
+      + List.filled(min(rng.below(4), 1), Action.inspect(new, :passed))
+      + [Action.harvest(part(new, 100)), :split(new, [part("{new}b", 50)])]
+    4 => [:inspect(lot, :failed)]
+    else => [:inspect(lot, :no_better_than(model.class_name(rng.below(model.classes.size))))]
+  }
+}
+
+// Logs 16 steps in a book and a model, and calls `check` after each event with the ranks so far.
+fn run_farm(edit rng: random.Rng, check: fn(Model, Book, [Ranks])) {
+  classes = List.filled_by(3 + rng.below(4), at => Class {
+    name: "C{at}",
+    rest_years: rng.below(4),
+    inspections: rng.below(2),
+    min_germination: 0,
+    test_months: 1,
+  })
+
+  var book = Book.new(Ladder.new(classes)), model = Model { classes }
+  var history: List<Ranks> = [Ranks()]
+  for step in 0..16 {
+    date = Date { year: 2020 + step / 3, month: 1, day: 1 }
+    actions: List<Action> = if step == 0 {
+      [:open_field("F0", day("2010-01-01")), :open_field("F1", day("2018-01-01"))]
+    } else {
+      next_on_farm(edit rng, model, book.lots.map(lot => lot.name))
+    }
+
+    for action in actions {
+      event = Event { date, action }
+      if not model.is_allowed(event) { break }
+
+      book.record(event)
+      model.log.push(event)
+      history.push(model.ranks())
+      check(model, book, history)
+    }
+  }
+}
+
+test "an inherited downgrade names what first brought its ancestor down to its class" (seed: Int) {
+  var rng = random.new(seed)
+  run_farm(edit rng, (model, book, history) => {
+    model.check_downgrades(book, history[model.log.size])
+    for lot, cause in inherited_causes(book) { expect cause == model.inherited_cause(lot, history) }
+  })
+}
+
+test "an event that lowers neither a lot nor its seed doesn't change what it blames" (seed: Int) {
+  var rng = random.new(seed)
+  var before = Map<Text, (Text, Int)>()
+  run_farm(edit rng, (model, book, history) => {
+    (was, ranks) = (history[model.log.size - 1], history[model.log.size])
+    causes = inherited_causes(book)
+    for lot, _ in was {
+      if model.with_ancestors(lot, history).all(each => ranks[each] == was[each]) {
+        expect causes.get(lot) == before.get(lot)
+      }
+    }
+
+    before = causes
   })
 }
 
