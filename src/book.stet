@@ -153,7 +153,7 @@ pub fn Book.record(edit self, event: Event) fails Refusal {
   // No lot gets a class back.
   claim every id, rank in old @pedigree.ranks { @pedigree.ranks[id] <= rank }
 
-  // What lowered a lot stays on record, whatever happens to its seed.
+  // What lowered a lot stays on record, whatever happens to its seed or its field.
   claim @pedigree.keeps_falls_of(old @pedigree)
 
   // Only an inspection or a harvest can change the class of a lot that's already there.

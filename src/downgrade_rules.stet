@@ -68,11 +68,13 @@ pub spec fn is_real(downgrade: Downgrade, pedigree: Pedigree, unharmed: [Rank]) 
     }
 }
 
-// Whether this names the finding, or what in a field, set the class of this lot or of an ancestor.
+// Whether this names the finding, or what in a field, brought this lot or an ancestor down to the
+// class that it holds.
 spec fn is_reason(downgrade: Downgrade, lot: LotId, pedigree: Pedigree) -> Bool {
   downgrade.found_in <= lot < pedigree.ranks.size
     and comes_from(lot, downgrade.found_in, pedigree)
     and pedigree.limits[downgrade.found_in].has(downgrade.limit)
+    and pedigree.lowered_by[downgrade.found_in] == downgrade.limit
     and not downgrade.limit.cause.is_origin()
     and downgrade.limit.cause.ceiling(pedigree.ranks) == pedigree.ranks[downgrade.found_in]
 }

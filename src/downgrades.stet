@@ -85,7 +85,7 @@ fn add_lot(
   if inherited is some(downgrade) { downgrades.push(downgrade) }
   downgrades.append(below(best, lot, origins, pedigree.ranks))
   downgrades.extend(own)
-  own.first_where(downgrade => downgrade.to == pedigree.ranks[lot]) else inherited
+  own.first_where(downgrade => pedigree.lowered_by[lot] == downgrade.limit) else inherited
 }
 
 // What each lot would hold if nothing had gone wrong in a field, or been found by an inspection.

@@ -94,46 +94,60 @@ spec fn are_real(falls: [Fall], limits: [Limit], ranks: [Rank]) -> Bool {
   }
 }
 
-// Whether a lot's falls are real, and its rank is set by one of them or else by its seed.
-pub spec fn account_for(falls: [Fall], rank: Int, limits: [Limit], ranks: [Rank]) -> Bool {
+// Whether a lot's falls are real, and its rank is set by the one that lowered it, or with none by
+// its seed.
+pub spec fn account_for(
+  falls: [Fall],
+  lowered_by: Limit?,
+  rank: Int,
+  limits: [Limit],
+  ranks: [Rank],
+) -> Bool {
   opaque
 
   are_real(falls, limits, ranks) and any limit in limits {
     limit.cause.precedes(ranks.size)
       and limit.cause.ceiling(ranks) <= rank
-      and (limit.cause.is_origin() or any fall in falls { fall.limit == limit })
+      and if lowered_by is none {
+        limit.cause.is_origin()
+      } else {
+        lowered_by == limit and any fall in falls { fall.limit == limit }
+      }
   }
 }
 
 // That stays so as other lots are added or lowered, and as the lot gains limits.
 proof fn falls_last(
   falls: [Fall],
+  lowered_by: Limit?,
   rank: Int,
   limits: [Limit],
   ranks: [Rank],
   more: [Limit],
   lower: [Rank],
 ) {
-  require account_for(falls, rank, limits, ranks), limits.is_prefix_of(more)
+  require account_for(falls, lowered_by, rank, limits, ranks), limits.is_prefix_of(more)
   require ranks.size <= lower.size, every id, was in ranks { lower[id] <= was }
-  claim account_for(falls, rank, more, lower) and are_real(falls, more, lower)
+  claim account_for(falls, lowered_by, rank, more, lower) and are_real(falls, more, lower)
 }
 
-// Call this when a lot gets a new rank. If that's not its seed's doing, it notes what did it.
-fn note_fall(edit falls: List<Fall>, limits: [Limit], ranks: [Rank]) {
+// Call this when a lot gets a new rank. If that's not its seed's doing, it notes what did it, and
+// returns that.
+fn note_fall(edit falls: List<Fall>, limits: [Limit], ranks: [Rank]) -> Limit? {
   proved require are_real(falls, limits, ranks),
     every limit in limits { limit.cause.precedes(ranks.size) }
   claim (old falls).is_prefix_of(falls)
-  claim account_for(falls, lowest_ceiling(limits, ranks), limits, ranks)
+  claim account_for(falls, result, lowest_ceiling(limits, ranks), limits, ranks)
   claim every at in old falls.size..falls.size {
     is_lowest(falls[at].from, limits.filter(limit => limit.cause.is_origin()), ranks)
   }
 
   from = lowest_ceiling(limits.filter(limit => limit.cause.is_origin()), ranks)
   worst = limits.min_by(limit => limit.cause.ceiling(ranks)) else panic("every lot has a limit")
-  if worst.cause.ceiling(ranks) < from and not falls.any(fall => fall.limit == worst) {
-    falls.push(Fall { from, limit: worst })
-  }
+  if worst.cause.ceiling(ranks) >= from { return none }
+
+  if not falls.any(fall => fall.limit == worst) { falls.push(Fall { from, limit: worst }) }
+  worst
 }
 
 // Each list has an item for each lot.
@@ -141,8 +155,12 @@ pub type Pedigree {
   pub readonly limits: List<List<Limit>> = [],
   pub readonly ranks: List<Rank> = [],
   pub readonly falls: List<List<Fall>> = [],
+
+  // What brought each lot down to the rank that it holds, or none if that came from its seed. Other
+  // limits may have caught up since, so the ranks alone can't show it.
+  pub readonly lowered_by: List<Limit?> = [],
 }
-  claim @limits.size == @ranks.size == @falls.size
+  claim @limits.size == @ranks.size == @falls.size == @lowered_by.size
 
   // No lot is its own ancestor.
   claim every lot, limits in @limits {
@@ -153,7 +171,9 @@ pub type Pedigree {
   claim every lot, limits in @limits { is_lowest(@ranks[lot], limits, @ranks) }
 
   // No lot holds less than its seed allows without a fall to show for it, and none is forgotten.
-  claim every lot, falls in @falls { account_for(falls, @ranks[lot], @limits[lot], @ranks) }
+  claim every lot, falls in @falls {
+    account_for(falls, @lowered_by[lot], @ranks[lot], @limits[lot], @ranks)
+  }
   claim every method { @keeps_falls_of(old self) }
 
 internal fn Pedigree.new() -> Pedigree {
@@ -168,12 +188,22 @@ internal fn Pedigree.add_lot(edit self, take limits: List<Limit>) {
   claim @ranks[..old @ranks.size] == old @ranks
 
   var falls = List<Fall>()
-  note_fall(edit falls, limits, @ranks)
+  @lowered_by.push(note_fall(edit falls, limits, @ranks))
   @falls.push(falls)
   @ranks.push(lowest_ceiling(limits, @ranks))
   @limits.push(limits)
-  prove every each, its in @falls { account_for(its, @ranks[each], @limits[each], @ranks) } by {
-    falls_last(its, @ranks[each], @limits[each], old @ranks, @limits[each], @ranks)
+  prove every each, its in @falls {
+    account_for(its, @lowered_by[each], @ranks[each], @limits[each], @ranks)
+  } by {
+    falls_last(
+      its,
+      @lowered_by[each],
+      @ranks[each],
+      @limits[each],
+      old @ranks,
+      @limits[each],
+      @ranks,
+    )
   }
 }
 
@@ -193,8 +223,18 @@ internal fn Pedigree.add_limit(edit self, lot: LotId, limit: Limit) {
   claim @only_spreads_from(lot, old self)
 
   @limits[lot].push(limit)
-  prove every each, falls in @falls { account_for(falls, @ranks[each], @limits[each], @ranks) } by {
-    falls_last(falls, @ranks[each], (old @limits)[each], @ranks, @limits[each], @ranks)
+  prove every each, falls in @falls {
+    account_for(falls, @lowered_by[each], @ranks[each], @limits[each], @ranks)
+  } by {
+    falls_last(
+      falls,
+      @lowered_by[each],
+      @ranks[each],
+      (old @limits)[each],
+      @ranks,
+      @limits[each],
+      @ranks,
+    )
   }
 
   if limit.cause.ceiling(@ranks) >= @ranks[lot] { return }
@@ -202,30 +242,51 @@ internal fn Pedigree.add_limit(edit self, lot: LotId, limit: Limit) {
   // A lot depends only on earlier ones, so one pass in order settles them all.
   for id in lot..@ranks.size {
     invariant every done in 0..id { is_lowest(@ranks[done], @limits[done], @ranks) }
-    invariant @falls.size == @ranks.size and @keeps_falls_of(old self)
+    invariant @falls.size == @ranks.size == @lowered_by.size and @keeps_falls_of(old self)
     invariant every each, falls in @falls {
-      account_for(falls, @ranks[each], @limits[each], @ranks)
+      account_for(falls, @lowered_by[each], @ranks[each], @limits[each], @ranks)
     }
 
     spec before = @ranks
     rank = lowest_ceiling(@limits[id], @ranks)
-    if rank < @ranks[id] { note_fall(edit @falls[id], @limits[id], @ranks) }
+    if rank < @ranks[id] {
+      @lowered_by[id] = note_fall(edit @falls[id], @limits[id], @ranks)
+    }
+
     prove every each, falls in @falls {
-      account_for(falls, if each == id { rank } else { @ranks[each] }, @limits[each], @ranks)
+      account_for(
+        falls,
+        @lowered_by[each],
+        if each == id { rank } else { @ranks[each] },
+        @limits[each],
+        @ranks,
+      )
     }
 
     @ranks[id] = rank
     prove every each, falls in @falls {
-      account_for(falls, @ranks[each], @limits[each], @ranks)
+      account_for(falls, @lowered_by[each], @ranks[each], @limits[each], @ranks)
     } by {
-      falls_last(falls, @ranks[each], @limits[each], before, @limits[each], @ranks)
+      falls_last(
+        falls,
+        @lowered_by[each],
+        @ranks[each],
+        @limits[each],
+        before,
+        @limits[each],
+        @ranks,
+      )
     }
   }
 }
 
+// Whether no fall is forgotten, and what lowered a lot has only been replaced if it fell further.
 pub spec fn Pedigree.keeps_falls_of(self, was: Pedigree) -> Bool {
   was.falls.size <= @falls.size
-    and every lot, falls in was.falls { falls.is_prefix_of(@falls[lot]) }
+    and (every lot, falls in was.falls { falls.is_prefix_of(@falls[lot]) })
+    and (every lot, limit in was.lowered_by {
+      @lowered_by[lot] == limit or @ranks[lot] < was.ranks[lot]
+    })
 }
 
 // Whether each other lot that has lost a class depends on one that has too.
