@@ -1,7 +1,7 @@
 # Notes
 
 ## Open questions about the spec
-- **Should returned seed keep the class on its label, if its lot has been lowered since the sale?** The ticket says that it takes the class it was sold as. But rule 1 says that no lot ranks above the seed that it came from, and we keep that rule. If R1 is sold as Registered and then found to be Certified, before or after the return, the returned bags are Certified and need new labels. Otherwise seed that we recalled could be sold again as the class that it lost.
+- **When two ingredients of a blend fall to the same class, should its inherited downgrade name the one that fell first?** It names the one that's listed first, as it always has. So if M is blended from A and B, and B fails and then A does, M's entry moves from B's inspection to A's, though clearing A wouldn't clear M. Rule 14 allows that, since A is seed that M came from.
 
 ## Rules that must always hold
 1. No lot ranks above a finding on it, or above what the seed that it came from allows. A received lot holds the class that it came with, a piece that of the lot that it was split from, returned seed that of the lot that it was sold from, and a blend that of its lowest ingredient, unless a finding on that very lot puts it lower.

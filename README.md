@@ -63,6 +63,8 @@ Lines end with LF or CR LF, and the file may begin with a byte order mark. A lin
 
 Names are otherwise compared exactly, so **two spellings of an accent make two names**. `Müller` with `ü` as one character, and with `u` and a combining mark, are two buyers who look the same.
 
+**A line that's cut short may read as another event,** with no warning, so check the last line after you copy or paste a journal. `test F1 95% made 2025-09-15`, cut after `95%`, is a test made on the line's own day. A cut can also shorten a buyer's name or drop a blend's last ingredient.
+
 [NOTES.md](NOTES.md) has the finer rules, and the questions that the spec leaves open.
 
 ## The library

@@ -74,3 +74,6 @@ I saw each of these, and none is in the list above. None breaks README.md or NOT
 4. **A class that's lost by blending can have no entry in `downgrades`.** Blend 100 kg of Foundation A with 1 kg of Certified B into M, and split Bag from it. Bag is Certified and isn't listed. After a later `inspect A as Certified`, M isn't listed either, though B lowered it a month before.
 5. **A last line that's cut short can be taken as another event.** `test R 95% made 2025-09-15`, cut after `95%`, is a test made on its line's day, so seed whose test has expired is listed for sale. A cut can also shorten a buyer's name or drop a blend's last ingredient. Nothing warns of a last line with no line ending.
 6. **Two spellings of one accented name are two buyers.** `Müller` with `ü` as one character, as `u` with a combining mark, or followed by U+200E, makes three buyers who look the same in `recall`. A notice to one passes over the others.
+
+## Since those reviews
+Both bugs are fixed, as are points 4, 7 and 9 of the first review, and the unseen characters in point 6 of each. The owner has decided that the other points stand as built.
