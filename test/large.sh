@@ -166,3 +166,30 @@ report recall
 
 report downgrades
 [ "$(grep -c 'it comes from R0, which was lowered by an inspection$' downgrades)" = 100000 ]
+
+# One crop is inspected twice on each of 100,000 days, which is one day short for Foundation. Its
+# harvest is then split into 100,000 bags, which have its test and inherit its downgrade.
+awk 'BEGIN {
+  print "class Breeder rest-years 3 inspections 1 germination 70% test-months 24"
+  print "class Foundation rest-years 3 inspections 100001 germination 80% test-months 12"
+  print "class Registered rest-years 2 inspections 100000 germination 85% test-months 9"
+  print "class Certified rest-years 1 inspections 1 germination 85% test-months 9"
+  print "1600-01-01 field North clear-since 1590-01-01"
+  print "1600-01-01 receive B 1kg as Breeder"
+  print "1600-01-01 plant G in North from B 1kg"
+  for (n = 0; n < 200000; n++) {
+    day = int(n / 2)
+    printf "%d-%02d-%02d inspect G pass\n", 1600 + int(day / 300), 1 + int(day % 300 / 25), 1 + day % 25
+  }
+  print "2049-10-01 harvest G 100kg"
+  print "2049-10-01 test G 0%"
+  printf "2049-10-01 split G into"
+  for (n = 1; n <= 100000; n++) printf " Bag#" n " 1g"
+  print " # all of it"
+}' > journal
+
+report plantable
+[ "$(grep -c '^Bag#.* Registered .* Certified  0% on 2049-10-01$' plantable)" = 100000 ]
+
+report downgrades
+[ "$(grep -c 'it comes from G, which was harvested with too few inspections$' downgrades)" = 100000 ]
