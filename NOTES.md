@@ -54,7 +54,7 @@
 - A return changes no sale. The sale stays on the recall list at its full weight, even if all of it has come back.
 - A returned lot inherits the downgrades of the lot that it was sold from, as a piece does.
 - The usual step between generations isn't listed as a downgrade. A blend lists each ingredient that's below its best one. A crop that's lowered by a late finding on an earlier crop in its field names that crop's harvest or abandonment, and the finding is listed under the earlier crop.
-- An inherited downgrade names one event: going back through the seed to the nearest lot that was brought down to the class it holds by its own field or finding, the one that first did so. A later one that would have done as much isn't named. If one event lowers a crop as far by its seed as by its field, it goes back through the seed. Being blended isn't such a loss. At a blend, it goes back through the lowest ingredient, or the first listed of those that tie.
+- An inherited downgrade goes back through the seed, to the nearest lot whose own field or finding brought it down to the class that it holds. It names the event that first did so, and not a later one that would have done as much. If one event lowers a crop as far by its seed as by its field, it goes back through the seed. Being blended isn't such a loss. At a blend, it goes back through the lowest ingredient, or the first listed of those that tie.
 - A finding on a received or returned lot, a piece or a blend is listed as a fall from the class that it was received as, or that its parent, its lowest ingredient or the lot that it was sold from allows. It comes after the lot's inherited downgrade and any ingredients.
 - A finding, or anything in its field, that lowered a lot stays listed even if its seed later falls as far. Anything else on its record is listed only while it allows less than the seed does.
 - A book refuses seed once the grams that it has received, harvested and taken back would pass 2^63 - 1.

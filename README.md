@@ -137,6 +137,6 @@ These are proved of the library, for every ladder, every book and every call tha
 - Each listed downgrade is a real fall, and names the logged event behind it, on that lot or on an ancestor.
 - An inherited downgrade names the finding, the missed inspections or the part of a field's past that's on record as having brought an ancestor down to the class it holds. That record changes only when the ancestor falls further. Which ancestor is named is only tested.
 
-**Only tested.** Besides what's named above, that's the order of every list but the recalls, and that nothing is on one of them twice. A slow model, which shares no code with the library, is compared with the book after every event of generated seasons, on generated ladders whose rules needn't get stricter toward the top. Those seasons are also written as journals and read back. Generated runs of late findings are compared with the model too, and for findings on stored seed, so is each downgrade and its place in the list. So is the event that each inherited downgrade names, on generated farms, where it must also stay the same unless the lot or its seed is lowered. So are runs of late tests, sales, notices and returns, with each sale's test and action. Each control, format and separator character is tried at each place in a line. The reports are tested by examples, and on journals of 100,000 lots, sales or returns. The example above is run in a project of its own.
+**Only tested.** Besides what's named above, that's the order of every list but the recalls, and that nothing is on one of them twice. A slow model, which shares no code with the library, is compared with the book after every event of generated seasons, on generated ladders whose rules needn't get stricter toward the top. Those seasons are also written as journals and read back. Generated runs of late findings are compared with the model too, and for findings on stored seed, so is each downgrade and its place in the list. So is the event that each inherited downgrade names, on generated farms, where it must also stay the same unless the lot or its seed is lowered. So are runs of late tests, sales, notices and returns, with each sale's test and action. Each character that a journal refuses is tried at each place in a line. The reports are tested by examples, and on journals of 100,000 lots, sales or returns. The example above is run in a project of its own.
 
 **Checked at run time.** It isn't proved that a call never panics. Indexes and sums that the compiler can't prove are checked as the program runs, as is that no lot's weight goes below zero, and that a lot's pieces and sales are kept in date order. So a lot's or a sale's id that isn't in the book panics.
