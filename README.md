@@ -20,6 +20,8 @@ A downgrade comes with the line that caused it:
     R2a  Registered to Certified: it comes from R2, which was lowered by an inspection
            line 28: 2025-11-03 inspect R2 as Certified # off-types in the grow-out
 
+A blend's inherited downgrade goes back through its lowest ingredient. If several tie for lowest, it goes back through the one that's listed first, and the other ingredients may be at fault too.
+
 `recall` judges each sale again, on all that's been logged since, and lists those whose buyer must be told, in journal order:
 
     LINE  DATE        BUYER     LOT     WEIGHT  SOLD AS     ACTION
@@ -65,7 +67,7 @@ Names are otherwise compared exactly, so **two spellings of an accent make two n
 
 **A line that's cut short may read as another event,** with no warning, so check the last line after you copy or paste a journal. `test F1 95% made 2025-09-15`, cut after `95%`, is a test made on the line's own day. A cut can also shorten a buyer's name or drop a blend's last ingredient.
 
-[NOTES.md](NOTES.md) has the finer rules, and the questions that the spec leaves open.
+[NOTES.md](NOTES.md) has the rules that must always hold, and the finer ones.
 
 ## The library
 Add it to your own Stet project with `stet add THIS_FOLDER lab/seedlot`, where `lab` is any scope that you like. Make a `Book` from a `Ladder`, and `record` events in it. Then ask `for_sale`, `needing_tests`, `plantable`, `all_downgrades` and `recalls` about it. The last part of `:germination` is the day that the test was made, or `none` for the event's own. The last part of `:sell` and of `:notice` is the buyer, or `none`. A return is `:take_back(portion, buyer, new_lot)`, and `book.ledger.returnable` says how much a buyer can still send back. A recall's `sale` is a position in `book.ledger.sales`. `parse_journal` reads the text form. [seedlot.stet](seedlot.stet) lists all that you can import.
