@@ -128,7 +128,7 @@ These are proved of the library, for every ladder, every book and every call tha
 - A returned lot never holds a better class than the seed was sold as. It may hold a lower one, as the rules for classes say.
 
 **Events**
-- An event is taken exactly when it's in date order and meets the conditions in src/admission.stet, so nobody takes more from a lot than it holds. A refused event changes nothing. Which reason is given for a refusal is only tested.
+- An event is taken exactly when it's in date order and meets the conditions in src/book/admission_rules.stet, so nobody takes more from a lot than it holds. A refused event changes nothing. Which reason is given for a refusal is only tested.
 - A journal's book for a day has just the events up to that day. Later events are still checked, and it fails only if one of the events is refused.
 
 **Lists**

@@ -1,17 +1,19 @@
 // The record of one variety. It checks each event against what came before, and keeps every lot's
 // class and weight up to date.
-part admission
-part changes
-part crops
-part evidence
-part fieldwork
-part lineage
-part recalls
-part returns
-part sales
-part seasons
-part standings
-part weights
+part book/fieldwork
+part book/recalls
+
+// These never run. They state the rules that the code is proved to follow.
+part book/admission_rules
+part book/change_rules
+part book/crop_rules
+part book/evidence_rules
+part book/field_rules
+part book/lineage_rules
+part book/recall_rules
+part book/return_rules
+part book/testing_rules
+part book/weight_rules
 
 import time { Date }
 import ./calendar

@@ -1,4 +1,5 @@
-// Ties the logged events to the pedigree, so that what's proved of one holds of the other.
+// Ties the logged events to the pedigree, so that what's proved of one holds of the other. Only
+// claims use this.
 part of book
 
 // Whether the pedigree has the links between lots that this action made, and heeds what it found.
