@@ -9,9 +9,12 @@ part book/change_rules
 part book/crop_rules
 part book/evidence_rules
 part book/field_rules
+part book/inspection_rules
 part book/lineage_rules
 part book/recall_rules
 part book/return_rules
+part book/sale_rules
+part book/splitting_rules
 part book/testing_rules
 part book/weight_rules
 

@@ -1,34 +1,6 @@
-// The rules for a crop's class. Only claims use this.
+// The class that a crop starts and ends with, and the stages that a lot goes through. Only claims
+// use this.
 part of book
-
-// Whether a class may follow what came off a field. That either held this class or a higher one, or
-// left long enough ago.
-spec fn Clearing.suits(self, class: Int, planted: Date, rules: Ladder, ranks: [Rank]) -> Bool {
-  rules.lowest_first.get(class - 1) is some(rule)
-    and ((@lot is some(lot) and ranks.get(lot) is some(held) and held >= class)
-      or calendar.has_passed(rule.rest_years * 12, @date, planted))
-}
-
-// The rank below the first class that something in a field's past doesn't suit.
-spec fn Field.best_class(self, planted: Date, rules: Ladder, ranks: [Rank]) -> Int {
-  opaque
-
-  claim 0 <= result <= rules.lowest_first.size
-  claim every class in 1..result + 1 {
-    every clearing in @clearings { clearing.suits(class, planted, rules, ranks) }
-  }
-
-  claim result == rules.lowest_first.size
-    or any clearing in @clearings { not clearing.suits(result + 1, planted, rules, ranks) }
-
-  var best = 0
-  for class in 1..rules.lowest_first.size + 1 {
-    if any clearing in @clearings { not clearing.suits(class, planted, rules, ranks) } { break }
-    best = class
-  }
-
-  best
-}
 
 // The rank that a lot's crop would start with, if it was planted on this date. With no field, only
 // the seed limits it.
@@ -52,67 +24,24 @@ pub spec fn Book.rank_after(self, lot: LotId, action: Action) -> Int {
   }
 }
 
-spec fn Book.rank_after_finding(self, rank: Int, finding: Finding) -> Int {
-  match finding {
-    :passed => rank
-    :failed => uncertified
-    :no_better_than(class) => min(rank, @ladder.rank_of(class) else rank)
+pub spec fn Book.stage_of(self, lot: Str) -> Stage? {
+  if @ids.get(lot) is some(id) { @lots[id].stage } else { none }
+}
+
+// Whether this is a lot's stage once the event has been logged.
+pub spec fn Book.is_next_stage(self, lot: Str, event: Event, next: Stage?) -> Bool {
+  match event.action {
+    :receive(portion, _) if lot == portion.lot => next is some(:stored)
+    :split(_, pieces) if names(pieces, lot) => next is some(:stored)
+    :blend(mixture, _) if lot == mixture => next is some(:stored)
+    :take_back(_, _, into) if lot == into => next is some(:stored)
+    :plant(crop, field, _) if lot == crop => next is some(:growing(name, 0)) and name == field
+    :inspect(crop, _) if lot == crop and @stage_of(lot) is some(:growing(field, count)) => {
+      added = if @last_inspection_day(lot) is some(last) and last >= event.date { 0 } else { 1 }
+      next is some(:growing(name, new_count)) and name == field and new_count == count + added
+    }
+    :harvest(portion) if lot == portion.lot => next is some(:harvested)
+    :abandon(crop) if lot == crop => next is some(:abandoned)
+    else => next == @stage_of(lot)
   }
-}
-
-pub spec fn Book.field_allows(self, field: Str, on: Date) -> Int {
-  if @fields.get(field) is some(found) { found.best_class(on, @ladder, @pedigree.ranks) } else { 0 }
-}
-
-spec fn Field.is_within(self, lot_count: Int) -> Bool {
-  (if @growing is some(lot) { lot < lot_count })
-    and (every clearing in @clearings {
-      if clearing.lot is some(lot) { lot < lot_count }
-    })
-}
-
-// Whether these limits stand for a field's past, leaving out only what's too long ago to matter.
-spec fn Field.is_told_by(self, limits: [Limit], planted: Date, rules: Ladder) -> Bool {
-  opaque
-  (every limit in limits {
-    any clearing in @clearings { clearing.sets(limit, planted, rules) }
-  })
-    and (every clearing in @clearings {
-      rules.best_after_rest(clearing.date, planted) == rules.lowest_first.size
-        or any limit in limits { clearing.sets(limit, planted, rules) }
-    })
-}
-
-spec fn Clearing.sets(self, limit: Limit, planted: Date, rules: Ladder) -> Bool {
-  limit.event == @event and match limit.cause {
-    :earlier_crop(lot, rested) => @lot == lot
-      and rested.size == rules.lowest_first.size
-      and (every at, class in rules.lowest_first {
-        rested[at] == calendar.has_passed(class.rest_years * 12, @date, planted)
-      })
-    :other_crop(allows) => @lot is none and allows == rules.best_after_rest(@date, planted)
-    else => false
-  }
-}
-
-// The lowest of a field's limits is the best class that its past suits.
-proof fn limits_keep_the_rest_rule(
-  field: Field,
-  limits: [Limit],
-  planted: Date,
-  rules: Ladder,
-  ranks: [Rank],
-) {
-  require field.is_within(ranks.size), field.is_told_by(limits, planted, rules)
-  require every rank in ranks { rank <= rules.lowest_first.size }
-
-  spec best = field.best_class(planted, rules, ranks)
-
-  claim every limit in limits {
-    limit.cause.precedes(ranks.size)
-      and best <= limit.cause.ceiling(ranks) <= rules.lowest_first.size
-  }
-
-  claim best == rules.lowest_first.size
-    or any limit in limits { limit.cause.ceiling(ranks) == best }
 }

@@ -11,16 +11,6 @@ pub spec fn Book.has_returns_after(self, was: Book, action: Action) -> Bool {
   }
 }
 
-// Whether a lot is `whole`, or a piece of it, however often that has been split.
-spec fn Book.is_part_of(self, id: LotId, whole: LotId) -> Bool {
-  decreases id
-
-  id == whole
-    or (@splits.origins.get(id) is some(split)
-      and split.parent < id
-      and @is_part_of(split.parent, whole))
-}
-
 // Returned seed is fit for sale only by a test that was made on or after the day that it came back,
 // and no sale of it is ever judged by an older one.
 pub proof fn returned_seed_needs_a_new_test(book: Book, event: Event, id: LotId, on: Date) {

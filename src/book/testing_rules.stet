@@ -1,25 +1,5 @@
-// The sale rule, and which test it goes by. Only claims use this.
+// Which germination test a lot goes by, and how early one can have been made. Only claims use this.
 part of book
-
-spec fn Book.can_supply(self, portion: Portion, on: Date) -> Bool {
-  @ids.get(portion.lot) is some(id)
-    and portion.weight <= @stock.held[id]
-    and @is_fit_for_sale(id, on)
-}
-
-// Whether a lot is seed with a class, whose latest test meets that class's minimum and hasn't
-// expired.
-pub spec fn Book.is_fit_for_sale(self, id: LotId, on: Date) -> Bool {
-  require id < @lots.size
-
-  rank = @pedigree.ranks[id]
-  @lots[id].is_seed()
-    and rank != uncertified
-    and @lots[id].latest_test is some(test)
-    and @ladder.lowest_first.get(rank - 1) is some(class)
-    and test.percent >= class.min_germination
-    and not calendar.has_passed(class.test_months, test.date, on)
-}
 
 // A lot that isn't in the book yet has none.
 pub spec fn Book.test_of(self, lot: Str) -> Test? {
@@ -73,24 +53,4 @@ pub spec fn Book.first_test_day_after(self, lot: Str, event: Event) -> Date? {
     :receive(portion, _) if lot == portion.lot => none
     else => @first_test_day(lot)
   }
-}
-
-// The split that made a lot, or none if it isn't a piece.
-spec fn Book.split_of(self, lot: Str) -> Split? {
-  if @ids.get(lot) is some(id) { @splits.origins.get(id) } else { none }
-}
-
-// The same, once this event has been logged.
-spec fn Book.split_after(self, lot: Str, event: Event) -> Split? {
-  if event.action is :split(source, pieces)
-      and names(pieces, lot)
-      and @ids.get(source) is some(parent) {
-    Split { parent, date: event.date }
-  } else {
-    @split_of(lot)
-  }
-}
-
-spec fn names(portions: [Portion], lot: Str) -> Bool {
-  any portion in portions { portion.lot == lot }
 }
