@@ -1,7 +1,17 @@
 // The record of one variety. It checks each event against what came before, and keeps every lot's
-// class and weight up to date.
-part book/fieldwork
+// class and weight up to date. This file has the type and `record`, which hands each kind of event
+// to one of these parts.
+part book/blending
+part book/crops
+part book/fields
+part book/inspections
+part book/lots
 part book/recalls
+part book/receipts_and_discards
+part book/returns
+part book/sales
+part book/splitting
+part book/testing
 
 // These never run. They state the rules that the code is proved to follow.
 part book/admission_rules
@@ -245,33 +255,6 @@ pub fn Book.record(edit self, event: Event) fails Refusal {
   proof logging_changes_nothing_else(old self, done, self, event)
 }
 
-// Returns none if the lot is uncertified, since then no test would let it be sold.
-pub fn Book.test_verdict(self, id: LotId, on: Date) -> Verdict? fails Refusal {
-  claim succeeds == @is_in_order(on)
-  claim if succeeds { (result is none) == (@pedigree.ranks[id] == uncertified) }
-  claim if succeeds { (result is some(:current)) == @is_fit_for_sale(id, on) }
-
-  @check_date(on)
-  @judge_test(id, on)
-}
-
-// The same, for a caller that has already checked the date.
-internal fn Book.judge_test(self, id: LotId, on: Date) -> Verdict? {
-  germination.judge(@lots[id].latest_test, try @ladder.class(@pedigree.ranks[id]), on)
-}
-
-pub fn Book.id_of(self, lot: Str) -> LotId fails Refusal {
-  @ids.get(lot) else fail Refusal.unknown_lot(lot)
-}
-
-pub fn Book.class_name(self, id: LotId) -> Text { @ladder.name_of(@pedigree.ranks[id]) }
-
-fn Book.id_of_seed(self, lot: Str) -> LotId {
-  id = @id_of(lot)
-  if not @lots[id].is_seed() { fail Refusal.not_harvested(lot) }
-  id
-}
-
 fn Book.rank_named(self, class: Str) -> Rank {
   @ladder.rank_of(class) else fail Refusal.unknown_class(class)
 }
@@ -281,321 +264,5 @@ pub fn Book.check_date(self, date: Date) fails Refusal {
   if @events.last() is some(last) and date < last.date { fail Refusal.out_of_order(last.date) }
 }
 
-fn Book.check_is_new(self, lot: Str) {
-  if @ids.has(lot) { fail Refusal.lot_exists(lot) }
-}
-
-fn check_distinct(portions: [Portion]) {
-  claim succeeds == are_distinct(portions)
-
-  var names = Set<Text>()
-  for portion in portions {
-    if not names.add(portion.lot) { fail Refusal.listed_twice(portion.lot) }
-  }
-}
-
-// Finds the seed for a portion, without taking it yet.
-fn Book.draw(self, portion: Portion) -> Draw {
-  lot = @id_of_seed(portion.lot)
-  if portion.weight > @stock.held[lot] { fail Refusal.not_enough(portion.lot, @stock.held[lot]) }
-  Draw { lot, weight: portion.weight }
-}
-
 // A limit that the event being recorded sets.
 fn Book.limit(self, cause: Cause) -> Limit { Limit { cause, event: @events.size } }
-
-// Adds a lot that's made of the seed in `draws`, which may be none yet.
-fn Book.add_lot(edit self, take lot: Lot, take limits: List<Limit>, draws: [Draw]) -> LotId {
-  require not @ids.has(lot.name)
-  proved require lot.is_seed() or (draws.is_empty() and lot.latest_test is none)
-  proved require if lot.latest_test is some(test) { lot.is_testable_on(test.date) }
-  proved require limits.size > 0
-    and limits[0].cause.precedes(@lots.size)
-    and limits[0].cause.ceiling(@pedigree.ranks) <= @ladder.lowest_first.size
-  claim @lots == old @lots + [old lot]
-  claim result == old @lots.size and @ids.get(old lot.name) == result
-  claim @pedigree.limits == old @pedigree.limits + [old limits]
-  claim every name, id in old @ids { @ids.get(name) == id }
-
-  id = @lots.size
-  @pedigree.add_lot(limits)  // allow(slow-guard): It only reads the new lot's limits.
-  @stock.gather(draws)
-  @ids[lot.name] = id
-  @lots.push(lot)
-  id
-}
-
-fn Book.receive(edit self, portion: Portion, class: Str) {
-  claim if succeeds { @is_received(portion.lot, class) }
-  claim if succeeds {
-    every date: Date { @follows(old self, date, :receive(portion, class)) }
-  }
-
-  @check_is_new(portion.lot)
-  rank = @rank_named(class)
-  if not @stock.has_room_for(portion.weight) { fail Refusal.too_heavy }
-
-  id = @add_lot(Lot { name: portion.lot }, [@limit(:received_as(rank))], [])
-  @stock.put_in(id, portion.weight, :received)
-}
-
-fn Book.lot_to_split(self, lot: Str, pieces: [Portion]) -> LotId {
-  claim succeeds == @can_split(lot, pieces)
-  claim if succeeds { @ids.get(lot) == result }
-
-  parent = @id_of_seed(lot)
-  if pieces.is_empty() { fail Refusal.no_pieces }
-  check_distinct(pieces)
-
-  var left = @stock.held[parent]
-  for at, piece in pieces {
-    invariant left == @stock.held[parent] - total(pieces[..at])
-    invariant every done in 0..at { @is_new(pieces[done].lot) }
-
-    @check_is_new(piece.lot)
-    if piece.weight > left { fail Refusal.not_enough(lot, @stock.held[parent]) }
-    left -= piece.weight
-  }
-
-  parent
-}
-
-// A piece is the same seed, so the test that was logged before the split still covers it.
-fn Book.split(edit self, lot: Str, pieces: [Portion], date: Date) {
-  claim succeeds == (old self).can_split(lot, pieces)
-  claim if fails { identical(self, old self) }
-  claim if succeeds { @is_split(lot, pieces) }
-  claim if succeeds {
-    every at, piece in pieces { @stock.held.get(old @lots.size + at) == piece.weight }
-  }
-
-  claim if succeeds { @follows(old self, date, :split(lot, pieces)) }
-
-  parent = @lot_to_split(lot, pieces)
-  for at, piece in pieces {
-    invariant @ids.get(lot) == parent and @lots.size == old @lots.size + at
-    invariant every done in 0..at { @stock.held[old @lots.size + done] == pieces[done].weight }
-    invariant @is_split(lot, pieces[..at])
-    invariant every name: Text {
-      @grams_in(name) == (old self).grams_in(name) + gained_by_split(name, lot, pieces[..at])
-    }
-
-    invariant every name: Text {
-      @test_of(name) == (old self).test_of(if names(pieces[..at], name) { lot } else { name })
-    }
-
-    invariant every name: Text {
-      @first_test_day(name)
-        == (old self).first_test_day(if names(pieces[..at], name) { lot } else { name })
-    }
-
-    invariant every name: Text {
-      @last_inspection_day(name) == (old self).last_inspection_day(name)
-    }
-
-    invariant every name: Text {
-      @split_of(name)
-        == if names(pieces[..at], name) {
-          Split { parent, date }
-        } else {
-          (old self).split_of(name)
-        }
-    }
-
-    invariant every name: Text {
-      @stage_of(name) == if names(pieces[..at], name) { :stored } else { (old self).stage_of(name) }
-    }
-
-    invariant @lots[..old @lots.size] == old @lots
-      and @pedigree.limits[..old @lots.size] == old @pedigree.limits
-    invariant every id in old @lots.size..@lots.size {
-      @lots[id].name == pieces[id - old @lots.size].lot
-        and @lots[id].stage is :stored
-        and @pedigree.limits[id] == [@limit(:split_from(parent))]
-    }
-
-    draw = Draw { lot: parent, weight: piece.weight }
-    new = Lot {
-      name: piece.lot,
-      latest_test: @lots[parent].latest_test,
-      testable_since: @lots[parent].testable_since,
-    }
-
-    spec held = @stock.held
-    new_id = @add_lot(new, [@limit(:split_from(parent))], [draw])
-    @mark_as_piece(new_id, Split { parent, date })
-    prove @stock.held == held.with_item_at(parent, held[parent] - piece.weight) + [piece.weight]
-  }
-}
-
-fn Book.mark_as_piece(edit self, piece: LotId, split: Split) {
-  proved require split.parent < piece < @lots.size
-    and @lots[piece].is_seed()
-    and @lots[split.parent].is_seed()
-    and @lots[piece].testable_since == @lots[split.parent].testable_since
-  claim every lot: LotId {
-    @splits.origins.get(lot) == if lot == piece { split } else { (old @splits.origins).get(lot) }
-  }
-
-  @splits.add(piece, split)
-}
-
-// No ingredient's test says how the mixture germinates, so a blend starts with none.
-fn Book.blend(edit self, lot: Str, ingredients: [Portion], date: Date) {
-  claim succeeds == (old self).can_blend(lot, ingredients)
-  claim if fails { identical(self, old self) }
-  claim if succeeds { @is_blend(lot, ingredients) }
-  claim if succeeds {
-    @stock.held.last() is some(grams) and grams == total(ingredients)
-  }
-
-  claim if succeeds { @follows(old self, date, :blend(lot, ingredients)) }
-
-  @check_is_new(lot)
-  if ingredients.size < 2 { fail Refusal.too_few_ingredients }
-  check_distinct(ingredients)
-  draws = ingredients.map(portion => @draw(portion))
-  prove draws.sum(draw => draw.weight) == total(ingredients)
-  prove every id, each in @lots {
-    stock.drawn_from(id, draws) == shares_of(each.name, ingredients)
-  }
-
-  mixture = Lot { name: lot, testable_since: date }
-  _ = @add_lot(mixture, draws.map(draw => @limit(:ingredient(draw.lot))), draws)
-
-  spec event = Event { date, action: :blend(lot, ingredients) }
-  spec log = @events + [event]
-  prove every name: Text {
-    @grams_in(name) == (old self).grams_in(name) + gained_by_blend(name, lot, ingredients)
-  }
-
-  prove every name: Text { @test_of(name) == (old self).test_after(name, event) }
-  prove every name: Text {
-    @first_test_day(name) == (old self).first_test_day_after(name, event)
-  }
-
-  prove every name: Text { (old self).is_next_stage(name, event, @stage_of(name)) }
-
-  proof evidence_lasts(old self, self, event)
-  prove if (old self).is_shown_by(@events) { @is_shown_by(log) }
-}
-
-fn Book.discard(edit self, portion: Portion) {
-  claim if succeeds {
-    every date: Date { @follows(old self, date, :discard(portion)) }
-  }
-
-  @stock.take_out(@draw(portion), :discarded)
-}
-
-fn Book.log_test(edit self, lot: Str, percent: Percent, made: Date?, logged: Date) {
-  claim succeeds == (old self).can_test(lot, made else logged, logged)
-  claim if fails { identical(self, old self) }
-  claim if succeeds { @follows(old self, logged, :germination(lot, percent, made)) }
-  claim if succeeds {
-    @test_of(lot) is some(kept) and (made else logged) <= kept.date
-  }
-
-  claim if succeeds {
-    every sold, sale in @ledger.sales {
-      if @ids.get(lot) == sale.lot and (made else logged) <= sale.date {
-        (made else logged) <= @ledger.test_of(sold).date
-      }
-    }
-  }
-
-  id = @id_of_seed(lot)
-  test = Test { date: made else logged, percent }
-  if test.date > logged { fail Refusal.not_yet_tested(lot) }
-  if @lots[id].testable_since is some(earliest) and test.date < earliest {
-    if @is_returned_seed(id) { fail Refusal.tested_before_return(lot, earliest) }
-    fail Refusal.tested_too_early(lot, earliest)
-  }
-
-  covered = @splits.covered_by(id, test.date)
-  prove every each in covered { @lots[each].testable_since == @lots[id].testable_since } by {
-    pieces_share_a_first_day(self, id, test.date, each)
-  }
-
-  for at, each in covered {
-    invariant @lots.size == old @lots.size and every other, was in old @lots {
-      @lots[other]
-        == if covered[..at].has(other) {
-          Lot { ..was, latest_test: made_last(was.latest_test, test) }
-        } else {
-          was
-        }
-    }
-
-    invariant @ledger.sales == old @ledger.sales and @ledger.told == old @ledger.told
-    invariant @ledger.returns == old @ledger.returns
-    invariant every sold, sale in @ledger.sales {
-      @ledger.test_of(sold)
-        == if covered[..at].has(sale.lot) and test.date <= sale.date {
-          made_last((old @ledger).test_of(sold), test)
-        } else {
-          (old @ledger).test_of(sold)
-        }
-    }
-
-    if test.replaces(@lots[each].latest_test) { @lots[each].latest_test = test }
-    @ledger.add_test(each, test)
-  }
-}
-
-// Whether a lot was returned, or is a piece of one that was, however often it has been split.
-fn Book.is_returned_seed(self, id: LotId) -> Bool {
-  var whole = id
-  while @splits.origins.get(whole) is some(split) { whole = split.parent }
-  @pedigree.limits[whole][0].cause is :returned_from(_)
-}
-
-fn Book.sell(edit self, portion: Portion, buyer: Text?, date: Date) {
-  claim if succeeds { @follows(old self, date, :sell(portion, buyer)) }
-
-  draw = @draw(portion)
-  verdict = @judge_test(draw.lot, date) else fail Refusal.uncertified(portion.lot)
-  if verdict != :current { fail Refusal.needs_test(portion.lot, verdict) }
-
-  test = @lots[draw.lot].latest_test else panic("a lot whose test is current has one")
-  sold_as = @pedigree.ranks[draw.lot]
-  sale = Sale { event: @events.size, date, buyer, lot: draw.lot, weight: draw.weight, sold_as }
-  @ledger.add(sale, test)
-  @stock.take_out(draw, :sold)
-}
-
-// The new lot holds the class of the one that it was sold from. That's the class on its labels,
-// unless that lot has been lowered since. Nobody knows how it was stored, so it has no test.
-fn Book.take_back(edit self, portion: Portion, buyer: Text?, into: Str, date: Date) {
-  claim succeeds == (old self).can_take_back(portion, buyer, into)
-  claim if fails { identical(self, old self) }
-  claim every id, rank in old @pedigree.ranks { @pedigree.ranks[id] == rank }
-  claim @pedigree.keeps_falls_of(old @pedigree)
-  claim if succeeds {
-    @is_returned(into, portion.lot) and @first_test_day(into) == date
-  }
-
-  claim if succeeds { @follows(old self, date, :take_back(portion, buyer, into)) }
-
-  source = @id_of(portion.lot)
-  @check_is_new(into)
-  returnable = @ledger.returnable(source, buyer)
-  if portion.weight > returnable {
-    fail Refusal.more_than_bought(portion.lot, buyer, returnable)
-  }
-
-  if not @stock.has_room_for(portion.weight) { fail Refusal.too_heavy }
-
-  id = @add_lot(Lot { name: into, testable_since: date }, [@limit(:returned_from(source))], [])
-  @stock.put_in(id, portion.weight, :returned)
-  @ledger.add_return(Return { buyer, lot: source, weight: portion.weight })
-
-  spec event = Event { date, action: :take_back(portion, buyer, into) }
-  prove is_counted(event.action, old @stock.totals, @stock.totals)
-  prove every name: Text {
-    @grams_in(name) == (old self).grams_in(name) + grams_gained(name, event.action)
-  }
-
-  proof evidence_lasts(old self, self, event)
-  prove if (old self).is_shown_by(@events) { @is_shown_by(@events + [event]) }
-}
