@@ -126,7 +126,7 @@ pub type Book {
   }
 
   claim every event in @events {
-    if event.action is :take_back(_, _, into) { @first_test_day(into) == event.date }
+    if event.action is :take_back(_, _, into) { @testable_since(into) == event.date }
   }
 
   // No buyer is ever told of a better class than they bought.

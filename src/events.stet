@@ -43,7 +43,7 @@ pub type Refusal =
   | not_growing(lot: Text)
   | not_harvested(lot: Text)
   | not_yet_tested(lot: Text)
-  | tested_too_early(lot: Text, earliest: Date)
+  | tested_too_early(lot: Text, earliest: Date)  // This and the next give its `testable_since`.
   | tested_before_return(lot: Text, returned: Date)
   | uncertified(lot: Text)
   | needs_test(lot: Text, Verdict)
@@ -69,10 +69,10 @@ Refusal is Shown {
       :not_growing(lot) => "{lot} isn't growing"
       :not_harvested(lot) => "{lot} hasn't been harvested"
       :not_yet_tested(lot) => "{lot} can't have been tested on a date that's still to come"
-      :tested_too_early(lot, earliest) =>
-        "{lot} can't have been tested before {earliest}, when its seed was harvested or blended"
-      :tested_before_return(lot, returned) =>
-        "{lot} can't have been tested before {returned}, when its seed was returned"
+      :tested_too_early(lot, since) =>
+        "{lot} can't have been tested before {since}, when its seed was harvested or blended"
+      :tested_before_return(lot, since) =>
+        "{lot} can't have been tested before {since}, when its seed was returned"
       :uncertified(lot) => "{lot} can't be sold: it's uncertified"
       :needs_test(lot, verdict) => "{lot} can't be sold: {verdict.meaning}"
       :nothing_to_tell(lot, some(buyer)) => "no sale of {lot} to {buyer} needs recalling"

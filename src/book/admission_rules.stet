@@ -43,7 +43,7 @@ spec fn Book.can_blend(self, lot: Str, ingredients: [Portion]) -> Bool {
 spec fn Book.can_test(self, lot: Str, made: Date, logged: Date) -> Bool {
   @stage_of(lot) is some(:stored | :harvested)
     and made <= logged
-    and (if @first_test_day(lot) is some(first) { first <= made })
+    and (if @testable_since(lot) is some(since) { since <= made })
 }
 
 spec fn Book.can_take_back(self, portion: Portion, buyer: Text?, into: Str) -> Bool {

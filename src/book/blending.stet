@@ -32,7 +32,7 @@ fn Book.blend(edit self, lot: Str, ingredients: [Portion], date: Date) {
 
   prove every name: Text { @test_of(name) == (old self).test_after(name, event) }
   prove every name: Text {
-    @first_test_day(name) == (old self).first_test_day_after(name, event)
+    @testable_since(name) == (old self).testable_since_after(name, event)
   }
 
   prove every name: Text { (old self).is_next_stage(name, event, @stage_of(name)) }

@@ -20,7 +20,9 @@ pub spec fn Book.follows(self, was: Book, date: Date, action: Action) -> Bool {
   has_splits = every lot: Text { @split_of(lot) == was.split_after(lot, event) }
 
   // A lot's seed can be tested from the day that it was harvested, blended or returned.
-  has_days = every lot: Text { @first_test_day(lot) == was.first_test_day_after(lot, event) }
+  has_testable_since = every lot: Text {
+    @testable_since(lot) == was.testable_since_after(lot, event)
+  }
 
   // A crop is judged by a true count of its inspections, and by all that has come off its field.
   has_stages = every lot: Text { was.is_next_stage(lot, event, @stage_of(lot)) }
@@ -41,7 +43,7 @@ pub spec fn Book.follows(self, was: Book, date: Date, action: Action) -> Bool {
   has_weights
     and has_tests
     and has_splits
-    and has_days
+    and has_testable_since
     and has_stages
     and has_visits
     and has_fields

@@ -45,7 +45,7 @@ fn Book.harvest(edit self, portion: Portion, date: Date) {
 
   spec event = Event { date, action: :harvest(portion) }
   prove every name: Text {
-    @first_test_day(name) == (old self).first_test_day_after(name, event)
+    @testable_since(name) == (old self).testable_since_after(name, event)
   }
 
   proof evidence_lasts(old self, self, event)

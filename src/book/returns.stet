@@ -9,7 +9,7 @@ fn Book.take_back(edit self, portion: Portion, buyer: Text?, into: Str, date: Da
   claim every id, rank in old @pedigree.ranks { @pedigree.ranks[id] == rank }
   claim @pedigree.keeps_falls_of(old @pedigree)
   claim if succeeds {
-    @is_returned(into, portion.lot) and @first_test_day(into) == date
+    @is_returned(into, portion.lot) and @testable_since(into) == date
   }
 
   claim if succeeds { @follows(old self, date, :take_back(portion, buyer, into)) }

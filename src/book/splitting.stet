@@ -26,8 +26,8 @@ fn Book.split(edit self, lot: Str, pieces: [Portion], date: Date) {
     }
 
     invariant every name: Text {
-      @first_test_day(name)
-        == (old self).first_test_day(if names(pieces[..at], name) { lot } else { name })
+      @testable_since(name)
+        == (old self).testable_since(if names(pieces[..at], name) { lot } else { name })
     }
 
     invariant every name: Text {

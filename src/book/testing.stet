@@ -20,14 +20,13 @@ fn Book.log_test(edit self, lot: Str, percent: Percent, made: Date?, logged: Dat
   id = @id_of_seed(lot)
   test = Test { date: made else logged, percent }
   if test.date > logged { fail Refusal.not_yet_tested(lot) }
-  if @lots[id].testable_since is some(earliest) and test.date < earliest {
-    if @is_returned_seed(id) { fail Refusal.tested_before_return(lot, earliest) }
-    fail Refusal.tested_too_early(lot, earliest)
+  if @lots[id].testable_since is some(since) and test.date < since {
+    fail @early_test_refusal(id, since)
   }
 
   covered = @splits.covered_by(id, test.date)
   prove every each in covered { @lots[each].testable_since == @lots[id].testable_since } by {
-    pieces_share_a_first_day(self, id, test.date, each)
+    pieces_share_testable_since(self, id, test.date, each)
   }
 
   for at, each in covered {
@@ -56,11 +55,17 @@ fn Book.log_test(edit self, lot: Str, percent: Percent, made: Date?, logged: Dat
   }
 }
 
-// Whether a lot was returned, or is a piece of one that was, however often it has been split.
-fn Book.is_returned_seed(self, id: LotId) -> Bool {
+// This only chooses the message for a test that was made before its lot's `testable_since`, since
+// the rule is the same for all seed. A piece's goes by the lot that it was first split from.
+fn Book.early_test_refusal(self, id: LotId, testable_since: Date) -> Refusal {
   var whole = id
   while @splits.origins.get(whole) is some(split) { whole = split.parent }
-  @pedigree.limits[whole][0].cause is :returned_from(_)
+
+  if @pedigree.limits[whole][0].cause is :returned_from(_) {
+    :tested_before_return(@lots[id].name, testable_since)
+  } else {
+    :tested_too_early(@lots[id].name, testable_since)
+  }
 }
 
 // Returns none if the lot is uncertified, since then no test would let it be sold.

@@ -26,31 +26,31 @@ spec fn Book.covers(self, tested: Str, made: Date, lot: Str) -> Bool {
 }
 
 spec fn Lot.is_testable_on(self, day: Date) -> Bool {
-  if @testable_since is some(first) { first <= day } else { true }
+  if @testable_since is some(since) { since <= day } else { true }
 }
 
-proof fn pieces_share_a_first_day(book: Book, tested: LotId, made: Date, id: LotId) {
+proof fn pieces_share_testable_since(book: Book, tested: LotId, made: Date, id: LotId) {
   require id < book.lots.size, book.splits.covers(tested, made, id)
   decreases id
   claim tested <= id and book.lots[id].testable_since == book.lots[tested].testable_since
 
   if id != tested {
-    pieces_share_a_first_day(book, tested, made, book.splits.origins[id].parent)
+    pieces_share_testable_since(book, tested, made, book.splits.origins[id].parent)
   }
 }
 
 // The earliest day that a lot's test can have been made. Received seed has none.
-pub spec fn Book.first_test_day(self, lot: Str) -> Date? {
+pub spec fn Book.testable_since(self, lot: Str) -> Date? {
   if @ids.get(lot) is some(id) { @lots[id].testable_since } else { none }
 }
 
 // The same, once this event has been logged.
-pub spec fn Book.first_test_day_after(self, lot: Str, event: Event) -> Date? {
+pub spec fn Book.testable_since_after(self, lot: Str, event: Event) -> Date? {
   match event.action {
     :harvest(portion) if lot == portion.lot => event.date
     :blend(new, _) | :take_back(_, _, new) if lot == new => event.date
-    :split(source, pieces) if names(pieces, lot) => @first_test_day(source)
+    :split(source, pieces) if names(pieces, lot) => @testable_since(source)
     :receive(portion, _) if lot == portion.lot => none
-    else => @first_test_day(lot)
+    else => @testable_since(lot)
   }
 }
