@@ -43,6 +43,9 @@ pub data Lot {
   stage: Stage = :stored,
   latest_test: Test? = none,     // of those that cover it, the one that was made last
   testable_since: Date? = none,  // when its seed was last harvested, blended or returned, if ever
+
+  // Any lot has this once it's inspected, but it only serves the count in a standing crop's
+  // `stage`, which a second inspection on that day mustn't add to.
   last_inspected: Date? = none,
 }
 
@@ -190,6 +193,17 @@ pub fn Book.record(edit self, event: Event) fails Refusal {
       and @pedigree.only_spreads_from(id, old @pedigree)
   }
 
+  // No lot is renamed, so an id that's on record always means the same lot.
+  claim every id, lot in old @lots { @lots[id].name == lot.name }
+
+  // A notice changes no lot's class, weight or test.
+  claim if event.action is :notice(_, _) {
+    @lots == old @lots and identical(@pedigree, old @pedigree) and identical(@stock, old @stock)
+  }
+
+  // The claims above imply the rest, through `allows` and `follows`. The rest are kept because each
+  // says what a user relies on without those two long rules, and so would catch a slip in them.
+
   // One visit never counts as two inspections, however often it's logged.
   claim if event.action is :inspect(lot, _) and (old self).was_inspected(lot, event.date) {
     @stage_of(lot) == (old self).stage_of(lot)
@@ -203,16 +217,11 @@ pub fn Book.record(edit self, event: Event) fails Refusal {
 
   // Nothing changes a sale's record, such as its lot or the class that it went out as.
   claim (old @ledger.sales).is_prefix_of(@ledger.sales)
-  claim every id, lot in old @lots { @lots[id].name == lot.name }
 
   // No seed goes out that would have to be recalled at once.
   claim if succeeds and event.action is :sell(_, _) { not @needs_recall(old @ledger.sales.size) }
 
-  // A notice changes no lot's class, weight or test, and leaves its buyer nothing to hear of it.
-  claim if event.action is :notice(_, _) {
-    @lots == old @lots and identical(@pedigree, old @pedigree) and identical(@stock, old @stock)
-  }
-
+  // A notice leaves its buyer nothing to hear of that lot.
   claim if succeeds and event.action is :notice(lot, buyer) {
     every id in 0..@ledger.sales.size { not @is_due_notice(id, lot, buyer) }
   }

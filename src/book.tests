@@ -178,7 +178,7 @@ test "a finding after the harvest reaches a later crop in the field, from other 
   expect book.class_of("G2") == "Certified"
 }
 
-test "a finding on used-up seed stops the sale of its crop, and earlier sales stand" {
+test "if used-up seed fails, its crop's sales stop and are withdrawn, but their weight stays sold" {
   var book = farm()
   on = "2023-10-01"
   grow(edit book, 2023, "G", "B")
@@ -187,7 +187,7 @@ test "a finding on used-up seed stops the sale of its crop, and earlier sales st
   log(edit book, on, :sell(part("G", 100), none))
   log(edit book, on, :inspect("B", :failed))
   expect log(edit book, on, :sell(part("G", 1), none)) fails :uncertified("G")
-  expect book.stock.totals.sold == 100
+  expect book.standing(0) == :withdrawn and book.stock.totals.sold == 100
 }
 
 test "a finding on a piece reaches what's made from it before or after, and no other lot" {
