@@ -2,7 +2,9 @@
 part downgrade_rules
 
 import ./ladder { Rank }
-import ./pedigree { Fall, Limit, LotId, Pedigree, is_lowest, lowest_ceiling }
+import ./pedigree {
+  Fall, Limit, LotId, Pedigree, is_lowest, lowest_ceiling, origin_limits, origins_of,
+}
 
 // `limit` has the cause and the event. It's on the record of `found_in`, which is the lot itself
 // or, if the downgrade was inherited, an ancestor.
@@ -59,7 +61,7 @@ fn add_lot(
   claim if result is some(downgrade) { is_reason(downgrade, lot, pedigree) }
 
   limits = pedigree.limits[lot]
-  origins = limits.filter(limit => limit.cause.is_origin())
+  origins = origins_of(limits)
   lowest = origins.min_by(limit => limit.cause.ceiling(pedigree.ranks))
     else panic("every lot has an origin")
   expected = lowest.cause.ceiling(pedigree.ranks)
@@ -92,17 +94,17 @@ fn add_lot(
 pub fn unharmed_ranks(pedigree: Pedigree) -> List<Rank> {
   claim result.size == pedigree.limits.size
   claim every lot, limits in pedigree.limits {
-    is_lowest(result[lot], limits.filter(limit => limit.cause.is_origin()), result)
+    is_lowest(result[lot], origin_limits(limits), result)
   }
 
   var ranks = List<Rank>()
   for lot, limits in pedigree.limits {
     invariant ranks.size == lot
     invariant every done in 0..lot {
-      is_lowest(ranks[done], pedigree.limits[done].filter(limit => limit.cause.is_origin()), ranks)
+      is_lowest(ranks[done], origin_limits(pedigree.limits[done]), ranks)
     }
 
-    ranks.push(lowest_ceiling(limits.filter(limit => limit.cause.is_origin()), ranks))
+    ranks.push(lowest_ceiling(origins_of(limits), ranks))
   }
 
   ranks

@@ -1,5 +1,7 @@
 // Derives each lot's class. Everything in a lot's ancestry and its own record sets a limit on its
 // class, and the lot holds the lowest of those.
+part pedigree_rules
+
 import ./ladder { Rank, best_after_crop, next_generation }
 
 // Lots and events are both numbered from 0, in the order that they were logged.
@@ -60,14 +62,11 @@ pub fn Cause.ceiling(self, ranks: [Rank]) -> Rank {
   }
 }
 
-// Whether `rank` is just what these limits allow: above none of them, and as low as one of them.
-pub spec fn is_lowest(rank: Int, limits: [Limit], ranks: [Rank]) -> Bool {
-  (every limit in limits {
-    limit.cause.precedes(ranks.size) and rank <= limit.cause.ceiling(ranks)
-  })
-    and (any limit in limits {
-      limit.cause.precedes(ranks.size) and rank == limit.cause.ceiling(ranks)
-    })
+// Those of a lot's limits that say where its seed came from.
+pub fn origins_of(limits: [Limit]) -> List<Limit> {
+  claim result == origin_limits(limits)
+
+  limits.filter(limit => limit.cause.is_origin())
 }
 
 pub fn lowest_ceiling(limits: [Limit], ranks: [Rank]) -> Rank {
@@ -84,53 +83,6 @@ pub fn lowest_ceiling(limits: [Limit], ranks: [Rank]) -> Rank {
 // alone can't show that once the seed has fallen as far.
 pub data Fall { from: Rank, limit: Limit }
 
-// Whether each fall is by a limit of the lot's own, which still allows less than it fell from.
-spec fn are_real(falls: [Fall], limits: [Limit], ranks: [Rank]) -> Bool {
-  every fall in falls {
-    limits.has(fall.limit)
-      and not fall.limit.cause.is_origin()
-      and fall.limit.cause.precedes(ranks.size)
-      and fall.limit.cause.ceiling(ranks) < fall.from
-  }
-}
-
-// Whether a lot's falls are real, and its rank is set by the one that lowered it, or with none by
-// its seed.
-pub spec fn account_for(
-  falls: [Fall],
-  lowered_by: Limit?,
-  rank: Int,
-  limits: [Limit],
-  ranks: [Rank],
-) -> Bool {
-  opaque
-
-  are_real(falls, limits, ranks) and any limit in limits {
-    limit.cause.precedes(ranks.size)
-      and limit.cause.ceiling(ranks) <= rank
-      and if lowered_by is none {
-        limit.cause.is_origin()
-      } else {
-        lowered_by == limit and any fall in falls { fall.limit == limit }
-      }
-  }
-}
-
-// That stays so as other lots are added or lowered, and as the lot gains limits.
-proof fn falls_last(
-  falls: [Fall],
-  lowered_by: Limit?,
-  rank: Int,
-  limits: [Limit],
-  ranks: [Rank],
-  more: [Limit],
-  lower: [Rank],
-) {
-  require account_for(falls, lowered_by, rank, limits, ranks), limits.is_prefix_of(more)
-  require ranks.size <= lower.size, every id, was in ranks { lower[id] <= was }
-  claim account_for(falls, lowered_by, rank, more, lower) and are_real(falls, more, lower)
-}
-
 // Call this when a lot gets a new rank. If that's not its seed's doing, it notes what did it, and
 // returns that.
 fn note_fall(edit falls: List<Fall>, limits: [Limit], ranks: [Rank]) -> Limit? {
@@ -139,10 +91,10 @@ fn note_fall(edit falls: List<Fall>, limits: [Limit], ranks: [Rank]) -> Limit? {
   claim (old falls).is_prefix_of(falls)
   claim account_for(falls, result, lowest_ceiling(limits, ranks), limits, ranks)
   claim every at in old falls.size..falls.size {
-    is_lowest(falls[at].from, limits.filter(limit => limit.cause.is_origin()), ranks)
+    is_lowest(falls[at].from, origin_limits(limits), ranks)
   }
 
-  from = lowest_ceiling(limits.filter(limit => limit.cause.is_origin()), ranks)
+  from = lowest_ceiling(origins_of(limits), ranks)
   worst = limits.min_by(limit => limit.cause.ceiling(ranks)) else panic("every lot has a limit")
   if worst.cause.ceiling(ranks) >= from { return none }
 
@@ -278,25 +230,4 @@ internal fn Pedigree.add_limit(edit self, lot: LotId, limit: Limit) {
       )
     }
   }
-}
-
-// Whether no fall is forgotten, and what lowered a lot has only been replaced if it fell further.
-pub spec fn Pedigree.keeps_falls_of(self, was: Pedigree) -> Bool {
-  was.falls.size <= @falls.size
-    and (every lot, falls in was.falls { falls.is_prefix_of(@falls[lot]) })
-    and (every lot, limit in was.lowered_by {
-      @lowered_by[lot] == limit or @ranks[lot] < was.ranks[lot]
-    })
-}
-
-// Whether each other lot that has lost a class depends on one that has too.
-pub spec fn Pedigree.only_spreads_from(self, lot: LotId, was: Pedigree) -> Bool {
-  @ranks.size == was.ranks.size
-    and (every id, limits in was.limits {
-      if id != lot and @ranks[id] < was.ranks[id] {
-        any limit in limits {
-          limit.cause.source() is some(source) and @ranks[source] < was.ranks[source]
-        }
-      }
-    })
 }
