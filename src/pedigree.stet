@@ -89,7 +89,13 @@ fn note_fall(edit falls: List<Fall>, limits: [Limit], ranks: [Rank]) -> Limit? {
   proved require are_real(falls, limits, ranks),
     every limit in limits { limit.cause.precedes(ranks.size) }
   claim (old falls).is_prefix_of(falls)
-  claim account_for(falls, result, lowest_ceiling(limits, ranks), limits, ranks)
+  claim LotRecord {
+    limits,
+    rank: lowest_ceiling(limits, ranks),
+    falls,
+    lowered_by: result,
+  }.is_accounted_for(ranks)
+
   claim every at in old falls.size..falls.size {
     is_lowest(falls[at].from, origin_limits(limits), ranks)
   }
@@ -123,9 +129,7 @@ pub type Pedigree {
   claim every lot, limits in @limits { is_lowest(@ranks[lot], limits, @ranks) }
 
   // No lot holds less than its seed allows without a fall to show for it, and none is forgotten.
-  claim every lot, falls in @falls {
-    account_for(falls, @lowered_by[lot], @ranks[lot], @limits[lot], @ranks)
-  }
+  claim every lot in 0..@ranks.size { @record_of(lot).is_accounted_for(@ranks) }
   claim every method { @keeps_falls_of(old self) }
 
 internal fn Pedigree.new() -> Pedigree {
@@ -144,18 +148,8 @@ internal fn Pedigree.add_lot(edit self, take limits: List<Limit>) {
   @falls.push(falls)
   @ranks.push(lowest_ceiling(limits, @ranks))
   @limits.push(limits)
-  prove every each, its in @falls {
-    account_for(its, @lowered_by[each], @ranks[each], @limits[each], @ranks)
-  } by {
-    falls_last(
-      its,
-      @lowered_by[each],
-      @ranks[each],
-      @limits[each],
-      old @ranks,
-      @limits[each],
-      @ranks,
-    )
+  prove every each in 0..old @ranks.size { @record_of(each).is_accounted_for(@ranks) } by {
+    stays_accounted_for(@record_of(each), old @ranks, @limits[each], @ranks)
   }
 }
 
@@ -175,18 +169,8 @@ internal fn Pedigree.add_limit(edit self, lot: LotId, limit: Limit) {
   claim @only_spreads_from(lot, old self)
 
   @limits[lot].push(limit)
-  prove every each, falls in @falls {
-    account_for(falls, @lowered_by[each], @ranks[each], @limits[each], @ranks)
-  } by {
-    falls_last(
-      falls,
-      @lowered_by[each],
-      @ranks[each],
-      (old @limits)[each],
-      @ranks,
-      @limits[each],
-      @ranks,
-    )
+  prove every each in 0..@ranks.size { @record_of(each).is_accounted_for(@ranks) } by {
+    stays_accounted_for((old self).record_of(each), @ranks, @limits[each], @ranks)
   }
 
   if limit.cause.ceiling(@ranks) >= @ranks[lot] { return }
@@ -195,9 +179,7 @@ internal fn Pedigree.add_limit(edit self, lot: LotId, limit: Limit) {
   for id in lot..@ranks.size {
     invariant every done in 0..id { is_lowest(@ranks[done], @limits[done], @ranks) }
     invariant @falls.size == @ranks.size == @lowered_by.size and @keeps_falls_of(old self)
-    invariant every each, falls in @falls {
-      account_for(falls, @lowered_by[each], @ranks[each], @limits[each], @ranks)
-    }
+    invariant every each in 0..@ranks.size { @record_of(each).is_accounted_for(@ranks) }
 
     spec before = @ranks
     rank = lowest_ceiling(@limits[id], @ranks)
@@ -205,29 +187,9 @@ internal fn Pedigree.add_limit(edit self, lot: LotId, limit: Limit) {
       @lowered_by[id] = note_fall(edit @falls[id], @limits[id], @ranks)
     }
 
-    prove every each, falls in @falls {
-      account_for(
-        falls,
-        @lowered_by[each],
-        if each == id { rank } else { @ranks[each] },
-        @limits[each],
-        @ranks,
-      )
-    }
-
     @ranks[id] = rank
-    prove every each, falls in @falls {
-      account_for(falls, @lowered_by[each], @ranks[each], @limits[each], @ranks)
-    } by {
-      falls_last(
-        falls,
-        @lowered_by[each],
-        @ranks[each],
-        @limits[each],
-        before,
-        @limits[each],
-        @ranks,
-      )
+    prove every each in 0..@ranks.size { @record_of(each).is_accounted_for(@ranks) } by {
+      stays_accounted_for(@record_of(each), before, @limits[each], @ranks)
     }
   }
 }

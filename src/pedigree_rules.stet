@@ -25,41 +25,40 @@ spec fn are_real(falls: [Fall], limits: [Limit], ranks: [Rank]) -> Bool {
   }
 }
 
+// One lot's items from each of a pedigree's four lists.
+spec data LotRecord { limits: [Limit], rank: Int, falls: [Fall], lowered_by: Limit? }
+
+spec fn Pedigree.record_of(self, lot: LotId) -> LotRecord {
+  LotRecord {
+    limits: @limits[lot],
+    rank: @ranks[lot],
+    falls: @falls[lot],
+    lowered_by: @lowered_by[lot],
+  }
+}
+
 // Whether a lot's falls are real, and its rank is set by the one that lowered it, or with none by
 // its seed.
-pub spec fn account_for(
-  falls: [Fall],
-  lowered_by: Limit?,
-  rank: Int,
-  limits: [Limit],
-  ranks: [Rank],
-) -> Bool {
+spec fn LotRecord.is_accounted_for(self, ranks: [Rank]) -> Bool {
   opaque
 
-  are_real(falls, limits, ranks) and any limit in limits {
+  are_real(@falls, @limits, ranks) and any limit in @limits {
     limit.cause.precedes(ranks.size)
-      and limit.cause.ceiling(ranks) <= rank
-      and if lowered_by is none {
+      and limit.cause.ceiling(ranks) <= @rank
+      and if @lowered_by is none {
         limit.cause.is_origin()
       } else {
-        lowered_by == limit and any fall in falls { fall.limit == limit }
+        @lowered_by == limit and any fall in @falls { fall.limit == limit }
       }
   }
 }
 
 // That stays so as other lots are added or lowered, and as the lot gains limits.
-proof fn falls_last(
-  falls: [Fall],
-  lowered_by: Limit?,
-  rank: Int,
-  limits: [Limit],
-  ranks: [Rank],
-  more: [Limit],
-  lower: [Rank],
-) {
-  require account_for(falls, lowered_by, rank, limits, ranks), limits.is_prefix_of(more)
-  require ranks.size <= lower.size, every id, was in ranks { lower[id] <= was }
-  claim account_for(falls, lowered_by, rank, more, lower) and are_real(falls, more, lower)
+proof fn stays_accounted_for(was: LotRecord, ranks: [Rank], more: [Limit], lower: [Rank]) {
+  require was.is_accounted_for(ranks), was.limits.is_prefix_of(more)
+  require ranks.size <= lower.size, every id, rank in ranks { lower[id] <= rank }
+  claim LotRecord { ..was, limits: more }.is_accounted_for(lower)
+    and are_real(was.falls, more, lower)
 }
 
 // Whether no fall is forgotten, and what lowered a lot has only been replaced if it fell further.
