@@ -172,7 +172,7 @@ pub fn Book.record(edit self, event: Event) fails Refusal {
   claim every id, rank in old @pedigree.ranks { @pedigree.ranks[id] <= rank }
 
   // What lowered a lot stays on record, whatever happens to its seed or its field.
-  claim @pedigree.keeps_falls_of(old @pedigree)
+  claim @pedigree.keeps_falls_of(old @pedigree) and @pedigree.keeps_lowered_by_of(old @pedigree)
 
   // Only an inspection or a harvest can change the class of a lot that's already there.
   claim if event.action is not :inspect(_, _) | :harvest(_) {

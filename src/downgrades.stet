@@ -23,29 +23,29 @@ pub fn all(pedigree: Pedigree) -> List<Downgrade> {
 
   unharmed = unharmed_ranks(pedigree)
   var downgrades = List<Downgrade>()
-  var worst = List<Downgrade?>()  // for each lot that holds less than that, the reason
+  var reasons = List<Downgrade?>()  // for each lot so far, what a lot that comes from it inherits
 
   for lot in 0..pedigree.limits.size {
-    invariant worst.size == lot and are_reasons(worst, pedigree)
+    invariant reasons.size == lot and are_reasons(reasons, pedigree)
     invariant every downgrade in downgrades { is_real(downgrade, pedigree, unharmed) }
 
-    reason = add_lot(edit downgrades, lot, pedigree, unharmed, worst)
-    worst.push(reason)
+    reason = add_downgrades_of(lot, edit downgrades, pedigree, unharmed, reasons)
+    reasons.push(reason)
   }
 
   downgrades
 }
 
 // Adds one lot's downgrades, and returns the reason that a lot which comes from it would inherit.
-fn add_lot(
-  edit downgrades: List<Downgrade>,
+fn add_downgrades_of(
   lot: LotId,
+  edit downgrades: List<Downgrade>,
   pedigree: Pedigree,
   unharmed: [Rank],
-  worst: [Downgrade?],
+  reasons: [Downgrade?],
 ) -> Downgrade? {
-  proved require worst.size == lot < unharmed.size == pedigree.limits.size
-  proved require are_reasons(worst, pedigree)
+  proved require reasons.size == lot < unharmed.size == pedigree.limits.size
+  proved require are_reasons(reasons, pedigree)
   proved require every limit in pedigree.limits[lot] {
     if limit.cause is :received_as(rank) { unharmed[lot] <= rank }
   }
@@ -68,7 +68,7 @@ fn add_lot(
 
   var inherited: Downgrade? = none
   if expected < unharmed[lot] and lowest.cause.source() is some(parent) {
-    reason = worst[parent] else panic("a lot only inherits a loss from a parent that has one")
+    reason = reasons[parent] else panic("a lot only inherits a loss from a parent that has one")
     inherited = Downgrade { ..reason, lot, from: unharmed[lot], to: expected }
   }
 

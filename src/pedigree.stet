@@ -130,7 +130,7 @@ pub type Pedigree {
 
   // No lot holds less than its seed allows without a fall to show for it, and none is forgotten.
   claim every lot in 0..@ranks.size { @record_of(lot).is_accounted_for(@ranks) }
-  claim every method { @keeps_falls_of(old self) }
+  claim every method { @keeps_falls_of(old self) and @keeps_lowered_by_of(old self) }
 
 internal fn Pedigree.new() -> Pedigree {
   claim result.ranks.is_empty()
@@ -178,7 +178,8 @@ internal fn Pedigree.add_limit(edit self, lot: LotId, limit: Limit) {
   // A lot depends only on earlier ones, so one pass in order settles them all.
   for id in lot..@ranks.size {
     invariant every done in 0..id { is_lowest(@ranks[done], @limits[done], @ranks) }
-    invariant @falls.size == @ranks.size == @lowered_by.size and @keeps_falls_of(old self)
+    invariant @falls.size == @ranks.size == @lowered_by.size
+    invariant @keeps_falls_of(old self) and @keeps_lowered_by_of(old self)
     invariant every each in 0..@ranks.size { @record_of(each).is_accounted_for(@ranks) }
 
     spec before = @ranks

@@ -61,10 +61,15 @@ proof fn stays_accounted_for(was: LotRecord, ranks: [Rank], more: [Limit], lower
     and are_real(was.falls, more, lower)
 }
 
-// Whether no fall is forgotten, and what lowered a lot has only been replaced if it fell further.
+// Whether no fall is forgotten.
 pub spec fn Pedigree.keeps_falls_of(self, was: Pedigree) -> Bool {
   was.falls.size <= @falls.size
     and (every lot, falls in was.falls { falls.is_prefix_of(@falls[lot]) })
+}
+
+// Whether what lowered a lot has only been replaced if the lot fell further.
+pub spec fn Pedigree.keeps_lowered_by_of(self, was: Pedigree) -> Bool {
+  was.lowered_by.size <= @lowered_by.size
     and (every lot, limit in was.lowered_by {
       @lowered_by[lot] == limit or @ranks[lot] < was.ranks[lot]
     })

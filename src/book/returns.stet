@@ -7,7 +7,7 @@ fn Book.take_back(edit self, portion: Portion, buyer: Text?, into: Str, date: Da
   claim succeeds == (old self).can_take_back(portion, buyer, into)
   claim if fails { identical(self, old self) }
   claim every id, rank in old @pedigree.ranks { @pedigree.ranks[id] == rank }
-  claim @pedigree.keeps_falls_of(old @pedigree)
+  claim @pedigree.keeps_falls_of(old @pedigree) and @pedigree.keeps_lowered_by_of(old @pedigree)
   claim if succeeds {
     @is_returned(into, portion.lot) and @testable_since(into) == date
   }
