@@ -4,25 +4,28 @@ import random
 import time { Date }
 import ../book { Book }
 import ../downgrades
-import ../events { Action, Event, Portion }
+import ../events { Portion }
 import ../journal
-import ../ladder { Ladder }
 import ../lists
 import ../reports
 import ../samples { day, part, run_late_findings, usual_classes }
-import ./generators { any_classes, next_in_store, run_farm, run_seasons }
+import ./generators { any_classes, run_farm, run_sales, run_seasons, run_stored_seed }
 import ./journal_writer { journal_text }
 import ./model { Line, Model, Ranks, latest_test, test_by }
 
 test "a book agrees with a model that rereads its events" (seed: Int) {
   var rng = random.new(seed)
-  _ = run_seasons(edit rng, usual_classes(), (model, book, on) => model.check_book(book, on))
+  _ = run_seasons(
+    edit rng,
+    usual_classes(),
+    trial => trial.model.check_book(trial.book, trial.today),
+  )
 }
 
 test "a book agrees with the model on any ladder" (seed: Int) {
   var rng = random.new(seed)
   classes = any_classes(edit rng)
-  _ = run_seasons(edit rng, classes, (model, book, on) => model.check_book(book, on))
+  _ = run_seasons(edit rng, classes, trial => trial.model.check_book(trial.book, trial.today))
 }
 
 test "a book agrees with the model on how far late findings reach" (seed: Int) {
@@ -38,84 +41,41 @@ test "a book agrees with the model on late tests, sales, notices and returns" (s
   set_time_limit(120s)
   var rng = random.new(seed)
   classes = if rng.below(2) == 0 { usual_classes() } else { any_classes(edit rng) }
-  var book = Book.new(Ladder.new(classes)), model = Model { classes }
-  var date = day("2020-01-31")
-  for _ in 0..150 {
-    date = date.plus_days([0, 0, 0, 1, 1, 91][rng.below(6)]) else panic("a near date")
-    action = next_in_store(edit rng, model, book.lots.map(lot => lot.name), date)
-    event = Event { date, action }
-    if not model.is_allowed(event) {
-      expect book.record(event) fails _
-      continue
-    }
-
-    book.record(event)
-    model.log.push(event)
-    model.check_lots(book, model.ranks())
-    model.check_sales(book)
-    model.check_recalls(book, model.ranks())
-  }
+  run_sales(edit rng, classes, trial => {
+    trial.model.check_lots(trial.book, trial.ranks())
+    trial.model.check_sales(trial.book)
+    trial.model.check_recalls(trial.book, trial.ranks())
+  })
 }
 
 test "a book agrees with the model on each downgrade of stored seed" (seed: Int) {
   var rng = random.new(seed)
   classes = any_classes(edit rng)
-  var book = Book.new(Ladder.new(classes)), model = Model { classes }
-  var history: List<Ranks> = [Ranks()]
-  for _ in 0..24 {
-    count = book.lots.size
-    new = "L{count}"
-    lot = "L{rng.below(max(count, 1))}"
-    actions: List<Action> = match if count < 2 { 0 } else { rng.below(9) } {
-      0 => [:receive(part(new, 100), model.class_name(classes.size - rng.below(2)))]
-      1 | 2 => [:split(lot, [part(new, 10)])]
-      3 => [:blend(new, [part(lot, 5), part("L{rng.below(count)}", 5)])]
-      4 => [
-        :germination(lot, 100, none),
-        :sell(part(lot, 10), none),
-        :take_back(part(lot, 10), none, new),
-      ]
-      else => [:inspect(lot, :no_better_than(model.class_name(rng.below(classes.size + 1))))]
-    }
-
-    for action in actions {
-      event = Event { date: day("2020-01-01"), action }
-      if not model.is_allowed(event) { continue }
-
-      book.record(event)
-      model.log.push(event)
-      history.push(model.ranks())
-    }
-
-    model.check_lots(book, model.ranks())
-    found = downgrades.all(book.pedigree).map(each => Line {
-      lot: book.lots[each.lot].name,
-      from: each.from,
-      to: each.to,
-      found_in: book.lots[each.found_in].name,
-      event: each.limit.event,
-    })
-
-    expect found == model.downgrades_in_store(history)
-  }
+  run_stored_seed(edit rng, classes, trial => {
+    trial.model.check_lots(trial.book, trial.ranks())
+    expect downgrade_lines(trial.book) == trial.model.downgrades_in_store(trial.history)
+  })
 }
 
 test "an inherited downgrade names what first brought its ancestor down to its class" (seed: Int) {
   var rng = random.new(seed)
-  run_farm(edit rng, (model, book, history) => {
-    model.check_downgrades(book, history[model.log.size])
-    for lot, cause in inherited_causes(book) { expect cause == model.inherited_cause(lot, history) }
+  run_farm(edit rng, trial => {
+    trial.model.check_downgrades(trial.book, trial.ranks())
+    for lot, cause in inherited_causes(trial.book) {
+      expect cause == trial.model.inherited_cause(lot, trial.history)
+    }
   })
 }
 
 test "an event that lowers neither a lot nor its seed doesn't change what it blames" (seed: Int) {
   var rng = random.new(seed)
   var before = Map<Text, (Text, Int)>()
-  run_farm(edit rng, (model, book, history) => {
-    (was, ranks) = (history[model.log.size - 1], history[model.log.size])
-    causes = inherited_causes(book)
+  run_farm(edit rng, trial => {
+    was = trial.history[trial.model.log.size - 1]
+    causes = inherited_causes(trial.book)
     for lot, _ in was {
-      if model.with_ancestors(lot, history).all(each => ranks[each] == was[each]) {
+      if trial.model.with_ancestors(lot, trial.history)
+          .all(each => trial.ranks()[each] == was[each]) {
         expect causes.get(lot) == before.get(lot)
       }
     }
@@ -126,7 +86,8 @@ test "an event that lowers neither a lot nor its seed doesn't change what it bla
 
 test "no report offers a lot without showing its test on record" (seed: Int) {
   var rng = random.new(seed)
-  _ = run_seasons(edit rng, usual_classes(), (model, book, on) => {
+  _ = run_seasons(edit rng, usual_classes(), trial => {
+    (model, book, on) = (trial.model, trial.book, trial.today)
     model.check_last_tests(reports.saleable(book, on))
     model.check_last_tests(reports.retest(book, on))
     model.check_last_tests(reports.plantable(book, on, none))
@@ -137,7 +98,7 @@ test "no report offers a lot without showing its test on record" (seed: Int) {
 test "a written journal reads back, and agrees with the model on any day" (seed: Int) {
   var rng = random.new(seed)
   classes = any_classes(edit rng)
-  model = run_seasons(edit rng, classes, (_, _, _) => {})
+  model = run_seasons(edit rng, classes, _ => {})
   written = journal.parse(journal_text(model))
   expect written.ladder.lowest_first == classes.reversed()
   expect written.entries.map(entry => entry.event) == model.log
@@ -304,6 +265,16 @@ fn Model.check_last_tests(self, report: Str) {
       == (latest_test(@log, row.cut(' ').0).map(((made, percent)) => "{percent}% on {made}")
         else "-")
   }
+}
+
+fn downgrade_lines(book: Book) -> List<Line> {
+  downgrades.all(book.pedigree).map(each => Line {
+    lot: book.lots[each.lot].name,
+    from: each.from,
+    to: each.to,
+    found_in: book.lots[each.found_in].name,
+    event: each.limit.event,
+  })
 }
 
 // For each lot that has an inherited downgrade, the ancestor and the event that it names.

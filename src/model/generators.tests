@@ -1,11 +1,12 @@
-// Makes up ladders and runs of events. Each kind of run dwells on a different part of the rules.
+// Makes up ladders and runs of events. Each `run_` function dwells on a different part of the
+// rules, and calls `check` after each event that's taken, once it has set the scene.
 import random
 import time { Date }
-import ../book { Book }
 import ../events { Action, Event }
-import ../ladder { Class, Ladder }
+import ../ladder { Class }
 import ../samples { day, part }
-import ./model { Model, Ranks }
+import ./model { Model }
+import ./trial { Trial }
 
 // No rule has to get stricter toward the top.
 pub fn any_classes(edit rng: random.Rng) -> List<Class> {
@@ -23,51 +24,30 @@ fn any_buyer(edit rng: random.Rng) -> Text? {
   buyers[rng.below(buyers.size)]
 }
 
-// Logs 40 steps in a book and a model, and calls `check` after each event that they take.
-pub fn run_seasons(
-  edit rng: random.Rng,
-  classes: List<Class>,
-  check: fn(Model, Book, Date),
-) -> Model {
-  var book = Book.new(Ladder.new(classes)), model = Model { classes }
-  var date = day("2020-01-31")
-  for action in [
-    Action.open_field("F0", date),
-    :open_field("F1", day("2019-08-31")),
-    :open_field("F2", day("2010-01-01")),
-    :receive(part("L0", 500), classes[0].name),
-  ] {
-    book.record(Event { date, action })
-    model.log.push(Event { date, action })
-  }
+// Years of every kind of event. It also calls `check` on its last day, whatever was refused.
+pub fn run_seasons(edit rng: random.Rng, classes: List<Class>, check: fn(Trial)) -> Model {
+  var trial = Trial.new(classes, day("2020-01-31"))
+  trial.log(:open_field("F0", trial.today))
+  trial.log(:open_field("F1", day("2019-08-31")))
+  trial.log(:open_field("F2", day("2010-01-01")))
+  trial.log(:receive(part("L0", 500), classes[0].name))
 
-  date = day("2022-08-31")
+  trial.today = day("2022-08-31")
   for _ in 0..40 {
-    date = date.plus_days([0, 1, 91, 182, 365][rng.below(5)]) else panic("a near date")
-    for action in next_actions(edit rng, model, book.lots.map(lot => lot.name), date) {
-      if action is :inspect(_, _) and rng.below(3) > 0 {
-        date = date.plus_days(1) else panic("a near date")
-      }
-
-      event = Event { date, action }
-      if not model.is_allowed(event) {
-        expect book.record(event) fails _
-        continue
-      }
-
-      book.record(event)
-      model.log.push(event)
-      check(model, book, date)
+    trial.wait([0, 1, 91, 182, 365][rng.below(5)])
+    for action in next_in_season(edit rng, trial.model, trial.lot_names(), trial.today) {
+      if action is :inspect(_, _) and rng.below(3) > 0 { trial.wait(1) }
+      if trial.offer(action) { check(trial) }
     }
   }
 
-  check(model, book, date)
-  model
+  check(trial)
+  trial.model
 }
 
 // Makes up the next events. Most plantings come with their inspections and harvest, so that a run
 // gets several generations deep.
-fn next_actions(edit rng: random.Rng, model: Model, lots: [Text], today: Date) -> List<Action> {
+fn next_in_season(edit rng: random.Rng, model: Model, lots: [Text], today: Date) -> List<Action> {
   lot = lots[lots.size - 1 - rng.below(min(lots.size, 4))]
   other = lots[rng.below(lots.size)]
   new = "L{lots.size}"
@@ -111,9 +91,18 @@ fn next_actions(edit rng: random.Rng, model: Model, lots: [Text], today: Date) -
   }
 }
 
-// Makes up an event in a store where seed is bagged and sold while the lab works. Many are about a
-// recent sale, so that its standing changes several times.
-pub fn next_in_store(edit rng: random.Rng, model: Model, lots: [Text], today: Date) -> Action {
+// Seed is bagged, sold and returned while the lab works.
+pub fn run_sales(edit rng: random.Rng, classes: List<Class>, check: fn(Trial)) {
+  var trial = Trial.new(classes, day("2020-01-31"))
+  for _ in 0..150 {
+    trial.wait([0, 0, 0, 1, 1, 91][rng.below(6)])
+    action = next_in_sales(edit rng, trial.model, trial.lot_names(), trial.today)
+    if trial.offer(action) { check(trial) }
+  }
+}
+
+// Many of these are about a recent sale, so that its standing changes several times.
+fn next_in_sales(edit rng: random.Rng, model: Model, lots: [Text], today: Date) -> Action {
   new = "L{lots.size}"
   if lots.size < 2 { return :receive(part(new, 1000), model.classes[0].name) }
 
@@ -147,8 +136,35 @@ pub fn next_in_store(edit rng: random.Rng, model: Model, lots: [Text], today: Da
   }
 }
 
-// Logs 16 steps in a book and a model, and calls `check` after each event with the ranks so far.
-pub fn run_farm(edit rng: random.Rng, check: fn(Model, Book, [Ranks])) {
+// Seed that's never planted is split, blended, returned and inspected, all on one day.
+pub fn run_stored_seed(edit rng: random.Rng, classes: List<Class>, check: fn(Trial)) {
+  var trial = Trial.new(classes, day("2020-01-01"))
+  for _ in 0..24 {
+    for action in next_for_stored_seed(edit rng, trial.model, trial.book.lots.size) {
+      if trial.offer(action) { check(trial) }
+    }
+  }
+}
+
+fn next_for_stored_seed(edit rng: random.Rng, model: Model, lot_count: Int) -> List<Action> {
+  top = model.classes.size
+  new = "L{lot_count}"
+  lot = "L{rng.below(max(lot_count, 1))}"
+  match if lot_count < 2 { 0 } else { rng.below(9) } {
+    0 => [:receive(part(new, 100), model.class_name(top - rng.below(2)))]
+    1 | 2 => [:split(lot, [part(new, 10)])]
+    3 => [:blend(new, [part(lot, 5), part("L{rng.below(lot_count)}", 5)])]
+    4 => [
+      :germination(lot, 100, none),
+      :sell(part(lot, 10), none),
+      :take_back(part(lot, 10), none, new),
+    ]
+    else => [:inspect(lot, :no_better_than(model.class_name(rng.below(top + 1))))]
+  }
+}
+
+// Crops follow each other closely, and are split and blended before their findings come.
+pub fn run_farm(edit rng: random.Rng, check: fn(Trial)) {
   classes = List.filled_by(3 + rng.below(4), at => Class {
     name: "C{at}",
     rest_years: rng.below(4),
@@ -157,29 +173,17 @@ pub fn run_farm(edit rng: random.Rng, check: fn(Model, Book, [Ranks])) {
     test_months: 1,
   })
 
-  var book = Book.new(Ladder.new(classes)), model = Model { classes }
-  var history: List<Ranks> = [Ranks()]
-  for step in 0..16 {
-    date = Date { year: 2020 + step / 3, month: 1, day: 1 }
-    actions: List<Action> = if step == 0 {
-      [:open_field("F0", day("2010-01-01")), :open_field("F1", day("2018-01-01"))]
-    } else {
-      next_on_farm(edit rng, model, book.lots.map(lot => lot.name))
-    }
-
-    for action in actions {
-      event = Event { date, action }
-      if not model.is_allowed(event) { break }
-
-      book.record(event)
-      model.log.push(event)
-      history.push(model.ranks())
-      check(model, book, history)
+  var trial = Trial.new(classes, day("2020-01-01"))
+  trial.log(:open_field("F0", day("2010-01-01")))
+  trial.log(:open_field("F1", day("2018-01-01")))
+  for step in 1..16 {
+    trial.today = day("{2020 + step / 3}-01-01")
+    for action in next_on_farm(edit rng, trial.model, trial.lot_names()) {
+      if trial.offer(action) { check(trial) }
     }
   }
 }
 
-// Makes up events on a farm whose crops follow each other closely, and whose findings come late.
 fn next_on_farm(edit rng: random.Rng, model: Model, lots: [Text]) -> List<Action> {
   new = "L{lots.size}"
   if lots.size < 3 { return [:receive(part(new, 1000), model.classes[0].name)] }
