@@ -1,6 +1,7 @@
 import random
 import ./book { Book }
-import ./samples { farm, grow, log, part, run_late_findings }
+import ./model/generators { run_late_findings }
+import ./samples { farm, grow, log, part }
 
 // Each downgrade, with the date of the event behind it.
 fn summary(book: Book) -> List<Text> {
@@ -153,7 +154,8 @@ data Loss { crop: LotId, allowed: Rank, held: Rank }
 test "no later event takes a fall in class off the list" (seed: Int) {
   var rng = random.new(seed)
   var before = List<Rank>(), harmful_events = List<Int>(), losses = List<Loss>()
-  run_late_findings(edit rng, book => {
+  run_late_findings(edit rng, trial => {
+    book = trial.book
     ranks = book.pedigree.ranks
     for lot, rank in before {
       if ranks[lot] < rank { harmful_events.push_unique(book.events.size - 1) }

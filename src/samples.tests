@@ -1,5 +1,4 @@
 // Values that several modules' tests share.
-import random
 import time { Date }
 import ./book { Book }
 import ./events { Action, Event, Portion }
@@ -64,36 +63,4 @@ pub fn grow(edit book: Book, year: Int, lot: Str, seed: Str) {
   log(edit book, "{year}-06-01", :inspect(lot, :passed))
   log(edit book, "{year}-07-01", :inspect(lot, :passed))
   log(edit book, "{year}-09-01", :harvest(part(lot, 500)))
-}
-
-// A crop a year in one of two fields, each followed by findings on any crop so far. The ladder is
-// long, so that a lot can fall several times. Calls `check` after each event.
-pub fn run_late_findings(edit rng: random.Rng, check: fn(Book)) {
-  var book = Book.new(Ladder.new(List.filled_by(9, at => Class {
-    name: "C{9 - at}",
-    rest_years: if at < 4 { rng.below(4) } else { 0 },
-    inspections: if at < 4 { rng.below(2) } else { 0 },
-    min_germination: 0,
-    test_months: 1,
-  })))
-
-  for field in ["F0", "F1"] {
-    log(edit book, "2020-01-01", :open_field(field, day("2018-01-01")))
-  }
-
-  log(edit book, "2020-01-01", :receive(part("L0", 100), "C9"))
-
-  for crop in 1..=6 {
-    var actions = [Action.plant("L{crop}", "F{rng.below(2)}", part("L{rng.below(crop)}", 1))]
-      + List.filled(rng.below(2), Action.inspect("L{crop}", :passed))
-    actions.push(:harvest(part("L{crop}", 100)))
-    for _ in 0..rng.below(3) {
-      actions.push(:inspect("L{1 + rng.below(crop)}", :no_better_than("C{1 + rng.below(9)}")))
-    }
-
-    for action in actions {
-      log(edit book, "{2020 + crop}-01-01", action)
-      check(book)
-    }
-  }
 }

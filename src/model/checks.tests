@@ -8,8 +8,10 @@ import ../events { Portion }
 import ../journal
 import ../lists
 import ../reports
-import ../samples { day, part, run_late_findings, usual_classes }
-import ./generators { any_classes, run_farm, run_sales, run_seasons, run_stored_seed }
+import ../samples { day, part, usual_classes }
+import ./generators {
+  any_classes, run_farm, run_late_findings, run_sales, run_seasons, run_stored_seed,
+}
 import ./journal_writer { journal_text }
 import ./model { Line, Model, Ranks, latest_test, test_by }
 
@@ -30,10 +32,9 @@ test "a book agrees with the model on any ladder" (seed: Int) {
 
 test "a book agrees with the model on how far late findings reach" (seed: Int) {
   var rng = random.new(seed)
-  run_late_findings(edit rng, book => {
-    model = Model { classes: book.ladder.lowest_first.reversed(), log: book.events }
-    model.check_lots(book, model.ranks())
-    model.check_downgrades(book, model.ranks())
+  run_late_findings(edit rng, trial => {
+    trial.model.check_lots(trial.book, trial.ranks())
+    trial.model.check_downgrades(trial.book, trial.ranks())
   })
 }
 

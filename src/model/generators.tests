@@ -163,19 +163,50 @@ fn next_for_stored_seed(edit rng: random.Rng, model: Model, lot_count: Int) -> L
   }
 }
 
-// Crops follow each other closely, and are split and blended before their findings come.
-pub fn run_farm(edit rng: random.Rng, check: fn(Trial)) {
-  classes = List.filled_by(3 + rng.below(4), at => Class {
+// A farm in 2020 with two fields: F0, which is clear since the day given, and F1, since 2018. Only
+// the top `strict_count` classes may ask for rest or an inspection.
+fn new_farm(edit rng: random.Rng, class_count: Int, strict_count: Int, clear_since: Date) -> Trial {
+  classes = List.filled_by(class_count, at => Class {
     name: "C{at}",
-    rest_years: rng.below(4),
-    inspections: rng.below(2),
+    rest_years: if at < strict_count { rng.below(4) } else { 0 },
+    inspections: if at < strict_count { rng.below(2) } else { 0 },
     min_germination: 0,
     test_months: 1,
   })
 
   var trial = Trial.new(classes, day("2020-01-01"))
-  trial.log(:open_field("F0", day("2010-01-01")))
+  trial.log(:open_field("F0", clear_since))
   trial.log(:open_field("F1", day("2018-01-01")))
+  trial
+}
+
+// A crop a year, each followed by findings on any crop so far. The ladder is long, and its lower
+// classes are easy to meet, so that a lot can fall several times.
+pub fn run_late_findings(edit rng: random.Rng, check: fn(Trial)) {
+  var trial = new_farm(edit rng, 9, 4, day("2018-01-01"))
+  trial.log(:receive(part("L0", 100), trial.model.class_name(9)))
+
+  for crop in 1..=6 {
+    var actions = [Action.plant("L{crop}", "F{rng.below(2)}", part("L{rng.below(crop)}", 1))]
+      + List.filled(rng.below(2), Action.inspect("L{crop}", :passed))
+    actions.push(:harvest(part("L{crop}", 100)))
+    for _ in 0..rng.below(3) {
+      lot = "L{1 + rng.below(crop)}"
+      actions.push(:inspect(lot, :no_better_than(trial.model.class_name(1 + rng.below(9)))))
+    }
+
+    trial.today = day("{2020 + crop}-01-01")
+    for action in actions {
+      trial.log(action)
+      check(trial)
+    }
+  }
+}
+
+// Crops follow each other closely, and are split and blended before their findings come.
+pub fn run_farm(edit rng: random.Rng, check: fn(Trial)) {
+  class_count = 3 + rng.below(4)
+  var trial = new_farm(edit rng, class_count, class_count, day("2010-01-01"))
   for step in 1..16 {
     trial.today = day("{2020 + step / 3}-01-01")
     for action in next_on_farm(edit rng, trial.model, trial.lot_names()) {
