@@ -3,9 +3,36 @@ import server/scenarios { CommandResult, run_command, write_file }
 
 const barley: [u8] = embed "../examples/barley.txt"
 
+const usual_ladder = """
+  class Foundation rest-years 3 inspections 1 germination 80% test-months 12
+  class Registered rest-years 2 inspections 1 germination 85% test-months 9
+  class Certified rest-years 1 inspections 1 germination 85% test-months 9
+  """
+
+// Many journals open with these, which are then lines 4 to 6.
+const sale_to_hillfarm = """
+  2026-01-05 receive R1 100kg as Registered
+  2026-01-10 test R1 95%
+  2026-03-10 sell R1 50kg to Hillfarm
+  """
+
+// The machine starts with the example's journal, in the file `barley`.
 fn with_tool(scene: fn()) {
-  late_sale = concat([barley, "2027-07-20 sell M1 1kg\n"])
-  scenarios.run(main, autostart: false, files: [("barley", barley), ("late", late_sale)], scene)
+  scenarios.run(main, autostart: false, files: [("barley", barley)], scene)
+}
+
+// Runs a command on a journal of these events. After the usual ladder, the first is on line 4.
+fn expect_run(events: Str, command: Str, expected: CommandResult, ladder: Str = usual_ladder) {
+  with_tool(() => {
+    write_file("journal", "{ladder}\n{events}")
+    expect run_command("journal {command}") == expected
+  })
+}
+
+fn printed(report: Str) -> CommandResult { CommandResult { stdout: "{report}\n" } }
+
+fn refused(message: Str) -> CommandResult {
+  CommandResult { exit_code: 1, stderr: "seedlot: {message}\n" }
 }
 
 fn expect_report(command: Str, expected: Str) {
@@ -152,6 +179,7 @@ test "reports are for today unless a day is given" with scenarios {
 
 test "a refusal exits with 1, and a bad command line or file with 2" with scenarios {
   with_tool(() => {
+    write_file("late", concat([barley, "2027-07-20 sell M1 1kg\n"]))
     expect run_command("late lots --on 2027-01-07") == CommandResult {
       exit_code: 1,
       stderr: "seedlot: line 38: M1 can't be sold: its test has expired\n",
@@ -165,25 +193,6 @@ test "a refusal exits with 1, and a bad command line or file with 2" with scenar
     expect run_command("barley").exit_code == 2
   })
 }
-
-// Runs a command on a journal of these events, whose first is on line 4.
-fn expect_run(events: Str, command: Str, expected: CommandResult) {
-  with_tool(() => {
-    write_file(
-      "journal",
-      """
-        class Foundation rest-years 3 inspections 1 germination 80% test-months 12
-        class Registered rest-years 2 inspections 1 germination 85% test-months 9
-        class Certified rest-years 1 inspections 1 germination 85% test-months 9
-        {events}
-        """,
-    )
-
-    expect run_command("journal {command}") == expected
-  })
-}
-
-fn printed(report: Str) -> CommandResult { CommandResult { stdout: "{report}\n" } }
 
 test "a finding on received seed lowers its piece and its crop" with scenarios {
   events = """
@@ -265,10 +274,6 @@ test "a blend's finding is listed after what it inherited and its ingredients" w
     """)
 
   expect_run(events, "downgrades --on 2026-04-01", expected)
-}
-
-fn refused(message: Str) -> CommandResult {
-  CommandResult { exit_code: 1, stderr: "seedlot: {message}\n" }
 }
 
 test "a test's life runs from the day that it was made" with scenarios {
@@ -582,9 +587,7 @@ test "a new reason for withdrawing needs no new notice" with scenarios {
 
 test "a return is a new lot, and has its own row in the totals" with scenarios {
   events = """
-    2026-01-05 receive R1 100kg as Registered
-    2026-01-10 test R1 95%
-    2026-03-10 sell R1 50kg to Hillfarm
+    {sale_to_hillfarm}
     2026-06-01 return R1 20kg from Hillfarm into R1r
     """
 
@@ -608,9 +611,7 @@ test "a return is a new lot, and has its own row in the totals" with scenarios {
 
 test "a lot that's used up can be returned, and so can returned seed" with scenarios {
   events = """
-    2026-01-05 receive R1 100kg as Registered
-    2026-01-10 test R1 95%
-    2026-03-10 sell R1 50kg to Hillfarm
+    {sale_to_hillfarm}
     2026-03-11 sell R1 30kg to Hillfarm
     2026-03-12 sell R1 20kg
     2026-06-01 return R1 60kg from Hillfarm into A
@@ -645,9 +646,7 @@ test "a lot that's used up can be returned, and so can returned seed" with scena
 
 test "no test of a lot covers the seed that was returned from it" with scenarios {
   events = """
-    2026-01-05 receive R1 100kg as Registered
-    2026-01-10 test R1 95%
-    2026-03-10 sell R1 50kg to Hillfarm
+    {sale_to_hillfarm}
     2026-06-01 return R1 20kg from Hillfarm into R1r
     2026-06-05 test R1 96% made 2026-05-20
     2026-06-06 test R1 97%
@@ -664,9 +663,7 @@ test "no test of a lot covers the seed that was returned from it" with scenarios
 
 test "returned seed can be split, tested and inspected without affecting its lot" with scenarios {
   events = """
-    2026-01-05 receive R1 100kg as Registered
-    2026-01-10 test R1 95%
-    2026-03-10 sell R1 50kg to Hillfarm
+    {sale_to_hillfarm}
     2026-06-01 return R1 20kg from Hillfarm into R1r
     2026-06-03 split R1r into P 5kg
     2026-06-10 test R1r 88% made 2026-06-02
@@ -686,9 +683,7 @@ test "returned seed can be split, tested and inspected without affecting its lot
 
 test "a returned sale is recalled at its full weight, and its resale isn't" with scenarios {
   events = """
-    2026-01-05 receive R1 100kg as Registered
-    2026-01-10 test R1 95%
-    2026-03-10 sell R1 50kg to Hillfarm
+    {sale_to_hillfarm}
     2026-06-01 return R1 20kg from Hillfarm into R1r
     2026-06-02 test R1r 90%
     2026-06-03 sell R1r 15kg to Coop
@@ -724,9 +719,7 @@ test "a buyer's sales of a piece, and other buyers' sales, can't be returned" wi
 
 test "returned seed can't be sold on its old lot's test" with scenarios {
   events = """
-    2026-01-05 receive R1 100kg as Registered
-    2026-01-10 test R1 95%
-    2026-03-10 sell R1 50kg to Hillfarm
+    {sale_to_hillfarm}
     2026-06-01 return R1 20kg from Hillfarm into R1r
     2026-06-02 sell R1 5kg to Coop
     2026-06-02 sell R1r 5kg to Coop
@@ -739,9 +732,7 @@ test "returned seed can't be sold on its old lot's test" with scenarios {
 
 test "a piece of returned seed can't have been tested before the return" with scenarios {
   events = """
-    2026-01-05 receive R1 100kg as Registered
-    2026-01-10 test R1 95%
-    2026-03-10 sell R1 50kg to Hillfarm
+    {sale_to_hillfarm}
     2026-06-01 return R1 20kg from Hillfarm into R1r
     2026-06-03 split R1r into P 5kg
     2026-06-10 test P 92% made 2026-05-31
@@ -755,9 +746,7 @@ test "a piece of returned seed can't have been tested before the return" with sc
 
 test "returned seed inherits its lot's downgrade, whenever it came back" with scenarios {
   events = """
-    2026-01-05 receive R1 100kg as Registered
-    2026-01-10 test R1 95%
-    2026-03-10 sell R1 50kg to Hillfarm
+    {sale_to_hillfarm}
     2026-06-01 return R1 20kg from Hillfarm into A
     2026-06-02 test A 90%
     2026-06-03 sell A 15kg to Coop
@@ -780,9 +769,7 @@ test "returned seed inherits its lot's downgrade, whenever it came back" with sc
 
 test "a finding on a lot reaches the buyers of its returned seed" with scenarios {
   events = """
-    2026-01-05 receive R1 100kg as Registered
-    2026-01-10 test R1 95%
-    2026-03-10 sell R1 50kg to Hillfarm
+    {sale_to_hillfarm}
     2026-06-01 return R1 20kg from Hillfarm into A
     2026-06-02 test A 90%
     2026-06-03 sell A 15kg to Coop
@@ -833,50 +820,48 @@ test "a name may have a # inside it, and a comment may have any word" with scena
 }
 
 test "an inspection that's pasted twice doesn't earn a class that needs two" with scenarios {
-  with_tool(() => {
-    write_file(
-      "journal",
-      """
-        class Foundation rest-years 3 inspections 1 germination 80% test-months 12
-        class Registered rest-years 2 inspections 2 germination 85% test-months 9
-        class Certified rest-years 1 inspections 1 germination 85% test-months 9
-        2026-03-01 field North clear-since 2019-09-01
-        2026-03-01 field Creek clear-since 2019-09-01
-        2026-03-01 field Hill clear-since 2019-09-01
-        2026-03-01 receive F 100kg as Foundation
-        2026-04-10 plant X in North from F 10kg
-        2026-04-10 plant Y in Creek from F 10kg
-        2026-04-10 plant Z in Hill from F 10kg
-        2026-06-01 inspect X pass
-        2026-06-01 inspect Y pass
-        2026-06-01 inspect Z pass
-        2026-06-01 inspect X pass
-        2026-06-02 inspect Y pass
-        2026-06-02 inspect Z pass
-        2026-06-02 inspect Z fail
-        2026-08-20 harvest X 300kg
-        2026-08-20 harvest Y 300kg
-        2026-08-20 harvest Z 300kg
-        """,
-    )
+  ladder = """
+    class Foundation rest-years 3 inspections 1 germination 80% test-months 12
+    class Registered rest-years 2 inspections 2 germination 85% test-months 9
+    class Certified rest-years 1 inspections 1 germination 85% test-months 9
+    """
 
-    expect run_command("journal downgrades --on 2026-09-01") == printed("""
-      As of 2026-09-01
-      X  Registered to Certified: harvested with too few inspections
-           line 18: 2026-08-20 harvest X 300kg
-      Z  Registered to uncertified: lowered by an inspection
-           line 17: 2026-06-02 inspect Z fail
-      """)
-  })
+  events = """
+    2026-03-01 field North clear-since 2019-09-01
+    2026-03-01 field Creek clear-since 2019-09-01
+    2026-03-01 field Hill clear-since 2019-09-01
+    2026-03-01 receive F 100kg as Foundation
+    2026-04-10 plant X in North from F 10kg
+    2026-04-10 plant Y in Creek from F 10kg
+    2026-04-10 plant Z in Hill from F 10kg
+    2026-06-01 inspect X pass
+    2026-06-01 inspect Y pass
+    2026-06-01 inspect Z pass
+    2026-06-01 inspect X pass
+    2026-06-02 inspect Y pass
+    2026-06-02 inspect Z pass
+    2026-06-02 inspect Z fail
+    2026-08-20 harvest X 300kg
+    2026-08-20 harvest Y 300kg
+    2026-08-20 harvest Z 300kg
+    """
+
+  expected = printed("""
+    As of 2026-09-01
+    X  Registered to Certified: harvested with too few inspections
+         line 18: 2026-08-20 harvest X 300kg
+    Z  Registered to uncertified: lowered by an inspection
+         line 17: 2026-06-02 inspect Z fail
+    """)
+
+  expect_run(events, "downgrades --on 2026-09-01", expected, ladder)
 }
 
 test "an unseen character after a buyer's name is refused by its code" with scenarios {
   code = each("2028", "2029", "0085", "000B", "00A0", "200B", "200E")
   char = Char.of(u32(code.parse_digits(16) else panic("a code"))) else panic("a character")
   events = """
-    2026-01-05 receive R1 100kg as Registered
-    2026-01-10 test R1 95%
-    2026-03-10 sell R1 50kg to Hillfarm{char}
+    {sale_to_hillfarm}{char}
     2026-06-01 return R1 20kg from Hillfarm into R1r
     """
 
