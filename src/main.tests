@@ -194,3 +194,12 @@ test "a refusal exits with 1, and a bad command line or file with 2" with scenar
     expect run_command("barley").exit_code == 2
   })
 }
+
+test "a day that doesn't exist is refused by its option's name" with scenarios {
+  expected = CommandResult {
+    exit_code: 2,
+    stderr: "seedlot: --on must be a date, such as 2026-01-02 (see --help)\n",
+  }
+
+  expect_run("2026-01-05 receive A 10kg as Registered", "lots --on 2026-02-30", expected)
+}

@@ -183,3 +183,52 @@ test "a bag still names its seed's inspection after the crop before its own fail
 
   expect_run(events, "downgrades --on 2026-12-01", expected)
 }
+
+test "a blend inherits its lowest ingredient's downgrade, and lists each lower ingredient"
+    with scenarios {
+  events = """
+    2025-03-01 field North clear-since 2023-09-01
+    2025-03-01 receive F 100kg as Foundation
+    2025-03-01 receive R 50kg as Registered
+    2025-04-10 plant G in North from F 10kg
+    2025-07-10 inspect G pass
+    2025-08-20 harvest G 300kg
+    2025-09-01 blend M from F 5kg R 5kg G 5kg
+    """
+
+  expected = printed("""
+    As of 2025-10-01
+    G  Registered to Certified: planted before the field had rested
+         line 4: 2025-03-01 field North clear-since 2023-09-01
+    M  Registered to Certified: it comes from G, which was planted before the field had rested
+         line 4: 2025-03-01 field North clear-since 2023-09-01
+    M  Foundation to Registered: blended with R
+    M  Foundation to Certified: blended with G
+         line 10: 2025-09-01 blend M from F 5kg R 5kg G 5kg
+    """)
+
+  expect_run(events, "downgrades --on 2025-10-01", expected)
+}
+
+test "a blend whose lowest ingredients tie names the first listed, though it fell later"
+    with scenarios {
+  events = """
+    2026-03-01 receive A 10kg as Registered
+    2026-03-01 receive B 10kg as Registered
+    2026-03-02 blend M from A 5kg B 5kg
+    2026-03-10 inspect B fail
+    2026-03-20 inspect A fail
+    """
+
+  expected = printed("""
+    As of 2026-04-01
+    A  Registered to uncertified: lowered by an inspection
+         line 8: 2026-03-20 inspect A fail
+    B  Registered to uncertified: lowered by an inspection
+         line 7: 2026-03-10 inspect B fail
+    M  Registered to uncertified: it comes from A, which was lowered by an inspection
+         line 8: 2026-03-20 inspect A fail
+    """)
+
+  expect_run(events, "downgrades --on 2026-04-01", expected)
+}

@@ -134,3 +134,25 @@ test "a poor result that's logged late stops the sale of a piece's piece" with s
 
   expect_run(events, "lots --on 2026-04-01", expected)
 }
+
+test "a test expires on the last day of a shorter month, and may just meet the minimum"
+    with scenarios {
+  events = """
+    2026-05-01 receive F 10kg as Foundation
+    2026-05-01 receive R 10kg as Registered
+    2026-05-01 receive C 10kg as Certified
+    2026-05-01 receive U 10kg as uncertified
+    2026-05-31 test F 80%
+    2026-05-31 test R 85%
+    2026-06-01 test C 84%
+    """
+
+  expected = printed("""
+    As of 2027-02-28
+    LOT  CLASS          WEIGHT  LAST TEST          EXPIRY      WHY
+    R    Registered  10.000 kg  85% on 2026-05-31  2027-02-28  its test has expired
+    C    Certified   10.000 kg  84% on 2026-06-01  2027-03-01  its germination is too low
+    """)
+
+  expect_run(events, "retest --on 2027-02-28", expected)
+}

@@ -61,3 +61,15 @@ test "a notice doesn't pass over a sale whose buyer ends in a no-break space" wi
 
   expect_run(events, "recall --on 2026-05-01", expected)
 }
+
+test "a line that's out of date order is refused, even after the report's day" with scenarios {
+  events = """
+    2026-03-01 receive A 10kg as Registered
+    2026-05-01 test A 95%
+    2026-04-30 sell A 1kg to Coop
+    """
+
+  expected = refused("line 6: the record has already reached 2026-05-01")
+
+  expect_run(events, "lots --on 2026-03-01", expected)
+}
