@@ -1,8 +1,19 @@
 #!/bin/sh
-# Runs each command on a journal far larger than a real one: 50 seasons of 500 fields, which make
-# over 100,000 lots. A finding at the very end lowers the first crop, and so all that came from it.
+# Runs the reports on journals that are far larger than a real one. Each is large in a different
+# way, which the comment above it describes.
 set -eu
 
+# Saves a report on the latest journal, in a file that's named for the report.
+report() { "$PROGRAM" journal "$1" --on 2049-12-31 > "$1"; }
+
+# The classes for each journal that needs no others.
+ladder() {
+  echo "class Foundation rest-years 3 inspections 1 germination 80% test-months 12"
+  echo "class Registered rest-years 2 inspections 1 germination 85% test-months 9"
+}
+
+# 50 seasons of 500 fields, which make over 100,000 lots. A finding at the very end lowers the first
+# crop, and so all that came from it.
 awk 'BEGIN {
   print "class Breeder rest-years 3 inspections 1 germination 70% test-months 24"
   print "class Foundation rest-years 3 inspections 1 germination 80% test-months 12"
@@ -26,8 +37,6 @@ awk 'BEGIN {
   }
   print "2049-10-01 inspect F as Registered"
 }' > journal
-
-report() { "$PROGRAM" journal "$1" --on 2049-12-31 > "$1"; }
 
 report lots
 [ "$(grep -c '^G.* Certified ' lots)" = 100000 ]
@@ -62,9 +71,7 @@ report downgrades
 
 # A chain of 100,000 pieces, each split from the last and given a test that's older than its line.
 # A finding on the received lot lowers them all, and one on the last piece lowers that further.
-awk 'BEGIN {
-  print "class Foundation rest-years 3 inspections 1 germination 80% test-months 12"
-  print "class Registered rest-years 2 inspections 1 germination 85% test-months 9"
+{ ladder; awk 'BEGIN {
   print "2049-10-01 receive S0 100001g as Foundation"
   for (n = 1; n <= 100000; n++) {
     print "2049-10-01 split S" n - 1 " into S" n " " 100001 - n "g"
@@ -73,7 +80,7 @@ awk 'BEGIN {
   }
   print "2049-10-02 inspect S0 as Registered"
   print "2049-10-02 inspect S100000 fail"
-}' > journal
+}'; } > journal
 
 report saleable
 [ "$(grep -c ' Registered .* 90% on 2049-04-01  2050-01-01$' saleable)" = 99999 ]
@@ -81,11 +88,6 @@ report saleable
 report downgrades
 [ "$(grep -c 'it comes from S0, which was lowered by an inspection$' downgrades)" = 100000 ]
 grep -q '^S100000  Registered to uncertified: lowered by an inspection$' downgrades
-
-ladder() {
-  echo "class Foundation rest-years 3 inspections 1 germination 80% test-months 12"
-  echo "class Registered rest-years 2 inspections 1 germination 85% test-months 9"
-}
 
 # 100,000 sales of one lot, each to its own buyer and each with a test. Half are then given notice.
 { ladder; awk 'BEGIN {
