@@ -40,12 +40,12 @@ proof fn pieces_share_testable_since(book: Book, tested: LotId, made: Date, id: 
 }
 
 // The earliest day that a lot's test can have been made. Received seed has none.
-pub spec fn Book.testable_since(self, lot: Str) -> Date? {
+spec fn Book.testable_since(self, lot: Str) -> Date? {
   if @ids.get(lot) is some(id) { @lots[id].testable_since } else { none }
 }
 
 // The same, once this event has been logged.
-pub spec fn Book.testable_since_after(self, lot: Str, event: Event) -> Date? {
+spec fn Book.testable_since_after(self, lot: Str, event: Event) -> Date? {
   match event.action {
     :harvest(portion) if lot == portion.lot => event.date
     :blend(new, _) | :take_back(_, _, new) if lot == new => event.date
@@ -53,4 +53,11 @@ pub spec fn Book.testable_since_after(self, lot: Str, event: Event) -> Date? {
     :receive(portion, _) if lot == portion.lot => none
     else => @testable_since(lot)
   }
+}
+
+// Other projects' claims know those two by these names. Nothing here uses them.
+pub spec fn Book.first_test_day(self, lot: Str) -> Date? { @testable_since(lot) }
+
+pub spec fn Book.first_test_day_after(self, lot: Str, event: Event) -> Date? {
+  @testable_since_after(lot, event)
 }
