@@ -1,35 +1,75 @@
 # Seed lot class standing
 
-A library, with a small command, that follows one variety's seed lots through plantings, inspections, harvests, splits, blends, germination tests, sales and returns. It says what class each lot still holds, what may be sold or replanted, what needs retesting, which event is behind each downgrade, and which buyers must be told of a late finding or result.
+This is a library, with a small command, for the seed manager of a breeding program. You keep a journal of what happens to one variety's seed: plantings, inspections, harvests, splits, blends, germination tests, sales and returns. The program works out which certified class each lot still holds, and which event is behind each downgrade. It also lists what may be sold or replanted, what needs retesting, and which buyers must be told of a late finding or result.
 
-## The command
-Build it with `stet build`, which writes tmp/main. It reads a journal that you keep as a text file, and never changes it.
+## An example
+Run `stet build`, which writes the command to tmp/main, and save this as journal.txt. Foundation seed is grown into a Registered crop, and some of that is sold. Then an inspection finds that the seed was only Registered.
 
-    tmp/main examples/barley.txt lots                    # every lot's class and weight
-    tmp/main examples/barley.txt saleable --on 2027-01-07
-    tmp/main examples/barley.txt plantable               # what each lot would produce, and its last test
-    tmp/main examples/barley.txt plantable --field Hill  # the same, given that field's history
-    tmp/main examples/barley.txt retest --on 2027-07-01  # what will need a test by then
-    tmp/main examples/barley.txt downgrades
-    tmp/main examples/barley.txt recall                  # which buyers must be told, and what
+```journal
+class Foundation  rest-years 3  inspections 2  germination 80%  test-months 12
+class Registered  rest-years 2  inspections 1  germination 85%  test-months 9
+class Certified   rest-years 1  inspections 1  germination 85%  test-months 9
 
-`plantable` lists a lot whatever its germination, so read its `LAST TEST` before you sow. That's the test on record, expired or not, or `-` if there's none.
+2025-03-01 field North clear-since 2019-09-01
+2025-03-01 receive F1 100kg as Foundation
+2025-04-10 plant R1 in North from F1 60kg
+2025-07-10 inspect R1 pass
+2025-08-20 harvest R1 1800kg
+2025-09-10 test R1 95%
+2026-03-10 sell R1 50kg to Hillfarm
+2026-03-20 inspect F1 as Registered # off-types in the grow-out
+```
 
-A downgrade comes with the line that caused it:
+`lots` gives each lot's class and weight. The crop has fallen to Certified, a step below its seed. `downgrades` quotes the line that caused this, and `recall` says what the buyer must be told.
 
-    R2a  Registered to Certified: it comes from R2, which was lowered by an inspection
-           line 28: 2025-11-03 inspect R2 as Certified # off-types in the grow-out
+```console
+$ tmp/main journal.txt lots --on 2026-04-01
+As of 2026-04-01
+LOT  CLASS            WEIGHT  STATE
+F1   Registered    40.000 kg  in stock
+R1   Certified   1750.000 kg  in stock
 
-A blend's inherited downgrade goes back through its lowest ingredient. If several tie for lowest, it goes back through the one that's listed first, and the other ingredients may be at fault too.
+received    100.000 kg
+harvested  1800.000 kg
+planted     -60.000 kg
+sold        -50.000 kg
+discarded     0.000 kg
+in stock   1790.000 kg
 
-`recall` judges each sale again, on all that's been logged since, and lists those whose buyer must be told, in journal order:
+$ tmp/main journal.txt downgrades --on 2026-04-01
+As of 2026-04-01
+F1  Foundation to Registered: lowered by an inspection
+      line 12: 2026-03-20 inspect F1 as Registered # off-types in the grow-out
+R1  Registered to Certified: it comes from F1, which was lowered by an inspection
+      line 12: 2026-03-20 inspect F1 as Registered # off-types in the grow-out
 
-    LINE  DATE        BUYER     LOT     WEIGHT  SOLD AS     ACTION
-    8     2026-03-10  Hillfarm  R1   50.000 kg  Registered  relabel as Certified
+$ tmp/main journal.txt recall --on 2026-04-01
+As of 2026-04-01
+LINE  DATE        BUYER     LOT     WEIGHT  SOLD AS     ACTION
+11    2026-03-10  Hillfarm  R1   50.000 kg  Registered  relabel as Certified
+```
 
-The action is the first of these that fits: `withdraw: uncertified`, `withdraw: tested 60% on 2026-03-05`, `withdraw: test expired on 2026-03-01`, `release as CLASS` if the buyer was last told to withdraw, and `relabel as CLASS`. Once you've told them, log a `notice`.
+[examples/barley.txt](examples/barley.txt) is a longer journal to try.
 
-Reports are for today in UTC, unless you give `--on`. The exit code is 1 if a line of the journal or the `--field` is refused, 2 for a bad command line or a file that can't be read, and 3 if output was lost.
+## The reports
+Run `tmp/main JOURNAL REPORT`. The command reads the journal, and never changes it. A report is for today in UTC, unless you give another day with `--on`.
+
+| Report | What it lists |
+|-|-|
+| `lots` | Every lot's class and weight, and where the seed came from and went. |
+| `saleable` | The lots that may be sold. |
+| `plantable` | The class that each lot would produce. With `--field North`, it allows for that field's history. |
+| `retest` | The lots that need a germination test before they can be sold. |
+| `downgrades` | Each fall in class, with the line that caused it. |
+| `recall` | The sales whose buyer must be told something, in journal order. |
+
+**`plantable` lists a lot whatever its germination,** so read its `LAST TEST` before you sow. That's the test on record, expired or not, or `-` if there's none.
+
+In `downgrades`, a blend's inherited downgrade goes back through its lowest ingredient. If several tie for lowest, it goes back through the one that's listed first, and **the other ingredients may be at fault too.**
+
+`recall` judges each sale again, on all that's been logged since. Its action is the first of these that fits: `withdraw: uncertified`, `withdraw: tested 60% on 2026-03-05`, `withdraw: test expired on 2026-03-01`, `release as CLASS` if the buyer was last told to withdraw, and `relabel as CLASS`. Once you've told the buyer, log a `notice`.
+
+The exit code is 1 if a line of the journal or the `--field` is refused, 2 for a bad command line or a file that can't be read, and 3 if output was lost.
 
 ## The journal
 The classes come first, highest first. Below the last one, seed is `uncertified`.
@@ -55,9 +95,9 @@ Events follow in date order. Each line starts with a date such as `2026-04-30`, 
 | `notice F1 to Hillfarm`, `notice F1` | That buyer was told what `recall` lists for their sales of F1. The second form is for the sales with no buyer. |
 | `return F1 20kg from Hillfarm into F1r`, `return F1 20kg into F1r` | That buyer sent back some of what they bought of F1, and it's kept as the new lot F1r. The second form is for the sales with no buyer. |
 
-A finding lowers its lot and all that came from it, before or after, but never the seed that the lot itself came from. To lower only what's left in a bin, split that off and inspect the piece.
+A finding, which is the result of an inspection, lowers its lot and all that came from it, before or after, but never the seed that the lot itself came from. To lower only what's left in a bin, split that off and inspect the piece.
 
-Returned seed takes the class that it was sold as, unless the lot that it was sold from is lowered after the sale, and then it follows that lot. It can't be sold until it passes a test made on or after the day of the return. Once anything has come back, the totals under `lots` have a row `returned`. `sold` stays as it was, and `recall` shows each sale at its full weight.
+A buyer can return no more of a lot than they bought of it. Returned seed takes the class that it was sold as, unless the lot that it was sold from is lowered after the sale, and then it follows that lot. It can't be sold until it passes a test made on or after the day of the return. Once anything has come back, the totals under `lots` have a row `returned`. `sold` stays as it was, and `recall` shows each sale at its full weight.
 
 A name is one word. After a class or an event, a comment starts with a `#` that's a word by itself, and the line is refused if any other word before that begins with `#`. So `Bin#3` is a name, and `#3` can't be. A line whose first word begins with `#` is all comment.
 
