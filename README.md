@@ -133,52 +133,26 @@ fn main() {
 ```
 
 ## What's proved, and what's tested
-These are proved of the library, for every ladder, every book and every call that returns. The command's reading of your journal, and its printing of the reports, are only tested. `stet prove --list-claims` lists the claims themselves.
+These rules are proved of the library, for every ladder, every book and every call that returns. `stet prove --list-claims` prints the claims in full.
 
-**Classes**
-- No lot ranks above a finding on it. A finding is the result of an inspection.
-- Unless a finding on that very lot puts it lower, a received lot holds the class that it came with, a piece or a returned lot holds the present class of the lot that it came from, and a blend that of its lowest ingredient.
-- A crop is always at least a step below its planted seed, or else uncertified.
-- A crop starts exactly a step below its seed, unless its field's past allows less, and then it starts with the best class that the field allows. That past is all that was logged as coming off the field.
-- An inspection lowers its lot to the class found, and no further. A harvest lowers a crop only if it had too few inspections, to the best class that it had enough for.
-- A standing crop's inspections count once for each day that it was inspected.
-- When a lot is lowered, another falls only if its seed, or an earlier crop in its field, has fallen. For a crop that's already planted, two things are only tested: that it does fall when an earlier crop in its field is lowered, and that it falls no further than it must.
-- A lot never gets a class back. Only an inspection or a harvest changes the class of an existing lot, so a test never does.
+- **Classes.** No lot ranks above a finding on it, or above the seed that it came from. A blend holds the class of its lowest ingredient, unless a finding on it puts it lower. A crop starts a step below its seed, or lower if that's all its field allows. Its inspections count once for each day, and too few lower it at harvest. A lot never gets a class back, and a germination test never changes one.
+- **Weights.** An event moves just the grams that it names, so splits and blends conserve weight. The stock equals what was received, harvested or returned, less what was planted, sold or discarded.
+- **Sales.** A sale in date order goes through exactly when its lot holds enough seed, has a class, and has a passing test that hasn't expired. The test that counts is the last made of those that cover the lot.
+- **Recalls.** A sale is listed exactly when its standing differs from what its buyer was last told, with the first action that fits. It's judged by the last test that was made by its day, however late that's logged. A notice changes no lot, and nothing changes the class that a sale went out as.
+- **Returns.** No buyer returns more of a lot than they bought. Returned seed never outranks the class that it was sold as, and can't be sold on a test from before its return.
+- **Events.** An event is taken exactly when it's in date order and meets the conditions in [admission_rules.stet](src/book/admission_rules.stet). A refused event changes nothing. A journal's book for a day has just the events up to that day.
+- **Lists.** The lists for sale, retesting and planting have just the lots that these rules put there. A lot that lost a class by a finding, its field or too few inspections has a downgrade, and so does one that inherits the loss. Each downgrade is a real fall, and names a logged event behind it.
 
-**Sales and weights**
-- A sale that's in date order goes through exactly when its lot holds enough seed, has a class, and has a test on record that meets the class's minimum and hasn't expired, counted from the day made.
-- A piece starts with the test that its lot had. Any other new lot starts with none.
-- When a test is logged, it covers just its lot, the pieces split from that on a later day than the test was made, and their pieces.
-- The test on record is the most recently made of those that cover the lot, and of two made on one day, the one logged later.
-- A test is refused if it was made after the day that it's logged, or before its seed was harvested, blended or returned.
-- An event moves just the grams that it names, out of and into just the lots that it names, and every other lot keeps its weight. So a split or a blend leaves the total unchanged. The stock always equals what was received, harvested or returned, less what was planted, sold or discarded.
+These things are only tested:
+- The command reads your journal and prints its reports correctly, and a refusal gives the right reason.
+- Every list is in order and has nothing on it twice. That's proved only of the recalls.
+- A crop that's already planted falls when an earlier crop in its field is lowered, and no further than it must.
+- An inherited downgrade names the right ancestor.
+- A second setback is still listed, such as a milder finding after a `fail`.
 
-**Recalls**
-- Each sale is recorded with its day, buyer, lot and weight, and the class that its lot held. Nothing changes that record.
-- A sale is judged by the most recently made test that covers its lot and was made by the sale's day, even one that's logged later. A test made after that day never affects the sale, however poor it is.
-- A sale's standing is the class that its lot holds now, if the sale's test meets that class's minimum and hadn't expired on the sale's day. Otherwise it's withdrawn.
-- A sale is on the recall list exactly when its standing differs from what its buyer was last told. The list is in journal order, has no sale twice, and gives each the first action that fits.
-- What a buyer was told starts as the class sold. Only a notice changes it, to the present standing, for just that buyer's listed sales of that very lot. A notice that's in date order is taken exactly when there's such a sale, and it changes no lot's class, weight or test.
-- No sale needs recalling as it goes out, and no buyer is told of a better class than they bought. If a sale isn't listed, its buyer was last told either to withdraw it, or a class that's no higher than any finding on the lot that they bought.
+The tests compare the library with a slow model that shares no code with it, after each event of generated seasons. They also run the reports on journals of 100,000 lots, sales or returns, and run both of the examples above.
 
-**Returns**
-- Each return is recorded with its buyer, lot and weight. No buyer returns more of a lot than they bought of that very lot, and the sales with no buyer count as one buyer's.
-- A return that's in date order is taken exactly when it's within what the buyer has left to return, its new lot's name is unused, and the book stays within its limit of 2^63 - 1 g. It changes no sale, and no other lot's class, weight or test.
-- A returned lot, or any piece of it, is fit for sale only by a test that was made on or after the day of the return, and none of its sales is ever judged by an older one. A blend of it needs a test made since the blend, as any blend does.
-- A returned lot never holds a better class than the seed was sold as. It may hold a lower one, as the rules for classes say.
+It isn't proved that a call never panics. Indexes and sums that the compiler can't prove are checked as the program runs. It also checks then that no lot's weight goes below zero, and that a lot's pieces and sales are kept in date order. An id that isn't in the book panics.
 
-**Events**
-- An event is taken exactly when it's in date order and meets the conditions in src/book/admission_rules.stet, so nobody takes more from a lot than it holds. A refused event changes nothing. Which reason is given for a refusal is only tested.
-- A journal's book for a day has just the events up to that day. Later events are still checked, and it fails only if one of the events is refused.
-
-**Lists**
-- The lists for sale and for retesting have just the lots that the sale rule puts there.
-- The plantable list has just the lots in stock whose crop would start with a class. A lot that's listed for a field can be planted there that day, and its crop starts with the listed class.
-- A lot that has lost a class, by a finding, too little rest or too few inspections, has a downgrade that ends at the class it holds. So does a lot that inherits such a loss. Each ingredient that's below a blend's best one is listed too.
-- Whatever took a lot below what its seed allowed stays listed, whatever is logged later. A second setback that would have done so, such as a milder finding after a `fail`, is listed too, but that's only tested.
-- Each listed downgrade is a real fall, and names the logged event behind it, on that lot or on an ancestor.
-- An inherited downgrade names the finding, the missed inspections or the part of a field's past that's on record as having brought an ancestor down to the class it holds. That record changes only when the ancestor falls further. Which ancestor is named is only tested.
-
-**Only tested.** Besides what's named above, that's the order of every list but the recalls, and that nothing is on one of them twice. A slow model, which shares no code with the library, is compared with the book after every event of generated seasons, on generated ladders whose rules needn't get stricter toward the top. Those seasons are also written as journals and read back. Generated runs of late findings are compared with the model too, and for findings on stored seed, so is each downgrade and its place in the list. So is the event that each inherited downgrade names, on generated farms, where it must also stay the same unless the lot or its seed is lowered. So are runs of late tests, sales, notices and returns, with each sale's test and action. Each character that a journal refuses is tried at each place in a line. The reports are tested by examples, and on journals of 100,000 lots, sales or returns. The example above is run in a project of its own.
-
-**Checked at run time.** It isn't proved that a call never panics. Indexes and sums that the compiler can't prove are checked as the program runs, as is that no lot's weight goes below zero, and that a lot's pieces and sales are kept in date order. So a lot's or a sale's id that isn't in the book panics.
+## Finding your way in the code
+src/book.stet has `record`, which hands each kind of event to a file in src/book/ that's named for it. A file whose name ends in `_rules` never runs, and states what's proved of the code beside it. The slow model is in src/model/, the command's test cases are in src/cases/, and the scripts in test/ try the built program.
