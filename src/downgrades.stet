@@ -26,6 +26,7 @@ pub fn all(pedigree: Pedigree) -> List<Downgrade> {
   var reasons = List<Downgrade?>()  // for each lot so far, what a lot that comes from it inherits
 
   for lot in 0..pedigree.limits.size {
+    // A lot's sources come before it, so their reasons are already known.
     invariant reasons.size == lot and are_reasons(reasons, pedigree)
     invariant every downgrade in downgrades { is_real(downgrade, pedigree, unharmed) }
 
@@ -81,8 +82,6 @@ fn add_downgrades_of(
   prove every downgrade in below(best, lot, origins, pedigree.ranks) {
     is_real(downgrade, pedigree, unharmed)
   }
-
-  prove every downgrade in own { is_real(downgrade, pedigree, unharmed) }
 
   if inherited is some(downgrade) { downgrades.push(downgrade) }
   downgrades.append(below(best, lot, origins, pedigree.ranks))

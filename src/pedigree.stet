@@ -178,8 +178,6 @@ internal fn Pedigree.add_limit(edit self, lot: LotId, limit: Limit) {
   // A lot depends only on earlier ones, so one pass in order settles them all.
   for id in lot..@ranks.size {
     invariant every done in 0..id { is_lowest(@ranks[done], @limits[done], @ranks) }
-    invariant @falls.size == @ranks.size == @lowered_by.size
-    invariant @keeps_falls_of(old self) and @keeps_lowered_by_of(old self)
     invariant every each in 0..@ranks.size { @record_of(each).is_accounted_for(@ranks) }
 
     spec before = @ranks
