@@ -135,7 +135,7 @@ fn main() {
 ## What's proved, and what's tested
 These rules are proved of the library, for every ladder, every book and every call that returns. `stet prove --list-claims` prints the claims in full.
 
-- **Classes.** No lot ranks above a finding on it, or above the seed that it came from. A blend holds the class of its lowest ingredient, unless a finding on it puts it lower. A crop starts a step below its seed, or lower if that's all its field allows. Its inspections count once for each day, and too few lower it at harvest. A lot never gets a class back, and a germination test never changes one.
+- **Classes.** No lot ranks above a finding on it, or above the seed that it came from. A blend holds the class of its lowest ingredient, unless a finding on it puts it lower. A crop is always at least a step below its seed, or else uncertified, and starts with the best such class that its field allows. Its inspections count once for each day, and too few lower it at harvest. A lot never gets a class back, and a germination test never changes one.
 - **Weights.** An event moves just the grams that it names, so splits and blends conserve weight. The stock equals what was received, harvested or returned, less what was planted, sold or discarded.
 - **Sales.** A sale in date order goes through exactly when its lot holds enough seed, has a class, and has a passing test that hasn't expired. The test that counts is the last made of those that cover the lot.
 - **Recalls.** A sale is listed exactly when its standing differs from what its buyer was last told, with the first action that fits. It's judged by the last test that was made by its day, however late that's logged. A notice changes no lot, and nothing changes the class that a sale went out as.
