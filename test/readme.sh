@@ -1,5 +1,5 @@
 #!/bin/sh
-# Runs the commands in README.md's example on its journal, and expects just the output that it shows.
+# Runs the commands in README.md's example on its journal, and expects the output that it shows.
 set -eu
 
 readme="$(dirname "$0")/../README.md"
